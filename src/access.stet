@@ -1,0 +1,77 @@
+// Who is calling, and which rows they may reach. Everyone who is signed in may read the whole
+// register. A statement that writes takes its table from a function here, which says who may.
+
+import error
+import json { Json }
+import keys
+import sql { Everyone, Row, Rows, Writable }
+import server/auth
+import server/http { SignedIn, Staff }
+import server/row_ids
+import server/tables
+import server/verbs { NoDatabase }
+
+// ## Callers
+
+// No role includes another. The library's staff are those with the highest number, so admin is
+// last.
+pub type Role = analyst | engineer | steward | admin
+pub Role is Json
+pub Role is Row
+
+// The first migration adds this account, which is an admin.
+const admin_id: Str = "1"
+
+data TokenOwner is Row { id: Int, role: Role }
+
+// The admin's token is a setting. Every other is stored, as its hash.
+pub fn sign_in(request: http.SignInRequest, admin_token: keys.Key) -> auth.SignIn<Text> {
+  proof = auth.verify_key("ADMIN_TOKEN", request.bearer(), admin_token) catch e {
+    return auth.key_unavailable(e)
+  }
+
+  if proof is not none {
+    return auth.by_proof_lookup(proof, _ => :found(copy admin_id, Int(Role.admin)))
+  }
+
+  auth.by_hash(request.bearer(), hash => {
+    owner = Accounts.whole().find_by_token<TokenOwner>("token_hash", hash) else return :unknown
+    :found("{owner.id}", Int(owner.role))
+  })
+}
+
+fn account_id(caller: SignedIn<Text>) -> Int {
+  caller.id.to_int() else panic("sign_in only gives numbers as ids")
+}
+
+pub check Engineer { pub readonly id: Int }
+
+pub Engineer is verbs.Caller<Text> {
+  checks = ["engineer"]
+  fn admit(take by: SignedIn<Text>, _given: (), edit _tx: NoDatabase) -> Engineer {
+    if by.role != Int(Role.engineer) { fail error.forbidden("only an engineer may do that") }
+    Engineer { id: account_id(by) }
+  }
+}
+
+// ## Accounts
+
+pub type Accounts {}
+Accounts is tables.Shared { name = "account" }
+
+pub fn accounts_for_admin(_: Staff<Text>) -> Writable<Accounts, Everyone> { Accounts.rows() }
+
+// ## Columns
+
+pub type Columns {}
+Columns is tables.Shared { name = "warehouse_column" }
+
+// This allows an `Id<Columns>`, which a change needs in order to reply with a row's text.
+pub Columns is row_ids.Table {
+  Key = Int
+  fn column() -> row_ids.Column { Columns.whole().ids_in("id") }
+}
+
+pub fn columns() -> Rows<Columns> { Columns.rows().read_only() }
+
+pub fn columns_for_engineer(_: Engineer) -> Writable<Columns, Everyone> { Columns.rows() }

@@ -1,0 +1,46 @@
+// The warehouse's columns, which engineers register.
+import error
+import json { Json }
+import sql { Row }
+import server/db { Page, Tx }
+import server/http { Created, SignedIn }
+import server/owned
+import server/row_ids { Id }
+import server/verbs { Verbs }
+import ./access { Columns, Engineer }
+import ./names { Name }
+
+pub fn add_routes(edit router: http.Router<Text>) {
+  router.change("POST /columns", add_column)
+  router.read("GET /columns", list_columns)
+  router.query("GET /columns/:id", show_column)
+}
+
+pub data Column { id: Id<Columns>, table_name: Text, name: Text }
+pub Column is Json { writes_null = true }
+pub Column is Row
+
+// Fails with 404 if there's no such column.
+pub fn find(edit tx: Tx, id: Int) -> Column { error.found(tx.find<Column>(access.columns(), id)) }
+
+data NewColumn is Json { table_name: Name, name: Name }
+
+fn add_column(engineer: Engineer, edit tx: Tx, new: NewColumn) -> Created<Column> {
+  added = tx.execute_one<Column>("""
+    insert into {access.columns_for_engineer(engineer)} (table_name, name)
+    values ({new.table_name}, {new.name})
+    on conflict do nothing returning *
+    """)
+  Created(added else fail error.conflict("that column is already registered", code: "name_taken"))
+}
+
+data Filter is http.Query { table_name: Name? = none, name: Name? = none }
+
+fn list_columns(_: SignedIn<Text>, filter: Filter, paging: owned.Wanted<100>) -> Page<Column> {
+  var rows = access.columns()
+  if filter.table_name is some(name) { rows = rows.where("lower(table_name) = lower({name})") }
+  if filter.name is some(name) { rows = rows.where("lower(name) = lower({name})") }
+  db.page<Column>(rows, "id", paging.page())
+}
+
+fn show_column(_: SignedIn<Text>, edit tx: Tx, id: Int) -> Column { find(edit tx, id) }

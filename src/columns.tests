@@ -1,0 +1,28 @@
+import keys
+import server/scenarios
+import ./scenes { admin, hire, post_column, with_server }
+
+with scenarios, Keys, keys.KeyChecks = scenes.server_keys()
+
+test "an engineer registers a column once, however it's spelled" {
+  with_server(() => {
+    eve = hire("eve", :engineer)
+    id = post_column(eve, "raw.users", "email").int_at("id")
+    expect post_column(eve, "RAW.Users", "Email").text_at("code") == "name_taken"
+    expect post_column(eve, "raw.users", "email ").status() == 400
+    expect post_column(eve, "raw.orders", "email").status() == 201
+
+    expect eve.get("/columns/{id}").text_at("table_name") == "raw.users"
+    expect eve.get("/columns/99").status() == 404
+    expect eve.get("/columns?name=EMAIL").int_at("items.size") == 2
+    expect eve.get("/columns?table_name=Raw.Users").int_at("items.size") == 1
+  })
+}
+
+test "nobody else registers a column" {
+  with_server(() => {
+    for other in [hire("ann", :analyst), hire("sam", :steward), admin()] {
+      expect post_column(other, "raw.users", "email").status() == 403
+    }
+  })
+}
