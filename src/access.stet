@@ -44,6 +44,16 @@ fn account_id(caller: SignedIn<Text>) -> Int {
   caller.id.to_int() else panic("sign_in only gives numbers as ids")
 }
 
+// Someone in any role.
+pub check Member { pub readonly id: Int, role: Role }
+
+pub Member is verbs.Caller<Text> {
+  checks = []
+  fn admit(take by: SignedIn<Text>, _given: (), edit _tx: NoDatabase) -> Member {
+    Member { id: account_id(by), role: Role.all[by.role] }
+  }
+}
+
 pub check Engineer { pub readonly id: Int }
 
 pub Engineer is verbs.Caller<Text> {
@@ -58,6 +68,11 @@ pub Engineer is verbs.Caller<Text> {
 
 pub type Accounts {}
 Accounts is tables.Shared { name = "account" }
+
+pub data Person is Json, Row { id: Int, name: Text, role: Role }
+
+// The accounts, without their tokens' hashes.
+pub fn people() -> Rows<Person> { "select id, name, role from {Accounts.rows()}" }
 
 pub fn accounts_for_admin(_: Staff<Text>) -> Writable<Accounts, Everyone> { Accounts.rows() }
 
@@ -75,3 +90,30 @@ pub Columns is row_ids.Table {
 pub fn columns() -> Rows<Columns> { Columns.rows().read_only() }
 
 pub fn columns_for_engineer(_: Engineer) -> Writable<Columns, Everyone> { Columns.rows() }
+
+// ## Reports
+
+pub type Reports {}
+Reports is tables.Shared { name = "report" }
+
+pub Reports is row_ids.Table {
+  Key = Int
+  fn column() -> row_ids.Column { Reports.whole().ids_in("id") }
+}
+
+pub fn reports() -> Rows<Reports> { Reports.rows().read_only() }
+
+// Fails with 403 unless the caller is that owner.
+pub fn reports_for_owner(caller: Member, owner_id: Int) -> Writable<Reports, Everyone> {
+  if caller.id != owner_id { fail error.forbidden("only the report's owner may do that") }
+  Reports.rows().restrict_to("owner_id = {owner_id}")
+}
+
+// An admin may hand a report over too, since its owner may have left.
+pub fn hand_over(caller: Member, report_id: Int, from: Int, to: Int) -> sql.Statement {
+  if caller.id != from and caller.role != :admin {
+    fail error.forbidden("only the report's owner or an admin may do that")
+  }
+
+  "update {Reports.rows()} set owner_id = {to} where id = {report_id} and owner_id = {from}"
+}

@@ -2,11 +2,12 @@
 import json { Json }
 import sql { Row }
 import server/auth
-import server/db { Tx }
+import server/db { Page, Tx }
 import server/http { Created, Staff }
+import server/owned
 import server/row
 import server/verbs { Verbs }
-import ./access { Role }
+import ./access { Member, Person, Role }
 import ./names { Name }
 
 pub fn add_routes(edit router: http.Router<Text>) {
@@ -14,6 +15,9 @@ pub fn add_routes(edit router: http.Router<Text>) {
 
   // A token is never stored, so a retry can't be sent the same one. It gets a new one.
   router.change("POST /accounts/:id/token", replace_token, key: :ignored)
+  router.change("DELETE /accounts/:id/token", revoke_token)
+  router.read("GET /accounts", list_accounts)
+  router.read("GET /me", show_caller)
 }
 
 data NewAccount is Json { name: Name, role: Role }
@@ -33,4 +37,17 @@ fn replace_token(admin: Staff<Text>, edit tx: Tx, id: Int) -> http.Response {
     "update {access.accounts_for_admin(admin)} set token_hash = {token.hash} where id = {id}"
   )
   http.json_with_token(201, "token", token)
+}
+
+// The account stays, since it's named in what it did.
+fn revoke_token(admin: Staff<Text>, edit tx: Tx, id: Int) {
+  tx.must_change("update {access.accounts_for_admin(admin)} set token_hash = null where id = {id}")
+}
+
+fn list_accounts(_: Member, paging: owned.Wanted<100>) -> Page<Person> {
+  db.page<Person>(access.people(), "id", paging.page())
+}
+
+fn show_caller(caller: Member) -> Person {
+  row.required(db.find<Person>(access.people(), caller.id))
 }

@@ -2,7 +2,7 @@ import keys
 import server/scenarios { anonymous }
 import ./scenes { admin, hire, with_server }
 
-with scenarios, Keys, keys.KeyChecks = scenes.server_keys()
+with scenarios, keys.Keys, keys.KeyChecks = scenes.server_keys()
 
 test "only an admin hands out tokens, and a new token ends the last one" {
   with_server(() => {
@@ -11,5 +11,16 @@ test "only an admin hands out tokens, and a new token ends the last one" {
     expect ann.post("/accounts/2/token", "").status() == 403
     expect admin().post("/accounts/2/token", "").status() == 201
     expect ann.get("/columns").status() == 401
+  })
+}
+
+test "an admin ends the token of someone who has left" {
+  with_server(() => {
+    ann = hire("ann", :analyst)
+    expect ann.get("/me").body == `{"id":2,"name":"ann","role":"analyst"}`
+    expect ann.delete("/accounts/2/token").status() == 403
+    expect admin().delete("/accounts/2/token").status() == 204
+    expect ann.get("/me").status() == 401
+    expect admin().get("/accounts").text_at("items.1.name") == "ann"
   })
 }

@@ -3,11 +3,11 @@ import error
 import json { Json }
 import sql { Row }
 import server/db { Page, Tx }
-import server/http { Created, SignedIn }
+import server/http { Created }
 import server/owned
 import server/row_ids { Id }
 import server/verbs { Verbs }
-import ./access { Columns, Engineer }
+import ./access { Columns, Engineer, Member }
 import ./names { Name }
 
 pub fn add_routes(edit router: http.Router<Text>) {
@@ -36,11 +36,11 @@ fn add_column(engineer: Engineer, edit tx: Tx, new: NewColumn) -> Created<Column
 
 data Filter is http.Query { table_name: Name? = none, name: Name? = none }
 
-fn list_columns(_: SignedIn<Text>, filter: Filter, paging: owned.Wanted<100>) -> Page<Column> {
+fn list_columns(_: Member, filter: Filter, paging: owned.Wanted<100>) -> Page<Column> {
   var rows = access.columns()
   if filter.table_name is some(name) { rows = rows.where("lower(table_name) = lower({name})") }
   if filter.name is some(name) { rows = rows.where("lower(name) = lower({name})") }
   db.page<Column>(rows, "id", paging.page())
 }
 
-fn show_column(_: SignedIn<Text>, edit tx: Tx, id: Int) -> Column { find(edit tx, id) }
+fn show_column(_: Member, edit tx: Tx, id: Int) -> Column { find(edit tx, id) }

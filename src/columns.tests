@@ -2,7 +2,7 @@ import keys
 import server/scenarios
 import ./scenes { admin, hire, post_column, with_server }
 
-with scenarios, Keys, keys.KeyChecks = scenes.server_keys()
+with scenarios, keys.Keys, keys.KeyChecks = scenes.server_keys()
 
 test "an engineer registers a column once, however it's spelled" {
   with_server(() => {

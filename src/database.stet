@@ -35,5 +35,16 @@ pub Migrations is db.Schema {
         create unique index column_name on warehouse_column (lower(table_name), lower(name))
         """,
     ),
+    db.step(
+      "create_report",
+      """
+        create table report (
+          id bigserial primary key,
+          name text not null,
+          owner_id bigint not null references account,
+          status text not null check (status in ('live', 'archived')));
+        create index report_by_owner on report (owner_id, id)
+        """,
+    ),
   ]
 }

@@ -12,10 +12,12 @@ import ./access { Role }
 import ./accounts
 import ./columns
 import ./database
+import ./reports
 
 fn add_routes(edit router: http.Router<Text>) {
   accounts.add_routes(edit router)
   columns.add_routes(edit router)
+  reports.add_routes(edit router)
   router.health("/healthz", () => true)
 }
 

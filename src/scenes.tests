@@ -1,6 +1,7 @@
 // Steps for the tests that run the real server beside an empty database.
 import json
 import keys { FakeKeys }
+import sql
 import server/db { Schema }
 import server/scenarios { Reply, TestClient, as_user }
 import server/test_db
@@ -15,7 +16,12 @@ pub fn server_keys() -> FakeKeys {
   FakeKeys.with_keys([("DATABASE_URL", "".bytes), ("ADMIN_TOKEN", admin_token.bytes)])
 }
 
-pub fn with_server(scene: fn()) { test_db.run(server.main, database.Migrations.steps, scene) }
+pub fn with_server(scene: fn()) { with_rows([], scene) }
+
+// Starts with the rows that these statements add.
+pub fn with_rows(inserts: [Sql], scene: fn()) {
+  test_db.run(server.main, database.Migrations.steps, inserts: inserts, scene)
+}
 
 fn with_token(name: Str, token: Str) -> TestClient {
   as_user(name).with_header("authorization", "Bearer {token}")
@@ -31,4 +37,18 @@ pub fn hire(name: Str, role: Role) -> TestClient {
 
 pub fn post_column(client: TestClient, table_name: Str, name: Str) -> Reply {
   client.post("/columns", json.object().put("table_name", table_name).put("name", name).finish())
+}
+
+pub fn id_of(client: TestClient) -> Int { client.get("/me").int_at("id") }
+
+pub fn add_report(owner: TestClient, name: Str) -> Int {
+  owner.post("/reports", json.object().put("name", name).finish()).int_at("id")
+}
+
+pub fn set_status(client: TestClient, report: Int, status: Str) -> Reply {
+  client.put("/reports/{report}/status", json.object().put("status", status).finish())
+}
+
+pub fn hand_over(client: TestClient, report: Int, owner_id: Int) -> Reply {
+  client.put("/reports/{report}/owner", json.object().put("owner_id", owner_id).finish())
 }

@@ -1,0 +1,82 @@
+// Reports, each of which has one owner.
+import error
+import json { Json }
+import sql { Row }
+import server/db { Page, Tx }
+import server/http { Created }
+import server/owned
+import server/row
+import server/row_ids { Id }
+import server/verbs { Verbs }
+import ./access { Member, Person, Reports }
+import ./names { Name }
+
+const max_reports_per_owner = 10_000
+
+pub fn add_routes(edit router: http.Router<Text>) {
+  router.change("POST /reports", add_report)
+  router.read("GET /reports", list_reports)
+  router.query("GET /reports/:id", show_report)
+  router.change("PUT /reports/:id/status", set_status)
+  router.change("PUT /reports/:id/owner", set_owner)
+}
+
+pub type Status = live | archived
+pub Status is Json
+pub Status is Row
+
+pub data Report is Json, Row { id: Id<Reports>, name: Text, owner_id: Int, status: Status }
+
+// Fails with 404 if there's no such report.
+pub fn find(edit tx: Tx, id: Int) -> Report { error.found(tx.find<Report>(access.reports(), id)) }
+
+fn check_room_for_report(edit tx: Tx, owner_id: Int) {
+  owned_now = tx.one<Int>("select count(*) from {access.reports()} where owner_id = {owner_id}")
+  if row.required(owned_now) >= max_reports_per_owner {
+    fail error.conflict("nobody may own over {max_reports_per_owner} reports", code: "quota")
+  }
+}
+
+data NewReport is Json { name: Name }
+
+fn add_report(caller: Member, edit tx: Tx, new: NewReport) -> Created<Report> {
+  check_room_for_report(edit tx, caller.id)
+  Created(row.required(tx.execute_one<Report>("""
+    insert into {access.reports_for_owner(caller, caller.id)} (name, owner_id, status)
+    values ({new.name}, {caller.id}, 'live') returning *
+    """)))
+}
+
+data Filter is http.Query { owner_id: Int? = none, status: Status? = none }
+
+fn list_reports(_: Member, filter: Filter, paging: owned.Wanted<100>) -> Page<Report> {
+  var rows = access.reports()
+  if filter.owner_id is some(owner_id) { rows = rows.where("owner_id = {owner_id}") }
+  if filter.status is some(status) { rows = rows.where("status = {status}") }
+  db.page<Report>(rows, "id", paging.page())
+}
+
+fn show_report(_: Member, edit tx: Tx, id: Int) -> Report { find(edit tx, id) }
+
+data NewStatus is Json { status: Status }
+
+fn set_status(caller: Member, edit tx: Tx, id: Int, new: NewStatus) -> Report {
+  report = find(edit tx, id)
+  own_reports = access.reports_for_owner(caller, report.owner_id)
+  tx.must_change("update {own_reports} set status = {new.status} where id = {id}")
+  Report { ..report, status: new.status }
+}
+
+data NewOwner is Json { owner_id: Int }
+
+fn set_owner(caller: Member, edit tx: Tx, id: Int, new: NewOwner) -> Report {
+  report = find(edit tx, id)
+  handover = access.hand_over(caller, id, report.owner_id, new.owner_id)
+  if new.owner_id == report.owner_id { return report }
+
+  owner = tx.find<Person>(access.people(), new.owner_id)
+  _ = error.check_field("owner_id", owner, "isn't an account")
+  check_room_for_report(edit tx, new.owner_id)
+  tx.must_change(handover)
+  Report { ..report, owner_id: new.owner_id }
+}

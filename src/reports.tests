@@ -1,0 +1,48 @@
+import keys
+import server/scenarios
+import ./scenes { admin, hand_over, hire, id_of, with_rows, with_server }
+
+with scenarios, keys.Keys, keys.KeyChecks = scenes.server_keys()
+
+test "only its owner archives a report" {
+  with_server(() => {
+    ann = hire("ann", :analyst)
+    report = scenes.add_report(ann, "Revenue")
+    for other in [hire("bo", :analyst), hire("eve", :engineer), hire("sam", :steward), admin()] {
+      expect scenes.set_status(other, report, "archived").status() == 403
+      expect other.get("/reports/{report}").text_at("status") == "live"
+    }
+
+    expect scenes.set_status(ann, report, "archived").text_at("status") == "archived"
+    expect ann.get("/reports?status=live").int_at("items.size") == 0
+    expect ann.get("/reports?status=archived&owner_id={id_of(ann)}").int_at("items.size") == 1
+    expect scenes.set_status(ann, 99, "live").status() == 404
+  })
+}
+
+test "its owner or an admin hands a report over" {
+  with_server(() => {
+    (ann, eve) = (hire("ann", :analyst), hire("eve", :engineer))
+    report = scenes.add_report(ann, "Revenue")
+    expect hand_over(eve, report, id_of(eve)).status() == 403
+    expect hand_over(ann, report, 99).text_at("field") == "owner_id"
+    expect hand_over(ann, report, id_of(eve)).int_at("owner_id") == id_of(eve)
+    expect scenes.set_status(ann, report, "archived").status() == 403
+    expect hand_over(admin(), report, id_of(ann)).status() == 200
+    expect eve.get("/reports/{report}").int_at("owner_id") == id_of(ann)
+  })
+}
+
+const nearly_full: Sql = """
+  insert into report (name, owner_id, status) select 'Old', 1, 'live' from generate_series(1, 9999)
+  """
+
+test "nobody gets more reports than their quota" {
+  with_rows([nearly_full], () => {
+    expect admin().post("/reports", `{"name":"Last"}`).status() == 201
+    expect admin().post("/reports", `{"name":"More"}`).text_at("code") == "quota"
+
+    ann = hire("ann", :analyst)
+    expect hand_over(ann, scenes.add_report(ann, "Gift"), 1).text_at("code") == "quota"
+  })
+}
