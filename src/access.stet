@@ -117,3 +117,45 @@ pub fn hand_over(caller: Member, report_id: Int, from: Int, to: Int) -> sql.Stat
 
   "update {Reports.rows()} set owner_id = {to} where id = {report_id} and owner_id = {from}"
 }
+
+// ## Links
+
+// What a link joins never changes, so that an approval can't come to cover something else.
+pub type Links {}
+
+Links is tables.Shared {
+  name = "link"
+  fixed = ["from_column", "to_column", "to_report", "kind", "note", "registered_by"]
+}
+
+pub Links is row_ids.Table {
+  Key = Int
+  fn column() -> row_ids.Column { Links.whole().ids_in("id") }
+}
+
+fn current_links() -> Writable<Links, Everyone> { Links.rows().where("removed_at is null") }
+
+pub fn links() -> Rows<Links> { current_links().read_only() }
+
+pub fn removed_links() -> Rows<Links> { Links.rows().where("removed_at is not null").read_only() }
+
+// `report_owner` is none for a link between two columns. An engineer may add any link, and an owner
+// one into their own report.
+pub fn links_to_add(caller: Member, report_owner: Int?) -> Writable<Links, Everyone> {
+  if caller.role != :engineer and report_owner != some(caller.id) {
+    fail error.forbidden("only an engineer, or the report's owner, may add a link")
+  }
+
+  Links.rows()
+}
+
+// Only its owner may say that a report has stopped using a column.
+pub fn links_to_remove(caller: Member, report_owner: Int?) -> Writable<Links, Everyone> {
+  if report_owner is some(owner_id) {
+    if caller.id != owner_id { fail error.forbidden("only the report's owner may do that") }
+  } else if caller.role != :engineer {
+    fail error.forbidden("only an engineer may do that")
+  }
+
+  current_links()
+}

@@ -46,5 +46,28 @@ pub Migrations is db.Schema {
         create index report_by_owner on report (owner_id, id)
         """,
     ),
+    // A link that's removed keeps its row, to show who removed it.
+    db.step(
+      "create_link",
+      """
+        create table link (
+          id bigserial primary key,
+          from_column bigint not null references warehouse_column,
+          to_column bigint references warehouse_column,
+          to_report bigint references report,
+          kind text not null check (kind in ('copied', 'summarized', 'masked', 'filters', 'joins')),
+          note text not null,
+          registered_by bigint not null references account,
+          removed_by bigint references account,
+          removed_at timestamptz,
+          constraint has_one_target check ((to_column is null) <> (to_report is null)),
+          constraint removal_is_dated check ((removed_by is null) = (removed_at is null)));
+        create unique index link_to_column on link (to_column, from_column, kind)
+          where removed_at is null and to_column is not null;
+        create unique index link_to_report on link (to_report, from_column, kind)
+          where removed_at is null and to_report is not null;
+        create index link_from_column on link (from_column)
+        """,
+    ),
   ]
 }

@@ -12,12 +12,14 @@ import ./access { Role }
 import ./accounts
 import ./columns
 import ./database
+import ./links
 import ./reports
 
 fn add_routes(edit router: http.Router<Text>) {
   accounts.add_routes(edit router)
   columns.add_routes(edit router)
   reports.add_routes(edit router)
+  links.add_routes(edit router)
   router.health("/healthz", () => true)
 }
 

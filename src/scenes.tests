@@ -7,6 +7,7 @@ import server/scenarios { Reply, TestClient, as_user }
 import server/test_db
 import ./access { Role }
 import ./database
+import ./lineage { Kind }
 import ./main as server
 
 const admin_token: Str = "the admin's token for tests"
@@ -51,4 +52,21 @@ pub fn set_status(client: TestClient, report: Int, status: Str) -> Reply {
 
 pub fn hand_over(client: TestClient, report: Int, owner_id: Int) -> Reply {
   client.put("/reports/{report}/owner", json.object().put("owner_id", owner_id).finish())
+}
+
+pub fn add_column(engineer: TestClient, name: Str) -> Int {
+  post_column(engineer, "sales", name).int_at("id")
+}
+
+fn post_link(client: TestClient, from: Int, kind: Kind, target: Str, to: Int) -> Reply {
+  body = json.object().put("from_column", from).put("kind", kind).put(target, to)
+  client.post("/links", body.finish())
+}
+
+pub fn link_columns(client: TestClient, from: Int, kind: Kind, to: Int) -> Reply {
+  post_link(client, from, kind, "to_column", to)
+}
+
+pub fn link_report(client: TestClient, from: Int, kind: Kind, report: Int) -> Reply {
+  post_link(client, from, kind, "to_report", report)
 }

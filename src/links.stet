@@ -1,0 +1,123 @@
+// Links, each of which says how a column is used by another column or by a report.
+import error
+import json { Json }
+import sql { Row }
+import server/db { Page, Tx }
+import server/http { Created }
+import server/owned
+import server/row
+import server/row_ids { Id }
+import server/verbs { Verbs }
+import ./access { Links, Member }
+import ./columns { Column }
+import ./lineage { Kind, Node }
+import ./reports { Report }
+
+const max_links_per_report = 2_000
+
+pub fn add_routes(edit router: http.Router<Text>) {
+  router.change("POST /links", add_link)
+  router.read("GET /links", list_links)
+  router.query("GET /links/:id", show_link)
+  router.change("DELETE /links/:id", remove_link)
+}
+
+data LinkRow {
+  id: Id<Links>,
+  from_column: Int,
+  to_column: Int?,
+  to_report: Int?,
+  kind: Kind,
+  note: Text,
+  registered_by: Int,
+  removed_by: Int?,
+  removed_at: Moment?,
+}
+
+LinkRow is Json
+LinkRow is Row
+
+// Fails with 404 if there's no such link, or it was removed.
+fn find(edit tx: Tx, id: Int) -> LinkRow { error.found(tx.find<LinkRow>(access.links(), id)) }
+
+type Note = Text where it.char_count() <= 1_000
+
+data NewLink is Json {
+  from_column: Int,
+  to_column: Int? = none,
+  to_report: Int? = none,
+  kind: Kind,
+  note: Note = "",
+}
+
+fn NewLink.target(self) -> Node {
+  match (@to_column, @to_report) {
+    (some(id), none) => :column(id)
+    (none, some(id)) => :report(id)
+    else => fail error.bad_request("give either to_column or to_report")
+  }
+}
+
+fn column_in_field(edit tx: Tx, field: Str, id: Int) -> Column {
+  error.check_field(field, tx.find<Column>(access.columns(), id), "isn't a column")
+}
+
+fn check_room_for_link(edit tx: Tx, report_id: Int) {
+  linked = tx.one<Int>("select count(*) from {access.links()} where to_report = {report_id}")
+  if row.required(linked) >= max_links_per_report {
+    fail error.conflict("no report may have over {max_links_per_report} links", code: "quota")
+  }
+}
+
+fn add_link(caller: Member, edit tx: Tx, new: NewLink) -> Created<LinkRow> {
+  target = new.target()
+  report_owner: Int? = match target {
+    :column(_) => none
+    :report(id) => {
+      report = tx.find<Report>(access.reports(), id)
+      error.check_field("to_report", report, "isn't a report").owner_id
+    }
+  }
+
+  links = access.links_to_add(caller, report_owner)
+  _ = column_in_field(edit tx, "from_column", new.from_column)
+  match target {
+    :column(id) => _ = column_in_field(edit tx, "to_column", id)
+    :report(id) => check_room_for_link(edit tx, id)
+  }
+
+  added = tx.execute_one<LinkRow>("""
+    insert into {links} (from_column, to_column, to_report, kind, note, registered_by)
+    values ({new.from_column}, {new.to_column}, {new.to_report}, {new.kind}, {new.note}, {caller.id})
+    on conflict do nothing returning *
+    """)
+    else fail error.conflict("that link is already registered", code: "link_exists")
+
+  Created(added)
+}
+
+data Filter is http.Query {
+  from_column: Int? = none,
+  to_column: Int? = none,
+  to_report: Int? = none,
+  kind: Kind? = none,
+  removed: Bool = false,
+}
+
+fn list_links(_: Member, filter: Filter, paging: owned.Wanted<100>) -> Page<LinkRow> {
+  var rows = if filter.removed { access.removed_links() } else { access.links() }
+  if filter.from_column is some(id) { rows = rows.where("from_column = {id}") }
+  if filter.to_column is some(id) { rows = rows.where("to_column = {id}") }
+  if filter.to_report is some(id) { rows = rows.where("to_report = {id}") }
+  if filter.kind is some(kind) { rows = rows.where("kind = {kind}") }
+  db.page<LinkRow>(rows, "id", paging.page())
+}
+
+fn show_link(_: Member, edit tx: Tx, id: Int) -> LinkRow { find(edit tx, id) }
+
+fn remove_link(caller: Member, edit tx: Tx, id: Int) {
+  link = find(edit tx, id)
+  report_owner = link.to_report.map(report_id => reports.find(edit tx, report_id).owner_id)
+  links = access.links_to_remove(caller, report_owner)
+  tx.must_change("update {links} set removed_by = {caller.id}, removed_at = now() where id = {id}")
+}

@@ -1,0 +1,82 @@
+import keys
+import sql { Sql }
+import server/scenarios
+import ./scenes {
+  add_column, add_report, admin, hire, id_of, link_columns, link_report, with_rows, with_server,
+}
+
+with scenarios, keys.Keys, keys.KeyChecks = scenes.server_keys()
+
+test "an engineer links two columns once in each way" {
+  with_server(() => {
+    eve = hire("eve", :engineer)
+    (price, total) = (add_column(eve, "price"), add_column(eve, "total"))
+    for kind in Kind.all { expect link_columns(eve, price, kind, total).status() == 201 }
+
+    expect link_columns(eve, price, :copied, total).text_at("code") == "link_exists"
+    expect eve.get("/links?from_column={price}").int_at("items.size") == 5
+    expect eve.get("/links?to_column={total}&kind=joins").text_at("items.0.kind") == "joins"
+    expect eve.get("/links?to_column={price}").int_at("items.size") == 0
+  })
+}
+
+test "a link joins a real column to one real target" {
+  with_server(() => {
+    eve = hire("eve", :engineer)
+    (price, report) = (add_column(eve, "price"), add_report(eve, "Revenue"))
+    expect link_columns(eve, 99, :copied, price).text_at("field") == "from_column"
+    expect link_columns(eve, price, :copied, 99).text_at("field") == "to_column"
+    expect link_report(eve, price, :copied, 99).text_at("field") == "to_report"
+
+    start = "\{\"from_column\":{price},\"kind\":\"copied\""
+    expect eve.post("/links", start + "}").status() == 400
+    expect eve.post("/links", "{start},\"to_column\":{price},\"to_report\":{report}}").status()
+      == 400
+  })
+}
+
+test "only engineers add and remove links between columns, and a removed link is remembered" {
+  with_server(() => {
+    eve = hire("eve", :engineer)
+    (price, total) = (add_column(eve, "price"), add_column(eve, "total"))
+    link = link_columns(eve, price, :copied, total).int_at("id")
+    for other in [hire("ann", :analyst), hire("sam", :steward), admin()] {
+      expect link_columns(other, price, :joins, total).status() == 403
+      expect other.delete("/links/{link}").status() == 403
+    }
+
+    expect eve.delete("/links/{link}").status() == 204
+    expect eve.get("/links/{link}").status() == 404 and eve.get("/links").int_at("items.size") == 0
+    expect eve.get("/links?removed=true").int_at("items.0.removed_by") == id_of(eve)
+    expect link_columns(eve, price, :copied, total).status() == 201
+  })
+}
+
+test "its owner or an engineer links a report, and only its owner unlinks it" {
+  with_server(() => {
+    (eve, ann, bo) = (hire("eve", :engineer), hire("ann", :analyst), hire("bo", :analyst))
+    (price, report) = (add_column(eve, "price"), add_report(ann, "Revenue"))
+    expect link_report(bo, price, :copied, report).status() == 403
+    expect link_report(ann, price, :copied, report).status() == 201
+
+    link = link_report(eve, price, :filters, report).int_at("id")
+    for other in [eve, bo, admin()] { expect other.delete("/links/{link}").status() == 403 }
+
+    expect ann.delete("/links/{link}").status() == 204
+    expect ann.get("/links?to_report={report}").int_at("items.size") == 1
+  })
+}
+
+const wide_report: Sql = """
+  insert into report (name, owner_id, status) values ('Wide', 1, 'live');
+  insert into warehouse_column (table_name, name) select 'wide', n from generate_series(1, 1999) n;
+  insert into link (from_column, to_report, kind, note, registered_by)
+    select id, 1, 'copied', '', 1 from warehouse_column
+  """
+
+test "no report gets more links than its quota" {
+  with_rows([wide_report], () => {
+    expect link_report(admin(), 1, :filters, 1).status() == 201
+    expect link_report(admin(), 1, :joins, 1).text_at("code") == "quota"
+  })
+}
