@@ -64,6 +64,16 @@ pub Engineer is verbs.Caller<Text> {
   }
 }
 
+pub check Steward { pub readonly id: Int }
+
+pub Steward is verbs.Caller<Text> {
+  checks = ["steward"]
+  fn admit(take by: SignedIn<Text>, _given: (), edit _tx: NoDatabase) -> Steward {
+    if by.role != Int(Role.steward) { fail error.forbidden("only a steward may do that") }
+    Steward { id: account_id(by) }
+  }
+}
+
 // ## Accounts
 
 pub type Accounts {}
@@ -90,6 +100,8 @@ pub Columns is row_ids.Table {
 pub fn columns() -> Rows<Columns> { Columns.rows().read_only() }
 
 pub fn columns_for_engineer(_: Engineer) -> Writable<Columns, Everyone> { Columns.rows() }
+
+pub fn columns_for_steward(_: Steward) -> Writable<Columns, Everyone> { Columns.rows() }
 
 // ## Reports
 
@@ -159,3 +171,5 @@ pub fn links_to_remove(caller: Member, report_owner: Int?) -> Writable<Links, Ev
 
   current_links()
 }
+
+pub fn links_for_steward(_: Steward) -> Writable<Links, Everyone> { current_links() }

@@ -1,4 +1,4 @@
-// The warehouse's columns, which engineers register.
+// The warehouse's columns, which engineers register and stewards label.
 import error
 import json { Json }
 import sql { Row }
@@ -7,16 +7,18 @@ import server/http { Created }
 import server/owned
 import server/row_ids { Id }
 import server/verbs { Verbs }
-import ./access { Columns, Engineer, Member }
-import ./names { Name }
+import ./access { Columns, Engineer, Member, Steward }
+import ./names { Label, Name }
 
 pub fn add_routes(edit router: http.Router<Text>) {
   router.change("POST /columns", add_column)
   router.read("GET /columns", list_columns)
   router.query("GET /columns/:id", show_column)
+  router.change("PUT /columns/:id/labels", set_labels)
 }
 
-pub data Column { id: Id<Columns>, table_name: Text, name: Text }
+// `labels` are the column's own, and not those that reach it by links.
+pub data Column { id: Id<Columns>, table_name: Text, name: Text, labels: List<Text> }
 pub Column is Json { writes_null = true }
 pub Column is Row
 
@@ -44,3 +46,15 @@ fn list_columns(_: Member, filter: Filter, paging: owned.Wanted<100>) -> Page<Co
 }
 
 fn show_column(_: Member, edit tx: Tx, id: Int) -> Column { find(edit tx, id) }
+
+type Labels = List<Label> where it.size <= 20
+data NewLabels is Json { labels: Labels }
+
+fn set_labels(steward: Steward, edit tx: Tx, id: Int, new: NewLabels) -> Column {
+  var labels = new.labels.sorted()
+  labels.dedup()
+  error.found(tx.execute_one<Column>("""
+    update {access.columns_for_steward(steward)} set labels = {labels}::text[] where id = {id}
+    returning *
+    """))
+}

@@ -26,3 +26,19 @@ test "nobody else registers a column" {
     }
   })
 }
+
+test "only a steward labels a column" {
+  with_server(() => {
+    (eve, sam) = (hire("eve", :engineer), hire("sam", :steward))
+    email = scenes.add_column(eve, "email")
+    expect scenes.set_labels(sam, email, ["pii", "gdpr", "pii"]).status() == 200
+    expect scenes.set_labels(sam, email, ["PII"]).status() == 400
+    expect scenes.set_labels(sam, 99, ["pii"]).status() == 404
+    for other in [eve, hire("ann", :analyst), admin()] {
+      expect scenes.set_labels(other, email, []).status() == 403
+    }
+
+    expect eve.get("/columns/{email}").json_at("labels") == `["gdpr","pii"]`
+    expect scenes.set_labels(sam, email, []).int_at("labels.size") == 0
+  })
+}

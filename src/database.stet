@@ -69,5 +69,15 @@ pub Migrations is db.Schema {
         create index link_from_column on link (from_column)
         """,
     ),
+    db.step(
+      "add_labels_and_approvals",
+      """
+        alter table warehouse_column add labels text[] not null default '\{}';
+        alter table link
+          add approved_by bigint references account,
+          add constraint only_masks_are_approved check (approved_by is null or kind = 'masked'),
+          add constraint nobody_approves_their_own check (approved_by <> registered_by)
+        """,
+    ),
   ]
 }

@@ -8,7 +8,7 @@ import server/owned
 import server/row
 import server/row_ids { Id }
 import server/verbs { Verbs }
-import ./access { Links, Member }
+import ./access { Links, Member, Steward }
 import ./columns { Column }
 import ./lineage { Kind, Node }
 import ./reports { Report }
@@ -20,6 +20,8 @@ pub fn add_routes(edit router: http.Router<Text>) {
   router.read("GET /links", list_links)
   router.query("GET /links/:id", show_link)
   router.change("DELETE /links/:id", remove_link)
+  router.change("PUT /links/:id/approval", approve_mask)
+  router.change("DELETE /links/:id/approval", revoke_approval)
 }
 
 data LinkRow {
@@ -30,6 +32,7 @@ data LinkRow {
   kind: Kind,
   note: Text,
   registered_by: Int,
+  approved_by: Int?,
   removed_by: Int?,
   removed_at: Moment?,
 }
@@ -120,4 +123,25 @@ fn remove_link(caller: Member, edit tx: Tx, id: Int) {
   report_owner = link.to_report.map(report_id => reports.find(edit tx, report_id).owner_id)
   links = access.links_to_remove(caller, report_owner)
   tx.must_change("update {links} set removed_by = {caller.id}, removed_at = now() where id = {id}")
+}
+
+fn approve_mask(steward: Steward, edit tx: Tx, id: Int) -> LinkRow {
+  link = find(edit tx, id)
+  if link.kind != :masked {
+    fail error.conflict("only a mask can be approved", code: "not_a_mask")
+  }
+
+  // A steward may own a report, and so register a mask in it.
+  if link.registered_by == steward.id { fail error.forbidden("nobody may approve their own mask") }
+  if link.approved_by is not none { return link }
+
+  links = access.links_for_steward(steward)
+  tx.must_change("update {links} set approved_by = {steward.id} where id = {id}")
+  LinkRow { ..link, approved_by: steward.id }
+}
+
+fn revoke_approval(steward: Steward, edit tx: Tx, id: Int) {
+  tx.must_change(
+    "update {access.links_for_steward(steward)} set approved_by = null where id = {id}"
+  )
 }

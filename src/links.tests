@@ -80,3 +80,31 @@ test "no report gets more links than its quota" {
     expect link_report(admin(), 1, :joins, 1).text_at("code") == "quota"
   })
 }
+
+test "only a steward approves a link, and only if it's a mask" {
+  with_server(() => {
+    (eve, sam) = (hire("eve", :engineer), hire("sam", :steward))
+    (email, hash) = (add_column(eve, "email"), add_column(eve, "hash"))
+    summary = link_columns(eve, email, :summarized, hash).int_at("id")
+    expect scenes.approve(sam, summary).text_at("code") == "not_a_mask"
+
+    mask = link_columns(eve, email, :masked, hash).int_at("id")
+    expect scenes.approve(sam, mask).int_at("approved_by") == id_of(sam)
+    for other in [eve, hire("ann", :analyst), admin()] {
+      expect scenes.approve(other, mask).status() == 403
+      expect other.delete("/links/{mask}/approval").status() == 403
+    }
+
+    expect sam.delete("/links/{mask}/approval").status() == 204
+    expect not sam.get("/links/{mask}").contains("approved_by")
+  })
+}
+
+test "a steward can't approve their own mask" {
+  with_server(() => {
+    (eve, sam) = (hire("eve", :engineer), hire("sam", :steward))
+    mask = link_report(sam, add_column(eve, "email"), :masked, add_report(sam, "Mine")).int_at("id")
+    expect scenes.approve(sam, mask).status() == 403
+    expect scenes.approve(hire("sue", :steward), mask).status() == 200
+  })
+}

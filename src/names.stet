@@ -13,3 +13,13 @@ fn is_name(text: Str) -> Bool {
 
 expect is_name("sales.orders") and is_name("Umsätze je Woche") and is_name("é".repeat(200))
 expect not is_name(each("", " ", "email ", "a\nb", "x".repeat(201)))
+
+// A kind of sensitive data, such as "pii". It has one spelling, so a search for it misses nothing.
+pub type Label = Text where is_label(it), "must be 1 to 50 of a-z, 0-9, - and _"
+
+fn is_label(text: Str) -> Bool {
+  1 <= text.size <= 50 and text.bytes.all(byte => byte is 'a'..='z' | '0'..='9' | '-' | '_')
+}
+
+expect is_label("pii") and is_label("gdpr-9_health")
+expect not is_label(each("", "PII", "a b", "x".repeat(51)))

@@ -70,3 +70,9 @@ pub fn link_columns(client: TestClient, from: Int, kind: Kind, to: Int) -> Reply
 pub fn link_report(client: TestClient, from: Int, kind: Kind, report: Int) -> Reply {
   post_link(client, from, kind, "to_report", report)
 }
+
+pub fn set_labels(client: TestClient, column: Int, labels: [Str]) -> Reply {
+  client.put("/columns/{column}/labels", json.object().put("labels", labels).finish())
+}
+
+pub fn approve(client: TestClient, link: Int) -> Reply { client.put("/links/{link}/approval", "") }
