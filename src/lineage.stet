@@ -8,3 +8,33 @@ pub type Node = column(Int) | report(Int)
 pub type Kind = copied | summarized | masked | filters | joins
 pub Kind is Json
 pub Kind is Row
+
+pub data Link { id: Int, from_column: Int, to: Node, kind: Kind, is_approved: Bool }
+
+// What may pass along a link.
+pub type Cargo =
+  | influence  // any effect at all, if only on which rows there are
+  | values     // the source's values, in any form
+  | labels     // the source's sensitive labels
+
+pub table passes(cargo: Cargo, kind: Kind, is_approved: Bool) -> Bool {
+  :influence | _                                 | _    => true
+  _          | :filters or :joins                | _    => false
+  :labels    | :masked                           | true => false
+  _          | :copied or :summarized or :masked | _    => true
+}
+
+pub fn Link.carries(self, cargo: Cargo) -> Bool {
+  // Every link is a dependency.
+  claim if cargo == :influence { result }
+
+  // Only a filter or a join passes no values on.
+  claim if cargo == :values { result == (@kind != :filters and @kind != :joins) }
+
+  // A label goes wherever values do, and stops only at an approved mask.
+  claim if cargo == :labels {
+    result == (passes(:values, @kind, @is_approved) and not (@kind == :masked and @is_approved))
+  }
+
+  passes(cargo, @kind, @is_approved)
+}

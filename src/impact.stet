@@ -1,0 +1,103 @@
+// What a change to one column would do to the reports that depend on it.
+import json { Json }
+import ./lineage { Cargo, Link }
+import ./paging { Wanted, is_ascending }
+import ./trace { Search, Trace }
+
+pub type Effect = breaks | changes_silently
+pub Effect is Json
+
+// `is_unmasked` says whether the column's labels, if it has any, get to the report.
+pub data Finding { report_id: Int, effect: Effect, is_unmasked: Bool, path: List<Link> }
+
+// The counts are of all pages.
+pub data Impact {
+  findings: List<Finding>,
+  next: Int?,
+  affected_count: Size,
+  broken_count: Size,
+  unmasked_count: Size,
+}
+
+fn from_column(links: [Link], column_id: Int, cargo: Cargo) -> Search {
+  Search { links, starts: [:column(column_id)], direction: :downstream, cargo }
+}
+
+// Whether `path` takes the cargo from the column to the report.
+spec fn leads(links: [Link], column_id: Int, cargo: Cargo, path: [Link], report_id: Int) -> Bool {
+  from_column(links, column_id, cargo).is_path(path, :report(report_id))
+}
+
+// A finding's own path bears out what it says, and no other path shows anything worse.
+spec fn Finding.is_right(self, links: [Link], column_id: Int) -> Bool {
+  leads(links, column_id, :influence, @path, @report_id)
+    and (if @effect == :breaks {
+      leads(links, column_id, :values, @path, @report_id)
+    } else {
+      every other: List<Link> { not leads(links, column_id, :values, other, @report_id) }
+    })
+    and (if @is_unmasked {
+      leads(links, column_id, :labels, @path, @report_id)
+    } else {
+      every other: List<Link> { not leads(links, column_id, :labels, other, @report_id) }
+    })
+}
+
+data Traces { influence: Trace, values: Trace, labels: Trace }
+
+// The trace whose path shows the worst that the report gets from the column.
+fn Traces.worst_for(self, report_id: Int) -> read Trace {
+  if @labels.reaches(:report(report_id)) { return @labels }
+  if @values.reaches(:report(report_id)) { return @values }
+  @influence
+}
+
+fn Traces.finding(self, links: [Link], column_id: Int, report_id: Int) -> Finding {
+  proved require identical(@influence.search, from_column(links, column_id, :influence))
+  proved require identical(@values.search, from_column(links, column_id, :values))
+  proved require identical(@labels.search, from_column(links, column_id, :labels))
+  require @influence.reaches(:report(report_id))
+  claim result.report_id == report_id and result.is_right(links, column_id)
+
+  worst = @worst_for(report_id)
+  Finding {
+    report_id,
+    effect: if worst.search.cargo == :influence { :changes_silently } else { :breaks },
+    is_unmasked: worst.search.cargo == :labels,
+    path: worst.path_to(:report(report_id)),
+  }
+}
+
+pub fn assess(links: [Link], column_id: Int, wanted: Wanted) -> Impact {
+  // No report that depends on the column is left off its page.
+  claim every report_id: Int {
+    every path: List<Link> {
+      if leads(links, column_id, :influence, path, report_id)
+          and wanted.covers(result.next, report_id) {
+        result.findings.any(finding => finding.report_id == report_id)
+      }
+    }
+  }
+
+  // None is listed twice, on one page or on two.
+  claim is_ascending(result.findings.map(finding => finding.report_id))
+  claim every finding in result.findings { wanted.covers(result.next, finding.report_id) }
+  claim if result.next is some(last) { last > wanted.after }
+  claim every finding in result.findings { finding.is_right(links, column_id) }
+
+  traces = Traces {
+    influence: from_column(links, column_id, :influence).run(),
+    values: from_column(links, column_id, :values).run(),
+    labels: from_column(links, column_id, :labels).run(),
+  }
+
+  affected = traces.influence.reports()
+  window = wanted.window(affected, id => traces.worst_for(id).path_size(:report(id)))
+  Impact {
+    findings: window.ids.map(id => traces.finding(links, column_id, id)),
+    next: window.next,
+    affected_count: affected.size,
+    broken_count: traces.values.reports().size,
+    unmasked_count: traces.labels.reports().size,
+  }
+}

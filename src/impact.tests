@@ -1,0 +1,39 @@
+import ./lineage { Kind, Node }
+
+fn link(from: Int, kind: Kind, to: Node, is_approved: Bool = false) -> Link {
+  Link { id: 0, from_column: from, to, kind, is_approved }
+}
+
+fn only_finding(links: [Link]) -> Finding {
+  [finding] = assess(links, 1, Wanted {}).findings else panic("there should be one report")
+  finding
+}
+
+test "one filter or join anywhere on the path makes the change silent" {
+  (first, second) = (each(Kind.all), each(Kind.all))
+  finding = only_finding([link(1, first, :column(2)), link(2, second, :report(1))])
+  is_silent = first is :filters | :joins or second is :filters | :joins
+  expect finding.effect == if is_silent { Effect.changes_silently } else { :breaks }
+  expect finding.is_unmasked == not is_silent and finding.path.size == 2
+}
+
+test "a report with several paths is listed once, with the worst and not the shortest" {
+  filter = link(1, :filters, :report(1))
+  masked = [link(1, :masked, :column(2), is_approved: true), link(2, :copied, :report(1))]
+  copied = [
+    link(1, :copied, :column(3)),
+    link(3, :copied, :column(4)),
+    link(4, :copied, :report(1)),
+  ]
+
+  broken = only_finding([filter][..] + masked)
+  expect broken.effect == :breaks and not broken.is_unmasked and broken.path == masked
+
+  exposed = only_finding([filter][..] + masked + copied)
+  expect exposed.effect == :breaks and exposed.is_unmasked and exposed.path == copied
+}
+
+test "a column that no report uses has no impact" {
+  impact = assess([link(1, :copied, :column(2)), link(3, :copied, :report(1))], 1, Wanted {})
+  expect impact.findings.is_empty() and impact.affected_count == 0 and impact.next is none
+}

@@ -1,0 +1,62 @@
+// Pages of answers that each have a path. These go by id, like the database's own pages.
+import server/http
+
+// A page ends early once its paths have this many links, since one path can be very long.
+const max_links_per_page = 10_000
+
+pub type Limit = Int where 1 <= it <= 100
+pub data Wanted { after: Int = 0, limit: Limit = 100 }
+pub Wanted is http.Query
+
+// `next` is the `after` of the following page, or none if this is the last.
+pub data Window { ids: List<Int>, next: Int? }
+
+pub spec fn is_ascending(ids: [Int]) -> Bool {
+  every j in 0..ids.size {
+    every i in 0..j { ids[i] < ids[j] }
+  }
+}
+
+// Whether `id` belongs on the page that ends at `next`. Each id belongs on just one page.
+pub spec fn Wanted.covers(self, next: Int?, id: Int) -> Bool {
+  @after < id and (next is none or next is some(last) and id <= last)
+}
+
+// Picks the wanted page out of all the ids.
+pub fn Wanted.window(self, ids: [Int], path_size: pure fn(Int) -> Size) -> Window {
+  proved require is_ascending(ids)
+  claim is_ascending(result.ids) and result.ids.size <= @limit
+  claim every id in result.ids { ids.has(id) and @covers(result.next, id) }
+  claim every id in ids {
+    if @covers(result.next, id) { result.ids.has(id) }
+  }
+
+  claim if result.next is some(last) { last > @after }
+
+  var chosen = List<Int>(), links = 0
+  for at, id in ids {
+    invariant is_ascending(chosen) and chosen.size <= @limit
+    invariant every taken in chosen { ids[..at].has(taken) and taken > @after }
+    invariant every seen in ids[..at] {
+      if seen > @after { chosen.has(seen) }
+    }
+
+    if id <= @after { continue }
+    if chosen.last() is some(last) and (chosen.size == @limit or links >= max_links_per_page) {
+      return Window { ids: chosen, next: last }
+    }
+
+    chosen.push(id)
+    links += path_size(id)
+  }
+
+  Window { ids: chosen, next: none }
+}
+
+test "a page ends at its limit, or after a long path" {
+  ids = [2, 3, 5, 8]
+  expect Wanted { limit: 2 }.window(ids, _ => 1) == Window { ids: [2, 3], next: 3 }
+  expect Wanted { after: 3, limit: 2 }.window(ids, _ => 1) == Window { ids: [5, 8], next: none }
+  expect Wanted { after: 2 }.window(ids, _ => 50_000) == Window { ids: [3], next: 3 }
+  expect Wanted { after: 8 }.window(ids, _ => 1) == Window { ids: [], next: none }
+}
