@@ -13,6 +13,7 @@ import ./accounts
 import ./columns
 import ./database
 import ./links
+import ./questions
 import ./reports
 
 fn add_routes(edit router: http.Router<Text>) {
@@ -20,6 +21,7 @@ fn add_routes(edit router: http.Router<Text>) {
   columns.add_routes(edit router)
   reports.add_routes(edit router)
   links.add_routes(edit router)
+  questions.add_routes(edit router)
   router.health("/healthz", () => true)
 }
 

@@ -1,0 +1,55 @@
+// Loads the part of the graph that a question is about. These follow links of every kind, and leave
+// it to trace.stet to decide what passes along them.
+//
+// `offset 0` keeps Postgres from turning a lookup into a join, which could scan every link again
+// at each level of a deep graph.
+import sql { Row }
+import server/db { Tx }
+import ./access
+import ./lineage { Kind, Link, Node }
+
+data StoredLink is Row {
+  id: Int,
+  from_column: Int,
+  to_column: Int?,
+  to_report: Int?,
+  kind: Kind,
+  approved_by: Int?,
+}
+
+fn StoredLink.link(self) -> Link {
+  to: Node = if @to_column is some(id) {
+    :column(id)
+  } else {
+    :report(@to_report else panic("has_one_target gives each link a target"))
+  }
+
+  Link {
+    id: @id,
+    from_column: @from_column,
+    to,
+    kind: @kind,
+    is_approved: @approved_by is not none,
+  }
+}
+
+// The links that lead on from these columns, at any depth, apart from those into archived reports.
+pub fn downstream(edit tx: Tx, column_ids: [Int]) -> List<Link> {
+  links = access.links()
+  tx.all<StoredLink>("""
+    with recursive reached (id) as (
+      select unnest({column_ids}::bigint[])
+      union
+      select onward.to_column from reached, lateral (
+        select to_column from {links} where from_column = reached.id and to_column is not null offset 0
+      ) onward)
+    select onward.* from reached, lateral (
+      select id, from_column, to_column, to_report, kind, approved_by
+      from {links} where from_column = reached.id offset 0
+    ) onward
+    where onward.to_report is null
+      or (select status from {access.reports()} where report.id = onward.to_report) = 'live'
+    order by onward.id
+    """)
+    .map(stored => stored.link())
+}
