@@ -19,11 +19,22 @@ pub fn add_routes(edit router: http.Router<Text>) {
 
 // `labels` are the column's own, and not those that reach it by links.
 pub data Column { id: Id<Columns>, table_name: Text, name: Text, labels: List<Text> }
-pub Column is Json { writes_null = true }
+pub Column is Json
 pub Column is Row
 
 // Fails with 404 if there's no such column.
 pub fn find(edit tx: Tx, id: Int) -> Column { error.found(tx.find<Column>(access.columns(), id)) }
+
+// The columns that have this label of their own, or any label if it's none.
+pub fn labeled(label: Str?) -> sql.Rows<Columns> {
+  rows = access.columns().where("cardinality(labels) > 0")
+  if label is some(name) { rows.where("{name} = any(labels)") } else { rows }
+}
+
+pub fn by_id(edit tx: Tx, ids: [Int]) -> Map<Int, Column> {
+  found = tx.all<Column>("select * from {access.columns()} where id = any({ids})")
+  Map.of(found, column => (column.id.value, column))
+}
 
 data NewColumn is Json { table_name: Name, name: Name }
 

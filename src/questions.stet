@@ -6,32 +6,118 @@ import server/verbs { Verbs }
 import ./access { Member }
 import ./columns { Column }
 import ./impact { Effect }
+import ./lineage { Node }
+import ./names { Label }
 import ./paging { Wanted }
 import ./path_views { Directory, ReportView, Step }
+import ./reports
+import ./sensitivity { Sources }
 import ./walks
 
 pub fn add_routes(edit router: http.Router<Text>) {
   router.query("GET /columns/:id/impact", show_impact)
+  router.query("GET /columns/:id/sensitivity", show_column_sensitivity)
+  router.query("GET /reports/:id/sensitivity", show_report_sensitivity)
+  router.query("GET /exposures", list_exposures)
 }
 
-data AffectedReport is Json { report: ReportView, effect: Effect, path: List<Step> }
-data Totals is Json { breaks: Int, changes_silently: Int }
+// ## A column's impact
+
+// `exposes` has the column's labels, its own or inherited, if the report shows its values unmasked.
+data AffectedReport is Json {
+  report: ReportView,
+  effect: Effect,
+  exposes: List<Text>,
+  path: List<Step>,
+}
+
+data Totals is Json { breaks: Int, changes_silently: Int, exposes: Int }
 data ImpactView is Json { column: Column, totals: Totals, items: List<AffectedReport>, next: Int? }
 
 fn show_impact(_: Member, edit tx: Tx, id: Int, wanted: Wanted) -> ImpactView {
   column = columns.find(edit tx, id)
   found = impact.assess(walks.downstream(edit tx, [id]), id, wanted)
+  labels = labels_of(edit tx, sources_of(edit tx, :column(id), Wanted { limit: 1 }))
   directory = Directory.load(edit tx, found.findings.flat_map(finding => finding.path))
   ImpactView {
     column,
     totals: Totals {
       breaks: found.broken_count,
       changes_silently: found.affected_count - found.broken_count,
+      exposes: if labels.is_empty() { 0 } else { found.unmasked_count },
     },
     items: found.findings.map(finding => AffectedReport {
       report: directory.report(finding.report_id),
       effect: finding.effect,
+      exposes: if finding.is_unmasked { labels } else { [] },
       path: directory.steps(finding.path),
+    }),
+    next: found.next,
+  }
+}
+
+// ## The labels that get to one column or report
+
+fn sources_of(edit tx: Tx, target: Node, wanted: Wanted) -> Sources {
+  links = walks.upstream(edit tx, target)
+  behind = walks.columns_behind(target, links)
+  labeled = tx.all<Int>("select id from {columns.labeled(none)} where id = any({behind})")
+  sensitivity.sources(links, Set.of(labeled), target, wanted)
+}
+
+fn labels_of(edit tx: Tx, sources: Sources) -> List<Text> {
+  tx.all<Text>("""
+    select distinct unnest(labels) from {access.columns()} where id = any({sources.column_ids})
+    """)
+    .sorted()
+}
+
+data SourceView is Json { source: Column, path: List<Step> }
+
+// `labels` are those of all pages.
+data SensitivityView is Json { labels: List<Text>, items: List<SourceView>, next: Int? }
+
+fn sensitivity_of(edit tx: Tx, target: Node, wanted: Wanted) -> SensitivityView {
+  found = sources_of(edit tx, target, wanted)
+  sources = columns.by_id(edit tx, found.items.map(item => item.column_id))
+  directory = Directory.load(edit tx, found.items.flat_map(item => item.path))
+  SensitivityView {
+    labels: labels_of(edit tx, found),
+    items: found.items.map(item => SourceView {
+      source: sources[item.column_id],
+      path: directory.steps(item.path),
+    }),
+    next: found.next,
+  }
+}
+
+fn show_column_sensitivity(_: Member, edit tx: Tx, id: Int, wanted: Wanted) -> SensitivityView {
+  _ = columns.find(edit tx, id)
+  sensitivity_of(edit tx, :column(id), wanted)
+}
+
+// This answers for an archived report too, so its owner can look before they bring it back.
+fn show_report_sensitivity(_: Member, edit tx: Tx, id: Int, wanted: Wanted) -> SensitivityView {
+  _ = reports.find(edit tx, id)
+  sensitivity_of(edit tx, :report(id), wanted)
+}
+
+// ## Every live report that shows sensitive values
+
+data Filter is http.Query { label: Label? = none }
+data Exposure is Json { report: ReportView, source: Column, path: List<Step> }
+data Exposures is Json { items: List<Exposure>, next: Int? }
+
+fn list_exposures(_: Member, edit tx: Tx, filter: Filter, wanted: Wanted) -> Exposures {
+  labeled = tx.all<Int>("select id from {columns.labeled(filter.label)} order by id")
+  found = sensitivity.exposed_reports(walks.downstream(edit tx, labeled), Set.of(labeled), wanted)
+  sources = columns.by_id(edit tx, found.items.map(item => item.source_id))
+  directory = Directory.load(edit tx, found.items.flat_map(item => item.path))
+  Exposures {
+    items: found.items.map(item => Exposure {
+      report: directory.report(item.report_id),
+      source: sources[item.source_id],
+      path: directory.steps(item.path),
     }),
     next: found.next,
   }

@@ -69,3 +69,66 @@ test "an impact comes in pages, with the totals of all of them" {
     expect eve.get("/columns/{price}/impact?limit=0").status() == 400
   })
 }
+
+test "a label passes copies, summaries and masks, until a mask is approved" {
+  with_server(() => {
+    (eve, sam) = (hire("eve", :engineer), hire("sam", :steward))
+    (email, contact) = (add_column(eve, "email"), add_column(eve, "contact"))
+    (hash, top_hash) = (add_column(eve, "hash"), add_column(eve, "top_hash"))
+    _ = link_columns(eve, email, :copied, contact)
+    mask = link_columns(eve, contact, :masked, hash).int_at("id")
+    _ = link_columns(eve, hash, :summarized, top_hash)
+    report = report_on(eve, "Top users", top_hash, :copied)
+    _ = report_on(eve, "Has an email", email, :filters)
+    expect eve.get("/exposures").int_at("items.size") == 0
+    expect eve.get("/columns/{contact}/impact").int_at("totals.exposes") == 0
+
+    _ = scenes.set_labels(sam, email, ["pii"])
+    expect listed(eve.get("/exposures"), "report.name") == ["Top users"]
+    expect eve.get("/exposures").json_at("items.0.path.1.is_approved") == "false"
+    expect eve.get("/reports/{report}/sensitivity").int_at("items.0.path.size") == 4
+    expect eve.get("/columns/{contact}/impact").json_at("items.0.exposes") == `["pii"]`
+    expect eve.get("/columns/{email}/impact").int_at("totals.exposes") == 1
+
+    _ = scenes.approve(sam, mask)
+    expect eve.get("/exposures").int_at("items.size") == 0
+    expect eve.get("/columns/{contact}/sensitivity").json_at("labels") == `["pii"]`
+    expect eve.get("/columns/{hash}/sensitivity").json_at("labels") == "[]"
+    masked = eve.get("/columns/{email}/impact")
+    expect masked.text_at("items.0.effect") == "breaks"
+      and masked.json_at("items.0.exposes") == "[]"
+
+    _ = sam.delete("/links/{mask}/approval")
+    expect eve.get("/exposures").int_at("items.size") == 1
+  })
+}
+
+test "an approved mask doesn't cover a copy that goes round it" {
+  with_server(() => {
+    (eve, sam) = (hire("eve", :engineer), hire("sam", :steward))
+    (email, hash) = (add_column(eve, "email"), add_column(eve, "hash"))
+    _ = scenes.set_labels(sam, email, ["pii"])
+    _ = scenes.approve(sam, link_columns(eve, email, :masked, hash).int_at("id"))
+    _ = link_columns(eve, email, :copied, hash)
+    _ = report_on(eve, "Users", hash, :copied)
+    expect eve.get("/exposures").text_at("items.0.path.0.kind") == "copied"
+  })
+}
+
+test "a report with two sensitive sources is one exposure, and its own page has both" {
+  with_server(() => {
+    (eve, sam) = (hire("eve", :engineer), hire("sam", :steward))
+    (email, salary) = (add_column(eve, "email"), add_column(eve, "salary"))
+    _ = scenes.set_labels(sam, email, ["pii"])
+    _ = scenes.set_labels(sam, salary, ["pay", "pii"])
+    report = report_on(eve, "Payroll", email, :copied)
+    _ = link_report(eve, salary, :summarized, report)
+
+    expect listed(eve.get("/exposures"), "report.name") == ["Payroll"]
+    expect listed(eve.get("/exposures?label=pay"), "source.name") == ["salary"]
+    expect eve.get("/exposures?label=health").int_at("items.size") == 0
+    expect listed(eve.get("/reports/{report}/sensitivity"), "source.name") == ["email", "salary"]
+    expect eve.get("/reports/{report}/sensitivity?limit=1").json_at("labels") == `["pay","pii"]`
+    expect eve.get("/columns/{email}/sensitivity").int_at("items.0.path.size") == 0
+  })
+}

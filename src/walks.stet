@@ -53,3 +53,40 @@ pub fn downstream(edit tx: Tx, column_ids: [Int]) -> List<Link> {
     """)
     .map(stored => stored.link())
 }
+
+// The links that lead up to a column or a report, at any depth.
+pub fn upstream(edit tx: Tx, node: Node) -> List<Link> {
+  links = access.links()
+  (column_id, report_id): (Int?, Int?) = match node {
+    :column(id) => (id, none)
+    :report(id) => (none, id)
+  }
+
+  tx.all<StoredLink>("""
+    with recursive used (id, from_column, to_column, to_report, kind, approved_by) as (
+      select id, from_column, to_column, to_report, kind, approved_by
+      from {links} where to_report = {report_id}
+    ), reached (id) as (
+      (select from_column from used union select {column_id}::bigint)
+      union
+      select back.from_column from reached, lateral (
+        select from_column from {links} where to_column = reached.id offset 0
+      ) back)
+    select * from used
+    union all
+    select back.* from reached, lateral (
+      select id, from_column, to_column, to_report, kind, approved_by
+      from {links} where to_column = reached.id offset 0
+    ) back
+    order by id
+    """)
+    .map(stored => stored.link())
+}
+
+// The columns that `node` depends on by these upstream links, and itself if it's a column.
+pub fn columns_behind(node: Node, links: [Link]) -> List<Int> {
+  var ids = Set.of(links.map(link => link.from_column))
+  if node is :column(id) { ids.add(id) }
+
+  ids.keys()
+}
