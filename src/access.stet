@@ -173,3 +173,45 @@ pub fn links_to_remove(caller: Member, report_owner: Int?) -> Writable<Links, Ev
 }
 
 pub fn links_for_steward(_: Steward) -> Writable<Links, Everyone> { current_links() }
+
+// ## Removals
+
+pub type Removals {}
+
+Removals is tables.Shared {
+  name = "removal"
+  fixed = ["column_id"]
+}
+
+pub Removals is row_ids.Table {
+  Key = Int
+  fn column() -> row_ids.Column { Removals.whole().ids_in("id") }
+}
+
+pub fn removals() -> Rows<Removals> { Removals.rows().read_only() }
+
+pub fn removals_for_engineer(_: Engineer) -> Writable<Removals, Everyone> { Removals.rows() }
+
+pub type SignOffs {}
+
+SignOffs is tables.Shared {
+  name = "sign_off"
+  fixed = ["removal_id", "report_id"]
+}
+
+pub fn sign_offs() -> Rows<SignOffs> { SignOffs.rows().read_only() }
+
+pub fn own_sign_offs(caller: Member) -> Writable<SignOffs, Everyone> {
+  SignOffs.rows().where("owner_id = {caller.id}")
+}
+
+// Anyone's change can call for a sign-off, but can't give one.
+pub fn ask_for_sign_offs(removal_ids: [Int], report_ids: [Int]) -> sql.Statement {
+  """
+    insert into {SignOffs.rows()} (removal_id, report_id, owner_id)
+    select asking.id, report.id, report.owner_id
+    from unnest({removal_ids}::bigint[]) asking (id), {reports()}
+    where report.id = any({report_ids})
+    on conflict do nothing
+    """
+}

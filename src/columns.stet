@@ -25,6 +25,11 @@ pub Column is Row
 // Fails with 404 if there's no such column.
 pub fn find(edit tx: Tx, id: Int) -> Column { error.found(tx.find<Column>(access.columns(), id)) }
 
+// For an id in a request's body. Fails with a 400 that names the field if there's no such column.
+pub fn in_field(edit tx: Tx, field: Str, id: Int) -> Column {
+  error.check_field(field, tx.find<Column>(access.columns(), id), "isn't a column")
+}
+
 // The columns that have this label of their own, or any label if it's none.
 pub fn labeled(label: Str?) -> sql.Rows<Columns> {
   rows = access.columns().where("cardinality(labels) > 0")

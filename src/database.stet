@@ -79,5 +79,29 @@ pub Migrations is db.Schema {
           add constraint nobody_approves_their_own check (approved_by <> registered_by)
         """,
     ),
+    // sign_off has a row for each affected report, which its owner signs.
+    db.step(
+      "create_removal",
+      """
+        create table removal (
+          id bigserial primary key,
+          column_id bigint not null references warehouse_column,
+          reason text not null,
+          status text not null check (status in ('open', 'withdrawn', 'completed')),
+          proposed_by bigint not null references account,
+          proposed_at timestamptz not null default now(),
+          closed_by bigint references account,
+          closed_at timestamptz);
+        create unique index one_open_removal on removal (column_id) where status = 'open';
+        create table sign_off (
+          removal_id bigint not null references removal,
+          report_id bigint not null references report,
+          owner_id bigint not null references account,
+          signed_at timestamptz,
+          primary key (removal_id, report_id));
+        create index sign_off_by_report on sign_off (report_id);
+        create index sign_off_by_owner on sign_off (owner_id, removal_id)
+        """,
+    ),
   ]
 }

@@ -43,6 +43,17 @@ spec fn Finding.is_right(self, links: [Link], column_id: Int) -> Bool {
     })
 }
 
+// The ids of the reports that depend on the column in any way.
+pub fn dependents(links: [Link], column_id: Int) -> List<Int> {
+  claim every report_id: Int {
+    every path: List<Link> {
+      if leads(links, column_id, :influence, path, report_id) { result.has(report_id) }
+    }
+  }
+
+  from_column(links, column_id, :influence).run().reports()
+}
+
 data Traces { influence: Trace, values: Trace, labels: Trace }
 
 // The trace whose path shows the worst that the report gets from the column.

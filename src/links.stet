@@ -9,8 +9,9 @@ import server/row
 import server/row_ids { Id }
 import server/verbs { Verbs }
 import ./access { Links, Member, Steward }
-import ./columns { Column }
+import ./columns
 import ./lineage { Kind, Node }
+import ./names { Note }
 import ./reports { Report }
 
 const max_links_per_report = 2_000
@@ -43,8 +44,6 @@ LinkRow is Row
 // Fails with 404 if there's no such link, or it was removed.
 fn find(edit tx: Tx, id: Int) -> LinkRow { error.found(tx.find<LinkRow>(access.links(), id)) }
 
-type Note = Text where it.char_count() <= 1_000
-
 data NewLink is Json {
   from_column: Int,
   to_column: Int? = none,
@@ -59,10 +58,6 @@ fn NewLink.target(self) -> Node {
     (none, some(id)) => :report(id)
     else => fail error.bad_request("give either to_column or to_report")
   }
-}
-
-fn column_in_field(edit tx: Tx, field: Str, id: Int) -> Column {
-  error.check_field(field, tx.find<Column>(access.columns(), id), "isn't a column")
 }
 
 fn check_room_for_link(edit tx: Tx, report_id: Int) {
@@ -83,9 +78,9 @@ fn add_link(caller: Member, edit tx: Tx, new: NewLink) -> Created<LinkRow> {
   }
 
   links = access.links_to_add(caller, report_owner)
-  _ = column_in_field(edit tx, "from_column", new.from_column)
+  _ = columns.in_field(edit tx, "from_column", new.from_column)
   match target {
-    :column(id) => _ = column_in_field(edit tx, "to_column", id)
+    :column(id) => _ = columns.in_field(edit tx, "to_column", id)
     :report(id) => check_room_for_link(edit tx, id)
   }
 

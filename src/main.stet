@@ -14,6 +14,7 @@ import ./columns
 import ./database
 import ./links
 import ./questions
+import ./removals
 import ./reports
 
 fn add_routes(edit router: http.Router<Text>) {
@@ -22,6 +23,7 @@ fn add_routes(edit router: http.Router<Text>) {
   reports.add_routes(edit router)
   links.add_routes(edit router)
   questions.add_routes(edit router)
+  removals.add_routes(edit router)
   router.health("/healthz", () => true)
 }
 

@@ -14,6 +14,9 @@ fn is_name(text: Str) -> Bool {
 expect is_name("sales.orders") and is_name("Umsätze je Woche") and is_name("é".repeat(200))
 expect not is_name(each("", " ", "email ", "a\nb", "x".repeat(201)))
 
+// Free text, such as a reason.
+pub type Note = Text where it.char_count() <= 1_000
+
 // A kind of sensitive data, such as "pii". It has one spelling, so a search for it misses nothing.
 pub type Label = Text where is_label(it), "must be 1 to 50 of a-z, 0-9, - and _"
 

@@ -1,21 +1,8 @@
 import keys
-import server/scenarios { Reply, TestClient }
-import ./scenes { add_column, add_report, hire, link_columns, link_report, with_server }
-import ./lineage
+import server/scenarios
+import ./scenes { add_column, hire, link_columns, link_report, listed, report_on, with_server }
 
 with scenarios, keys.Keys, keys.KeyChecks = scenes.server_keys()
-
-// Adds a report that uses one column.
-fn report_on(owner: TestClient, name: Str, column: Int, kind: lineage.Kind) -> Int {
-  report = add_report(owner, name)
-  expect link_report(owner, column, kind, report).status() == 201
-  report
-}
-
-// One field of each of a page's items.
-fn listed(page: Reply, field: Str) -> List<Text> {
-  List.filled_by(page.int_at("items.size"), at => page.text_at("items.{at}.{field}"))
-}
 
 test "an impact says whose reports would break, and whose would change silently" {
   with_server(() => {

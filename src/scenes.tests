@@ -76,3 +76,23 @@ pub fn set_labels(client: TestClient, column: Int, labels: [Str]) -> Reply {
 }
 
 pub fn approve(client: TestClient, link: Int) -> Reply { client.put("/links/{link}/approval", "") }
+
+// Adds a report that uses one column.
+pub fn report_on(owner: TestClient, name: Str, column: Int, kind: Kind) -> Int {
+  report = add_report(owner, name)
+  expect link_report(owner, column, kind, report).status() == 201
+  report
+}
+
+// One field of each of a page's items.
+pub fn listed(page: Reply, field: Str) -> List<Text> {
+  List.filled_by(page.int_at("items.size"), at => page.text_at("items.{at}.{field}"))
+}
+
+pub fn propose(client: TestClient, column: Int) -> Reply {
+  client.post("/removals", json.object().put("column_id", column).finish())
+}
+
+pub fn sign(client: TestClient, removal: Int) -> Reply {
+  client.put("/removals/{removal}/sign-off", "")
+}

@@ -1,0 +1,152 @@
+// Proposals to remove a column, and the sign-offs that they gather.
+import error
+import format
+import json { Json }
+import sql { Row, Rows }
+import server/db { Page, Tx }
+import server/http { Created }
+import server/owned
+import server/row_ids { Id }
+import server/verbs { Verbs }
+import ./access { Engineer, Member, Removals }
+import ./columns { Column }
+import ./impact
+import ./names { Note }
+import ./walks
+
+pub fn add_routes(edit router: http.Router<Text>) {
+  router.change("POST /removals", add_removal)
+  router.read("GET /removals", list_removals)
+  router.query("GET /removals/:id", show_removal)
+  router.query("GET /removals/:id/reports", list_reports)
+  router.change("PUT /removals/:id/sign-off", sign_off)
+  router.change("DELETE /removals/:id/sign-off", take_back)
+  router.change("POST /removals/:id/withdraw", withdraw)
+}
+
+type Status = open | withdrawn | completed
+Status is Json
+Status is Row
+
+data Removal is Json, Row {
+  id: Id<Removals>,
+  column_id: Int,
+  reason: Text,
+  status: Status,
+  proposed_by: Int,
+  proposed_at: Moment,
+  closed_by: Int?,
+  closed_at: Moment?,
+}
+
+fn find(edit tx: Tx, id: Int) -> Removal { error.found(tx.find<Removal>(access.removals(), id)) }
+
+fn find_open(edit tx: Tx, id: Int) -> Removal {
+  removal = find(edit tx, id)
+  if removal.status != :open {
+    fail error.conflict("that removal is already {removal.status}", code: "removal_closed")
+  }
+
+  removal
+}
+
+// ## Proposing
+
+data Proposal is Json { column_id: Int, reason: Note = "" }
+
+fn add_removal(engineer: Engineer, edit tx: Tx, new: Proposal) -> Created<Removal> {
+  _ = columns.in_field(edit tx, "column_id", new.column_id)
+  added = tx.execute_one<Removal>("""
+    insert into {access.removals_for_engineer(engineer)} (column_id, reason, status, proposed_by)
+    values ({new.column_id}, {new.reason}, 'open', {engineer.id})
+    on conflict do nothing returning *
+    """)
+    else fail error.conflict("that column's removal is already proposed", code: "already_proposed")
+
+  affected = impact.dependents(walks.downstream(edit tx, [new.column_id]), new.column_id)
+  tx.execute(access.ask_for_sign_offs([added.id.value], affected))
+  Created(added)
+}
+
+fn close(engineer: Engineer, edit tx: Tx, id: Int, status: Status) -> Removal {
+  error.found(tx.execute_one<Removal>("""
+    update {access.removals_for_engineer(engineer)}
+    set status = {status}, closed_by = {engineer.id}, closed_at = now()
+    where id = {id} returning *
+    """))
+}
+
+fn withdraw(engineer: Engineer, edit tx: Tx, id: Int) -> Removal {
+  _ = find_open(edit tx, id)
+  close(engineer, edit tx, id, :withdrawn)
+}
+
+// ## Signing off
+
+// One call covers all of the caller's reports that the removal lists so far.
+fn set_signed(caller: Member, edit tx: Tx, id: Int, is_signed: Bool) {
+  _ = find_open(edit tx, id)
+  changed = tx.execute_and_count("""
+    update {access.own_sign_offs(caller)}
+    set signed_at = case when {is_signed} then coalesce(signed_at, now()) end
+    where removal_id = {id}
+    """)
+  if changed == 0 {
+    fail error.forbidden("only an affected report's owner signs off")
+  }
+}
+
+fn sign_off(caller: Member, edit tx: Tx, id: Int) { set_signed(caller, edit tx, id, true) }
+
+fn take_back(caller: Member, edit tx: Tx, id: Int) { set_signed(caller, edit tx, id, false) }
+
+// ## Looking
+
+// `awaiting` is an account's id, and picks the open removals that it has yet to sign.
+data Filter is http.Query { column_id: Int? = none, status: Status? = none, awaiting: Int? = none }
+
+fn list_removals(_: Member, filter: Filter, paging: owned.Wanted<100>) -> Page<Removal> {
+  var rows = access.removals()
+  if filter.column_id is some(id) { rows = rows.where("column_id = {id}") }
+  if filter.status is some(status) { rows = rows.where("status = {status}") }
+  if filter.awaiting is some(owner_id) {
+    unsigned = access.sign_offs().where("owner_id = {owner_id} and signed_at is null")
+    rows = rows.where("status = 'open' and id in (select removal_id from {unsigned})")
+  }
+
+  db.page<Removal>(rows, "id", paging.page())
+}
+
+data Owner is Json, Row { id: Int, name: Text, reports: Int, has_signed: Bool }
+data RemovalView is Json { removal: format.Flat<Removal>, column: Column, owners: List<Owner> }
+
+fn show_removal(_: Member, edit tx: Tx, id: Int) -> RemovalView {
+  removal = find(edit tx, id)
+  owners = tx.all<Owner>("""
+    select person.id, person.name, count(*) as reports, count(signed_at) = count(*) as has_signed
+    from {access.sign_offs()} join {access.people()} person on person.id = sign_off.owner_id
+    where removal_id = {id} group by person.id, person.name order by person.id
+    """)
+  RemovalView {
+    column: columns.find(edit tx, removal.column_id),
+    removal: format.Flat(removal),
+    owners,
+  }
+}
+
+data AffectedReport is Json, Row { report_id: Int, name: Text, owner_id: Int, signed_at: Moment? }
+
+fn list_reports(
+  _: Member,
+  edit tx: Tx,
+  id: Int,
+  paging: owned.Wanted<100>,
+) -> Page<AffectedReport> {
+  _ = find(edit tx, id)
+  rows: Rows<AffectedReport> = """
+    select report_id, report.name, sign_off.owner_id, signed_at
+    from {access.sign_offs()} join {access.reports()} on report.id = report_id
+    where removal_id = {id}
+    """
+  tx.page<AffectedReport>(rows, "report_id", paging.page())
+}

@@ -1,0 +1,63 @@
+import keys
+import server/scenarios { TestClient }
+import ./scenes {
+  add_column, admin, hire, id_of, link_columns, listed, propose, report_on, sign, with_server,
+}
+
+with scenarios, keys.Keys, keys.KeyChecks = scenes.server_keys()
+
+// The names of the owners who have yet to sign.
+fn awaited(removal: Int) -> List<Text> {
+  shown = admin().get("/removals/{removal}")
+  var owners = List<Text>()
+  for at in 0..shown.int_at("owners.size") {
+    if shown.json_at("owners.{at}.has_signed") == "false" {
+      owners.push(shown.text_at("owners.{at}.name"))
+    }
+  }
+
+  owners
+}
+
+test "a removal asks each affected owner once, and nobody signs for another" {
+  with_server(() => {
+    (eve, ann, bo) = (hire("eve", :engineer), hire("ann", :analyst), hire("bo", :analyst))
+    (price, big_orders) = (add_column(eve, "price"), add_column(eve, "big_orders"))
+    _ = link_columns(eve, price, :filters, big_orders)
+    for name in ["Revenue", "Margin"] { _ = report_on(ann, name, price, :copied) }
+
+    _ = report_on(bo, "Big orders", big_orders, :copied)
+    _ = scenes.set_status(eve, report_on(eve, "Old", price, :copied), "archived")
+
+    removal = propose(eve, price).int_at("id")
+    expect awaited(removal) == ["ann", "bo"]
+    expect listed(eve.get("/removals/{removal}/reports"), "name")
+      == ["Revenue", "Margin", "Big orders"]
+    for other in [eve, admin()] { expect sign(other, removal).status() == 403 }
+
+    expect sign(ann, removal).status() == 204 and awaited(removal) == ["bo"]
+    expect ann.get("/removals?awaiting={id_of(ann)}").int_at("items.size") == 0
+    expect bo.get("/removals?awaiting={id_of(bo)}").int_at("items.0.id") == removal
+    expect ann.delete("/removals/{removal}/sign-off").status() == 204
+    expect awaited(removal) == ["ann", "bo"]
+  })
+}
+
+test "a column has one open removal, and the next one asks again" {
+  with_server(() => {
+    (eve, ann) = (hire("eve", :engineer), hire("ann", :analyst))
+    price = add_column(eve, "price")
+    _ = report_on(ann, "Revenue", price, :copied)
+    expect propose(ann, price).status() == 403 and propose(eve, 99).text_at("field") == "column_id"
+
+    first = propose(eve, price).int_at("id")
+    expect propose(eve, price).text_at("code") == "already_proposed"
+    _ = sign(ann, first)
+    expect ann.post("/removals/{first}/withdraw", "").status() == 403
+    expect eve.post("/removals/{first}/withdraw", "").text_at("status") == "withdrawn"
+    expect sign(ann, first).text_at("code") == "removal_closed"
+
+    expect awaited(propose(eve, price).int_at("id")) == ["ann"]
+    expect listed(eve.get("/removals?column_id={price}"), "status") == ["withdrawn", "open"]
+  })
+}
