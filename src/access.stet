@@ -215,3 +215,12 @@ pub fn ask_for_sign_offs(removal_ids: [Int], report_ids: [Int]) -> sql.Statement
     on conflict do nothing
     """
 }
+
+// A sign-off doesn't bind a report's next owner. A closed removal keeps those that it had.
+pub fn ask_new_owner(report_id: Int, owner_id: Int) -> sql.Statement {
+  """
+    update {SignOffs.rows()} set owner_id = {owner_id}, signed_at = null
+    where report_id = {report_id}
+      and removal_id in (select removal.id from {removals()} where removal.status = 'open')
+    """
+}

@@ -10,6 +10,7 @@ import server/row_ids { Id }
 import server/verbs { Verbs }
 import ./access { Links, Member, Steward }
 import ./columns
+import ./dependencies
 import ./lineage { Kind, Node }
 import ./names { Note }
 import ./reports { Report }
@@ -91,6 +92,7 @@ fn add_link(caller: Member, edit tx: Tx, new: NewLink) -> Created<LinkRow> {
     """)
     else fail error.conflict("that link is already registered", code: "link_exists")
 
+  dependencies.after_new_link(edit tx, new.from_column, target)
   Created(added)
 }
 

@@ -61,3 +61,44 @@ test "a column has one open removal, and the next one asks again" {
     expect listed(eve.get("/removals?column_id={price}"), "status") == ["withdrawn", "open"]
   })
 }
+
+test "an owner who becomes affected while a removal is open is asked too" {
+  with_server(() => {
+    (eve, ann, bo) = (hire("eve", :engineer), hire("ann", :analyst), hire("bo", :analyst))
+    (price, total, tax) =
+      (add_column(eve, "price"), add_column(eve, "total"), add_column(eve, "tax"))
+    _ = link_columns(eve, price, :copied, total)
+    archived = report_on(eve, "Old", total, :copied)
+    _ = scenes.set_status(eve, archived, "archived")
+    _ = report_on(bo, "Tax", tax, :copied)
+    removal = propose(eve, price).int_at("id")
+    expect awaited(removal).is_empty()
+
+    _ = report_on(ann, "Revenue", total, :copied)
+    _ = link_columns(eve, total, :joins, tax)
+    _ = scenes.set_status(eve, archived, "live")
+    expect awaited(removal) == ["eve", "ann", "bo"]
+
+    // An earlier sign-off doesn't cover a later report.
+    for owner in [eve, ann, bo] { _ = sign(owner, removal) }
+
+    _ = report_on(ann, "Margin", price, :filters)
+    expect awaited(removal) == ["ann"]
+  })
+}
+
+test "a report's new owner signs for it, unless the removal is closed" {
+  with_server(() => {
+    (eve, ann, bo) = (hire("eve", :engineer), hire("ann", :analyst), hire("bo", :analyst))
+    price = add_column(eve, "price")
+    report = report_on(ann, "Revenue", price, :copied)
+    removal = propose(eve, price).int_at("id")
+    _ = sign(ann, removal)
+    _ = scenes.hand_over(ann, report, id_of(bo))
+    expect awaited(removal) == ["bo"] and sign(ann, removal).status() == 403
+
+    _ = eve.post("/removals/{removal}/withdraw", "")
+    _ = scenes.hand_over(bo, report, id_of(ann))
+    expect awaited(removal) == ["bo"]
+  })
+}

@@ -9,6 +9,7 @@ import server/row
 import server/row_ids { Id }
 import server/verbs { Verbs }
 import ./access { Member, Person, Reports }
+import ./dependencies
 import ./names { Name }
 
 const max_reports_per_owner = 10_000
@@ -64,6 +65,10 @@ fn set_status(caller: Member, edit tx: Tx, id: Int, new: NewStatus) -> Report {
   report = find(edit tx, id)
   own_reports = access.reports_for_owner(caller, report.owner_id)
   tx.must_change("update {own_reports} set status = {new.status} where id = {id}")
+  if report.status == :archived and new.status == :live {
+    dependencies.after_going_live(edit tx, id)
+  }
+
   Report { ..report, status: new.status }
 }
 
@@ -78,5 +83,6 @@ fn set_owner(caller: Member, edit tx: Tx, id: Int, new: NewOwner) -> Report {
   _ = error.check_field("owner_id", owner, "isn't an account")
   check_room_for_report(edit tx, new.owner_id)
   tx.must_change(handover)
+  tx.execute(access.ask_new_owner(id, new.owner_id))
   Report { ..report, owner_id: new.owner_id }
 }

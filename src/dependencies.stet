@@ -1,0 +1,32 @@
+// A live report comes to depend on more columns in two ways: a link is added, or the report is
+// brought back. Both end here, in the same transaction.
+import server/db { Tx }
+import ./access
+import ./impact
+import ./lineage { Node }
+import ./reports
+import ./walks
+
+pub fn after_new_link(edit tx: Tx, from_column: Int, to: Node) {
+  dependents: List<Int> = match to {
+    :column(id) => impact.dependents(walks.downstream(edit tx, [id]), id)
+    :report(id) => if reports.find(edit tx, id).status == :live { [id] } else { [] }
+  }
+
+  if not dependents.is_empty() { now_depend_on(edit tx, dependents, :column(from_column)) }
+}
+
+pub fn after_going_live(edit tx: Tx, report_id: Int) {
+  now_depend_on(edit tx, [report_id], :report(report_id))
+}
+
+// These live reports now depend on every column that `node` does.
+fn now_depend_on(edit tx: Tx, report_ids: [Int], node: Node) {
+  column_ids = walks.columns_behind(node, walks.upstream(edit tx, node))
+  removal_ids = tx.all<Int>(
+    "select id from {access.removals()} where status = 'open' and column_id = any({column_ids})"
+  )
+  if not removal_ids.is_empty() {
+    tx.execute(access.ask_for_sign_offs(removal_ids, report_ids))
+  }
+}
