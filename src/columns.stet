@@ -18,16 +18,27 @@ pub fn add_routes(edit router: http.Router<Text>) {
 }
 
 // `labels` are the column's own, and not those that reach it by links.
-pub data Column { id: Id<Columns>, table_name: Text, name: Text, labels: List<Text> }
+pub data Column {
+  id: Id<Columns>,
+  table_name: Text,
+  name: Text,
+  labels: List<Text>,
+  retired_at: Moment?,
+}
+
 pub Column is Json
 pub Column is Row
 
 // Fails with 404 if there's no such column.
 pub fn find(edit tx: Tx, id: Int) -> Column { error.found(tx.find<Column>(access.columns(), id)) }
 
-// For an id in a request's body. Fails with a 400 that names the field if there's no such column.
-pub fn in_field(edit tx: Tx, field: Str, id: Int) -> Column {
-  error.check_field(field, tx.find<Column>(access.columns(), id), "isn't a column")
+// For an id in a request's body. Fails with a 400 that names the field if there's no such column,
+// and with 409 if it's retired.
+pub fn check_in_use(edit tx: Tx, field: Str, id: Int) {
+  column = error.check_field(field, tx.find<Column>(access.columns(), id), "isn't a column")
+  if column.retired_at is not none {
+    fail error.conflict("column {id} is retired", code: "column_retired")
+  }
 }
 
 // The columns that have this label of their own, or any label if it's none.

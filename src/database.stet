@@ -1,5 +1,6 @@
 // The tables. `stet test` checks every statement in the program against them.
 import server/db
+import server/db_rules
 import server/idempotency_sql
 
 pub type Migrations {}
@@ -101,6 +102,33 @@ pub Migrations is db.Schema {
           primary key (removal_id, report_id));
         create index sign_off_by_report on sign_off (report_id);
         create index sign_off_by_owner on sign_off (owner_id, removal_id)
+        """,
+    ),
+    // A retired column keeps its links, since what was copied from it is still sensitive. Its name
+    // is free for a new column.
+    db.step(
+      "add_retirement",
+      """
+        alter table warehouse_column add retired_at timestamptz;
+        drop index column_name;
+        create unique index column_name on warehouse_column (lower(table_name), lower(name))
+          where retired_at is null
+        """,
+    ),
+    db_rules.on_update(
+      "retired_by_a_removal",
+      "warehouse_column",
+      """
+        new.retired_at is null
+          or exists (select 1 from removal where column_id = new.id and status = 'completed')
+        """,
+    ),
+    db_rules.on_update(
+      "completed_once_signed",
+      "removal",
+      """
+        new.status <> 'completed'
+          or not exists (select 1 from sign_off where removal_id = new.id and signed_at is null)
         """,
     ),
   ]

@@ -1,5 +1,6 @@
 // A live report comes to depend on more columns in two ways: a link is added, or the report is
 // brought back. Both end here, in the same transaction.
+import error
 import server/db { Tx }
 import ./access
 import ./impact
@@ -23,6 +24,17 @@ pub fn after_going_live(edit tx: Tx, report_id: Int) {
 // These live reports now depend on every column that `node` does.
 fn now_depend_on(edit tx: Tx, report_ids: [Int], node: Node) {
   column_ids = walks.columns_behind(node, walks.upstream(edit tx, node))
+  retired = tx.one<Int>("""
+    select id from {access.columns()} where retired_at is not null and id = any({column_ids})
+    order by id limit 1
+    """)
+  if retired is some(id) {
+    fail error.conflict(
+      "a live report would depend on column {id}, which is retired",
+      code: "column_retired",
+    )
+  }
+
   removal_ids = tx.all<Int>(
     "select id from {access.removals()} where status = 'open' and column_id = any({column_ids})"
   )

@@ -2,7 +2,7 @@
 import json { Json }
 import ./lineage { Cargo, Link }
 import ./paging { Wanted, is_ascending }
-import ./trace { Search, Trace }
+import ./trace { AnyPath, Search, Trace }
 
 pub type Effect = breaks | changes_silently
 pub Effect is Json
@@ -24,7 +24,13 @@ fn from_column(links: [Link], column_id: Int, cargo: Cargo) -> Search {
 }
 
 // Whether `path` takes the cargo from the column to the report.
-spec fn leads(links: [Link], column_id: Int, cargo: Cargo, path: [Link], report_id: Int) -> Bool {
+pub spec fn leads(
+  links: [Link],
+  column_id: Int,
+  cargo: Cargo,
+  path: [Link],
+  report_id: Int,
+) -> Bool {
   from_column(links, column_id, cargo).is_path(path, :report(report_id))
 }
 
@@ -49,6 +55,10 @@ pub fn dependents(links: [Link], column_id: Int) -> List<Int> {
     every path: List<Link> {
       if leads(links, column_id, :influence, path, report_id) { result.has(report_id) }
     }
+  }
+
+  claim every report_id in result {
+    any path: AnyPath { leads(links, column_id, :influence, path.links, report_id) }
   }
 
   from_column(links, column_id, :influence).run().reports()

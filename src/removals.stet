@@ -12,6 +12,7 @@ import ./access { Engineer, Member, Removals }
 import ./columns { Column }
 import ./impact
 import ./names { Note }
+import ./retirement { Refusal, SignOff }
 import ./walks
 
 pub fn add_routes(edit router: http.Router<Text>) {
@@ -22,6 +23,7 @@ pub fn add_routes(edit router: http.Router<Text>) {
   router.change("PUT /removals/:id/sign-off", sign_off)
   router.change("DELETE /removals/:id/sign-off", take_back)
   router.change("POST /removals/:id/withdraw", withdraw)
+  router.change("POST /removals/:id/complete", complete)
 }
 
 type Status = open | withdrawn | completed
@@ -55,7 +57,7 @@ fn find_open(edit tx: Tx, id: Int) -> Removal {
 data Proposal is Json { column_id: Int, reason: Note = "" }
 
 fn add_removal(engineer: Engineer, edit tx: Tx, new: Proposal) -> Created<Removal> {
-  _ = columns.in_field(edit tx, "column_id", new.column_id)
+  columns.check_in_use(edit tx, "column_id", new.column_id)
   added = tx.execute_one<Removal>("""
     insert into {access.removals_for_engineer(engineer)} (column_id, reason, status, proposed_by)
     values ({new.column_id}, {new.reason}, 'open', {engineer.id})
@@ -99,6 +101,32 @@ fn set_signed(caller: Member, edit tx: Tx, id: Int, is_signed: Bool) {
 fn sign_off(caller: Member, edit tx: Tx, id: Int) { set_signed(caller, edit tx, id, true) }
 
 fn take_back(caller: Member, edit tx: Tx, id: Int) { set_signed(caller, edit tx, id, false) }
+
+// ## Retiring the column
+
+fn explain(refusal: Refusal) -> error.Error {
+  match refusal {
+    :report_depends(id) =>
+      error.conflict("report {id} is live, and depends on the column", code: "column_in_use")
+    :owner_has_not_signed(id) =>
+      error.conflict("account {id} hasn't signed off", code: "sign_off_missing")
+  }
+}
+
+fn complete(engineer: Engineer, edit tx: Tx, id: Int) -> Removal {
+  column_id = find_open(edit tx, id).column_id
+  links = walks.downstream(edit tx, [column_id])
+  sign_offs = tx.all<SignOff>("""
+    select owner_id, signed_at is not null as is_signed from {access.sign_offs()}
+    where removal_id = {id} order by report_id
+    """)
+  if retirement.refusal(links, column_id, sign_offs) is some(refusal) { fail explain(refusal) }
+
+  tx.must_change(
+    "update {access.columns_for_engineer(engineer)} set retired_at = now() where id = {column_id}"
+  )
+  close(engineer, edit tx, id, :completed)
+}
 
 // ## Looking
 

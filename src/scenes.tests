@@ -96,3 +96,7 @@ pub fn propose(client: TestClient, column: Int) -> Reply {
 pub fn sign(client: TestClient, removal: Int) -> Reply {
   client.put("/removals/{removal}/sign-off", "")
 }
+
+pub fn complete(client: TestClient, removal: Int) -> Reply {
+  client.post("/removals/{removal}/complete", "")
+}

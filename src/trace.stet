@@ -27,6 +27,9 @@ pub spec fn Search.is_path(self, path: [Link], end: Node) -> Bool {
     and (every i in 1..path.size { @direction.exit(path[i - 1]) == @direction.entry(path[i]) })
 }
 
+// For a claim that some path exists, with no limit on its length.
+pub spec data AnyPath { links: List<Link> }
+
 // A node's last link, which is none for a start, and how many links lead up to the node.
 data Arrival { link: Link?, depth: Size }
 
@@ -167,7 +170,24 @@ pub fn Trace.reaches(self, node: Node) -> Bool {
     reaches_end_of(self, path, node)
   }
 
+  // Nothing is made up.
+  claim if result {
+    any path: AnyPath { @search.is_path(path.links, node) }
+  } by {
+    spec found = AnyPath { links: path_back(self, node) }
+    prove @search.is_path(found.links, node)
+  }
+
   @arrivals.has(node)
+}
+
+spec fn path_back(trace: Trace, node: Node) -> [Link] {
+  claim if trace.arrivals.has(node) { trace.search.is_path(result, node) }
+  decreases if trace.arrivals.get(node) is some(arrival) { arrival.depth } else { 0 }
+
+  arrival = trace.arrivals.get(node) else return []
+  link = arrival.link else return []
+  path_back(trace, trace.search.direction.entry(link)) + [link]
 }
 
 proof fn reaches_end_of(trace: Trace, path: [Link], end: Node) {
