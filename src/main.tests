@@ -250,6 +250,9 @@ fn World.compare(self, model: Model) {
   for removal in model.removals {
     asked = @eve.get("/removals/{removal.id}/reports")
     expect nodes_in(asked, "name") == removal.is_signed.keys().sorted()
+    for item, report in nodes_in(asked, "name") {
+      expect asked.json_at("items.{item}").contains("signed_at") == removal.is_signed[report]
+    }
   }
 }
 
@@ -268,6 +271,15 @@ test "the server agrees with a plain model" (seed: u32) {
     world = World { eve, sam: hire("sam", :steward), ann, bo: hire("bo", :analyst), ids }
 
     var model = Model {}, rng = random.new(seed)
+
+    // Chance seldom retires a column that others were made from, so half of the runs begin that
+    // way.
+    if seed % 2 == 0 {
+      world.add_link(edit model, 0, :copied, 1)
+      world.propose(edit model, 0)
+      world.complete(edit model, 0)
+    }
+
     for _ in 0..3 {
       for _ in 0..25 { world.act(edit model, edit rng) }
 
