@@ -20,10 +20,15 @@ import ./reports
 fn add_routes(edit router: http.Router<Text>) {
   accounts.add_routes(edit router)
   columns.add_routes(edit router)
-  reports.add_routes(edit router)
-  links.add_routes(edit router)
-  questions.add_routes(edit router)
-  removals.add_routes(edit router)
+
+  // These may have to follow every link in the register.
+  router.with(http.Options { cpu: 5s, memory: 1 << 30 }, group => {
+    reports.add_routes(edit group)
+    links.add_routes(edit group)
+    questions.add_routes(edit group)
+    removals.add_routes(edit group)
+  })
+
   router.health("/healthz", () => true)
 }
 

@@ -1,0 +1,135 @@
+#!/usr/bin/env python3
+"""Runs the built server on a large register, and races its writers against each other."""
+import json, os, subprocess, time, urllib.error, urllib.request
+from concurrent.futures import ThreadPoolExecutor
+
+ADMIN = "the-admin-token-for-this-script"
+WIDTH, LAYERS, REPORTS, DEPTH = 5_000, 20, 10_000, 100_000
+MESH = WIDTH * LAYERS
+ROOT, CHAIN_START, CHAIN_END = MESH + 1, MESH + 2, MESH + 2 + DEPTH
+DEEP_REPORT = REPORTS + 1
+
+# A mesh of 100,000 columns and 300,000 links, in which every column and report depends on ROOT,
+# and beside it one chain of 100,000 copies.
+REGISTER = f"""
+insert into warehouse_column (table_name, name)
+  select 'warehouse.table_' || n / 50, 'column_' || n from generate_series(1, {CHAIN_END}) n;
+update warehouse_column set labels = '{{pii}}' where id in ({ROOT}, {CHAIN_START});
+insert into report (name, owner_id, status)
+  select 'Report ' || n, 3, 'live' from generate_series(1, {DEEP_REPORT}) n;
+insert into link (from_column, to_column, to_report, kind, note, registered_by)
+  select *, '', 2 from (
+    select {ROOT}, n, null::int, 'copied' from generate_series(1, {WIDTH}) n
+    union all
+    select (n / {WIDTH} - 1) * {WIDTH} + (n * stride) % {WIDTH} + 1, n + 1, null, kind
+    from generate_series({WIDTH}, {MESH - 1}) n,
+      (values (1, 'copied'), (7, 'summarized'), (13, 'joins')) ways (stride, kind)
+    union all
+    select {MESH} - (n * 5 + k) % {WIDTH}, null, n, case when n % 2 = 0 then 'copied' else 'filters' end
+    from generate_series(1, {REPORTS}) n, generate_series(1, 5) k
+    union all
+    select n, n + 1, null, 'copied' from generate_series({CHAIN_START}, {CHAIN_END - 1}) n
+    union all
+    select {CHAIN_END}, null, {DEEP_REPORT}, 'copied') links;
+analyze warehouse_column, report, link
+"""
+
+
+def call(token, method, path, body=None):
+    headers = {"authorization": f"Bearer {token}", "content-type": "application/json"}
+    data = None if body is None else json.dumps(body).encode()
+    request = urllib.request.Request(os.environ["URL"] + path, data, headers, method=method)
+    try:
+        reply = urllib.request.urlopen(request, timeout=120)
+    except urllib.error.HTTPError as refusal:
+        reply = refusal
+    return reply.status, json.loads(reply.read() or "null")
+
+
+def expect(status, token, method, path, body=None):
+    began = time.monotonic()
+    got, reply = call(token, method, path, body)
+    if (took := time.monotonic() - began) > 0.2:
+        print(f"{took:5.1f} s  {method} {path}", flush=True)
+    assert got == status, (method, path, got, reply)
+    return reply
+
+
+def hire(name, role):
+    account = expect(201, ADMIN, "POST", "/accounts", {"name": name, "role": role})
+    return expect(201, ADMIN, "POST", f"/accounts/{account['id']}/token")["token"]
+
+
+def wait_until_up():
+    for _ in range(600):
+        try:
+            return urllib.request.urlopen(os.environ["URL"] + "/healthz", timeout=5)
+        except OSError:
+            time.sleep(0.1)
+    raise TimeoutError("the server didn't start")
+
+
+def ask_questions(eve):
+    wide = expect(200, eve, "GET", f"/columns/{ROOT}/impact")
+    half = REPORTS // 2
+    assert wide["totals"] == {"breaks": half, "changes_silently": half, "exposes": half}
+    assert [item["report"]["id"] for item in wide["items"]] == list(range(1, 101))
+
+    [deep] = expect(200, eve, "GET", f"/columns/{CHAIN_START}/impact")["items"]
+    assert deep["exposes"] == ["pii"] and len(deep["path"]) == DEPTH + 1
+
+    last = expect(200, eve, "GET", f"/exposures?after={REPORTS - 1}")
+    assert [item["report"]["id"] for item in last["items"]] == [REPORTS, DEEP_REPORT]
+    for path in ["/reports/2", f"/reports/{DEEP_REPORT}", f"/columns/{CHAIN_END}"]:
+        assert expect(200, eve, "GET", path + "/sensitivity")["labels"] == ["pii"]
+
+
+def propose_removals(eve, ann):
+    wide = expect(201, eve, "POST", "/removals", {"column_id": ROOT})["id"]
+    expect(204, ann, "PUT", f"/removals/{wide}/sign-off")
+    [owner] = expect(200, eve, "GET", f"/removals/{wide}")["owners"]
+    assert owner["reports"] == REPORTS and owner["has_signed"]
+    assert expect(409, eve, "POST", f"/removals/{wide}/complete")["code"] == "column_in_use"
+
+    deep = expect(201, eve, "POST", "/removals", {"column_id": CHAIN_START})["id"]
+    expect(200, ann, "PUT", f"/reports/{DEEP_REPORT}/status", {"status": "archived"})
+    expect(204, ann, "PUT", f"/removals/{deep}/sign-off")
+    expect(200, eve, "POST", f"/removals/{deep}/complete")
+    expect(409, ann, "PUT", f"/reports/{DEEP_REPORT}/status", {"status": "live"})
+
+    # This link would make every report depend on the retired column, 100,000 links back.
+    join = {"from_column": CHAIN_END, "to_column": ROOT, "kind": "joins"}
+    assert expect(409, eve, "POST", "/links", join)["code"] == "column_retired"
+
+
+def race_retirement(eve, turn):
+    """Retires a new column while a report is linked to it. Exactly one of the two may succeed."""
+    column = expect(201, eve, "POST", "/columns", {"table_name": "race", "name": f"c{turn}"})["id"]
+    report = expect(201, eve, "POST", "/reports", {"name": f"Race {turn}"})["id"]
+    removal = expect(201, eve, "POST", "/removals", {"column_id": column})["id"]
+    link = {"from_column": column, "to_report": report, "kind": "copied"}
+    with ThreadPoolExecutor(2) as pool:
+        retired = pool.submit(call, eve, "POST", f"/removals/{removal}/complete")
+        linked = pool.submit(call, eve, "POST", "/links", link)
+    statuses = (retired.result()[0], linked.result()[0])
+    assert statuses in [(200, 409), (409, 201)], (retired.result(), linked.result())
+
+
+settings = {**os.environ, "ADMIN_TOKEN": ADMIN}
+with open("server.log", "w") as log:
+    server = subprocess.Popen([os.environ["PROGRAM"]], env=settings, stdout=log, stderr=log)
+try:
+    wait_until_up()
+    eve, ann = hire("eve", "engineer"), hire("ann", "analyst")
+    psql = ["psql", "-q", "-v", "ON_ERROR_STOP=1", os.environ["DATABASE_URL"]]
+    subprocess.run(psql, input=REGISTER, text=True, check=True)
+    ask_questions(eve)
+    propose_removals(eve, ann)
+    with ThreadPoolExecutor(8) as pool:
+        list(pool.map(lambda turn: race_retirement(eve, turn), range(100)))
+except BaseException:
+    print(*open("server.log").readlines()[-10:], sep="")
+    raise
+finally:
+    server.terminate()
+    server.wait()
