@@ -124,3 +124,14 @@ test "the database itself refuses a retirement that isn't signed off" {
     }
   })
 }
+
+test "a retry retires a column once, even if a reply is lost" {
+  with_server(() => {
+    eve = hire("eve", :engineer)
+    removal = propose(eve, add_column(eve, "price")).int_at("id")
+    retrying = eve.with_header("idempotency-key", "k")
+    _ = simulate(only: [:lost_reply], () => complete(retrying, removal))
+    expect complete(retrying, removal).text_at("status") == "completed"
+    expect complete(eve, removal).text_at("code") == "removal_closed"
+  })
+}
