@@ -1,6 +1,6 @@
 // What a change to one column would do to the reports that depend on it.
 import json { Json }
-import ./lineage { Cargo, Link }
+import ./lineage { Cargo, Link, leads }
 import ./paging { Wanted, is_ascending }
 import ./trace { AnyPath, Search, Trace }
 
@@ -23,29 +23,22 @@ fn from_column(links: [Link], column_id: Int, cargo: Cargo) -> Search {
   Search { links, starts: [:column(column_id)], direction: :downstream, cargo }
 }
 
-// Whether `path` takes the cargo from the column to the report.
-pub spec fn leads(
-  links: [Link],
-  column_id: Int,
-  cargo: Cargo,
-  path: [Link],
-  report_id: Int,
-) -> Bool {
-  from_column(links, column_id, cargo).is_path(path, :report(report_id))
-}
-
 // A finding's own path bears out what it says, and no other path shows anything worse.
 spec fn Finding.is_right(self, links: [Link], column_id: Int) -> Bool {
-  leads(links, column_id, :influence, @path, @report_id)
+  leads(links, column_id, :influence, @path, :report(@report_id))
     and (if @effect == :breaks {
-      leads(links, column_id, :values, @path, @report_id)
+      leads(links, column_id, :values, @path, :report(@report_id))
     } else {
-      every other: List<Link> { not leads(links, column_id, :values, other, @report_id) }
+      every other: List<Link> {
+        not leads(links, column_id, :values, other, :report(@report_id))
+      }
     })
     and (if @is_unmasked {
-      leads(links, column_id, :labels, @path, @report_id)
+      leads(links, column_id, :labels, @path, :report(@report_id))
     } else {
-      every other: List<Link> { not leads(links, column_id, :labels, other, @report_id) }
+      every other: List<Link> {
+        not leads(links, column_id, :labels, other, :report(@report_id))
+      }
     })
 }
 
@@ -53,12 +46,14 @@ spec fn Finding.is_right(self, links: [Link], column_id: Int) -> Bool {
 pub fn dependents(links: [Link], column_id: Int) -> List<Int> {
   claim every report_id: Int {
     every path: List<Link> {
-      if leads(links, column_id, :influence, path, report_id) { result.has(report_id) }
+      if leads(links, column_id, :influence, path, :report(report_id)) { result.has(report_id) }
     }
   }
 
   claim every report_id in result {
-    any path: AnyPath { leads(links, column_id, :influence, path.links, report_id) }
+    any path: AnyPath {
+      leads(links, column_id, :influence, path.links, :report(report_id))
+    }
   }
 
   from_column(links, column_id, :influence).run().reports()
@@ -93,7 +88,7 @@ pub fn assess(links: [Link], column_id: Int, wanted: Wanted) -> Impact {
   // No report that depends on the column is left off its page.
   claim every report_id: Int {
     every path: List<Link> {
-      if leads(links, column_id, :influence, path, report_id)
+      if leads(links, column_id, :influence, path, :report(report_id))
           and wanted.covers(result.next, report_id) {
         result.findings.any(finding => finding.report_id == report_id)
       }

@@ -33,8 +33,19 @@ pub fn Link.carries(self, cargo: Cargo) -> Bool {
 
   // A label goes wherever values do, and stops only at an approved mask.
   claim if cargo == :labels {
-    result == (passes(:values, @kind, @is_approved) and not (@kind == :masked and @is_approved))
+    result == (@kind != :filters and @kind != :joins and not (@kind == :masked and @is_approved))
   }
 
   passes(cargo, @kind, @is_approved)
+}
+
+// Whether `path` is a chain of registered links that takes the cargo from a column to `end`. The
+// claims about impacts, labels and retirement are in these terms, which owe nothing to the search.
+pub spec fn leads(links: [Link], column_id: Int, cargo: Cargo, path: [Link], end: Node) -> Bool {
+  if path.size == 0 { return end == :column(column_id) }
+
+  path[0].from_column == column_id
+    and path[path.size - 1].to == end
+    and (every link in path { links.has(link) and link.carries(cargo) })
+    and (every i in 1..path.size { path[i - 1].to == :column(path[i].from_column) })
 }

@@ -1,7 +1,7 @@
 // Decides whether a column may be retired.
 import sql { Row }
-import ./impact { leads }
-import ./lineage { Link }
+import ./impact
+import ./lineage { Link, leads }
 import ./trace { AnyPath }
 
 pub data SignOff is Row { owner_id: Int, is_signed: Bool }
@@ -14,7 +14,9 @@ pub fn refusal(links: [Link], column_id: Int, sign_offs: [SignOff]) -> Refusal? 
   // No report is left with a path to a retired column, whoever has signed.
   claim every report_id: Int {
     every path: List<Link> {
-      if leads(links, column_id, :influence, path, report_id) { result is some(:report_depends(_)) }
+      if leads(links, column_id, :influence, path, :report(report_id)) {
+        result is some(:report_depends(_))
+      }
     }
   }
 
@@ -25,7 +27,9 @@ pub fn refusal(links: [Link], column_id: Int, sign_offs: [SignOff]) -> Refusal? 
 
   // It's only refused for a reason that's true.
   claim if result is some(:report_depends(report_id)) {
-    any path: AnyPath { leads(links, column_id, :influence, path.links, report_id) }
+    any path: AnyPath {
+      leads(links, column_id, :influence, path.links, :report(report_id))
+    }
   }
 
   claim if result is some(:owner_has_not_signed(owner_id)) {

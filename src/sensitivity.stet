@@ -1,5 +1,5 @@
 // Where the labels that stewards put on columns get to.
-import ./lineage { Link, Node }
+import ./lineage { Link, Node, leads }
 import ./paging { Wanted, is_ascending }
 import ./trace { Direction, Search }
 
@@ -9,7 +9,7 @@ fn labels_from(links: [Link], take starts: List<Node>, direction: Direction) -> 
 
 // Whether `path` takes the column's labels to `target`, with no approved mask on the way.
 spec fn leaks(links: [Link], source_id: Int, path: [Link], target: Node) -> Bool {
-  labels_from(links, [:column(source_id)], :downstream).is_path(path, target)
+  leads(links, source_id, :labels, path, target)
 }
 
 // ## Every report that shows sensitive values
