@@ -7,7 +7,7 @@ import ./scenes { add_column, admin, hire, id_of, with_server }
 
 with scenarios, keys.Keys, keys.KeyChecks = scenes.server_keys()
 
-// Sends each route a request that works, and leaves a removal open.
+// Sends each route a request that works, and leaves two removals open, of which one is ready.
 fn set_up_team(name: Str) -> Customer {
   (eve, sam) = (hire("{name} engineer", :engineer), hire("{name} steward", :steward))
   ann = hire("{name} analyst", :analyst)
@@ -21,6 +21,7 @@ fn set_up_team(name: Str) -> Customer {
   removal = scenes.propose(eve, email).int_at("id")
   _ = scenes.sign(ann, removal)
   _ = scenes.complete(eve, scenes.propose(eve, add_column(eve, "{name} unused")).int_at("id"))
+  _ = scenes.propose(eve, add_column(eve, "{name} spare"))
 
   for list in ["/accounts", "/columns", "/reports", "/removals", "/removals/{removal}/reports"] {
     expect eve.get("{list}?after={eve.get("{list}?limit=1").text_at("next")}").int_at("items.size")
