@@ -35,7 +35,6 @@ pub fn Wanted.window(self, ids: [Int], path_size: pure fn(Int) -> Size) -> Windo
 
   var chosen = List<Int>(), links = 0
   for at, id in ids {
-    invariant is_ascending(chosen) and chosen.size <= @limit
     invariant every taken in chosen { ids[..at].has(taken) and taken > @after }
     invariant every seen in ids[..at] {
       if seen > @after { chosen.has(seen) }

@@ -100,9 +100,7 @@ pub fn sources(links: [Link], labeled: Set<Int>, target: Node, wanted: Wanted) -
     reads_both_ways(links, source_id, path, target)
   }
 
-  prove every item in items { leaks(links, item.column_id, item.path, target) } by {
-    reads_both_ways(links, item.column_id, item.path, target)
-  }
+  prove every item in items { leaks(links, item.column_id, item.path, target) }
 
   Sources { column_ids, items, next: window.next }
 }

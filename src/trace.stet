@@ -85,7 +85,6 @@ pub fn Search.run(self) -> Trace {
   var arrivals = Map<Node, Arrival>(), queue = List<Node>()
   for at, start in @starts {
     invariant every known in @starts[..at] { arrivals.has(known) }
-    invariant every known in queue { arrivals.has(known) }
     invariant every known, arrival in arrivals {
       queue.has(known) and @starts.has(known) and arrival.link is none and arrival.depth == 0
     }
@@ -96,7 +95,6 @@ pub fn Search.run(self) -> Trace {
 
   var done = 0
   while done < queue.size {
-    invariant 0 <= done <= queue.size
     invariant every start in @starts { arrivals.has(start) }
     invariant every known, arrival in arrivals { @explains(arrivals, known, arrival) }
     invariant every known in queue { arrivals.has(known) }
@@ -147,11 +145,6 @@ fn Search.follow(
   depth = arrivals[node].depth + 1
   for at, link in onward {
     invariant arrivals.get(node) is some(here) and depth == here.depth + 1
-    invariant every known, arrival in arrivals { @explains(arrivals, known, arrival) }
-    invariant every known in queue { arrivals.has(known) }
-    invariant every known, _ in arrivals { queue.has(known) }
-    invariant every known, _ in old arrivals { arrivals.has(known) }
-    invariant (old queue).is_prefix_of(queue)
     invariant every taken in onward[..at] { arrivals.has(@direction.exit(taken)) }
 
     next = @direction.exit(link)
