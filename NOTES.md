@@ -25,3 +25,20 @@ SPEC.md is a short brief. These are the readings that were chosen, for the owner
 4. Only a steward labels a column or approves a mask, and nobody approves their own mask.
 5. No live report ever depends on a retired column, whichever of them changed last.
 6. A column isn't retired until every affected owner has signed off, and nobody signs for me.
+
+## Other rules
+- A column's table and name are unique together, whatever their case, among columns that aren't retired.
+- Columns, reports and links can't be renamed or edited. A link that's removed and added again needs a new approval.
+- Links may form cycles, and two columns may have one link of each kind.
+- Retirement is final. A retired column can't get new links, but keeps its old ones, so its labels still flow.
+- Adding a link, or making a report live, gets 409 `column_retired` if a live report would then depend on a retired column. Remove the old link first.
+- An archived report is in no impact or list of exposures, but its own sensitivity can be asked for.
+- A column has one open removal at a time. A withdrawn one's sign-offs don't count toward the next.
+- A sign-off covers the owner's reports that the removal lists at that time. They're asked again for a later one.
+- A report that's handed over during an open removal needs its new owner's sign-off.
+- An admin can issue any account's token, and so has to be trusted not to sign as someone else.
+- A page of paths ends early once they have 10,000 links in all. A path is never cut short.
+- A name has up to 200 characters, with no control characters and no space at either end. A note or a reason has up to 1,000.
+- A label is 1 to 50 of a-z, 0-9, - and _, and a column has up to 20.
+- An account owns up to 10,000 reports, archived ones included, and a report has up to 2,000 links. Past those, a write gets 409 `quota`. Engineers' columns and the links between them have no quota.
+- A request that follows links fails if it needs over 1 GiB, 5 s of computing at a stretch or 30 s in all.

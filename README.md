@@ -1,4 +1,100 @@
 # Column Lineage Register
 
-An HTTP service on Postgres that follows warehouse columns into reports. SPEC.md is the brief, and
-NOTES.md has the rules.
+An HTTP service, on Postgres, that follows warehouse columns into reports. Before you change a
+column, it tells you whose reports would break, whose would change silently and which expose
+sensitive values. It gathers those owners' sign-offs before the column is retired.
+
+## Running it
+Postgres 14 or later has to be installed.
+
+    export ADMIN_TOKEN=$(openssl rand -hex 16)
+    stet run        # serves http://127.0.0.1:8080, on a development database
+    stet release    # writes a build to out/, which runs on the Postgres that DATABASE_URL names
+
+`HOST` and `PORT` say where it listens, and `HOSTS` lists the names that it answers to. On a new
+database, with the same `ADMIN_TOKEN`:
+
+    api() { curl -s -X "$2" "127.0.0.1:8080$3" -H "Authorization: Bearer $1" ${4:+--json} ${4:+"$4"}; echo; }
+    api $ADMIN_TOKEN POST /accounts '{"name": "Eve", "role": "engineer"}'
+    EVE=$(api $ADMIN_TOKEN POST /accounts/2/token | cut -d'"' -f4)
+
+    api $EVE POST /columns '{"table_name": "raw.orders", "name": "price"}'
+    api $EVE POST /columns '{"table_name": "mart.daily", "name": "total"}'
+    api $EVE POST /reports '{"name": "Revenue"}'
+    api $EVE POST /links '{"from_column": 1, "kind": "summarized", "to_column": 2}'
+    api $EVE POST /links '{"from_column": 2, "kind": "copied", "to_report": 1}'
+    api $EVE GET /columns/1/impact
+
+The last call answers:
+
+    {"column": {"id": 1, "table_name": "raw.orders", "name": "price", "labels": []},
+     "totals": {"breaks": 1, "changes_silently": 0, "exposes": 0},
+     "items": [{"report": {"id": 1, "name": "Revenue", "owner_id": 2, "owner_name": "Eve"},
+                "effect": "breaks", "exposes": [],
+                "path": [{"link_id": 1, "from": "raw.orders.price", "kind": "summarized", "to": "mart.daily.total"},
+                         {"link_id": 2, "from": "mart.daily.total", "kind": "copied", "to": "Revenue"}]}]}
+
+## Links
+| A link's `kind` | Passes on values | Passes on labels |
+|-|-|-|
+| `copied`, `summarized` | yes | yes |
+| `masked` | yes | until a steward approves it |
+| `filters`, `joins` | no | no |
+
+A report `breaks` if some path passes the column's values to it, and otherwise it `changes_silently`.
+It `exposes` the column's labels, its own or inherited, if some path passes those on too.
+
+## Routes
+An account is an `analyst`, an `engineer`, a `steward` or an `admin`, and no role includes another.
+Every account may use each `GET`, and may own reports. Fields in brackets are optional.
+
+| Route | Who | What |
+|-|-|-|
+| `POST /accounts` | admin | `name`, `role` |
+| `POST`, `DELETE /accounts/:id/token` | admin | Replaces or ends its token |
+| `GET /accounts`, `/me` | | |
+| `POST /columns` | engineer | `table_name`, `name` |
+| `GET /columns`, `/columns/:id` | | Filters: `table_name`, `name` |
+| `PUT /columns/:id/labels` | steward | `labels`, such as `["pii"]`, in place of those that it had |
+| `POST /reports` | anyone | `name`. It's live, and the caller owns it |
+| `GET /reports`, `/reports/:id` | | Filters: `owner_id`, `status` |
+| `PUT /reports/:id/status` | its owner | `status`: `live` or `archived` |
+| `PUT /reports/:id/owner` | its owner, admin | `owner_id` |
+| `POST /links` | engineer, or the report's owner | `from_column`, `kind`, `to_column` or `to_report`, [`note`] |
+| `GET /links`, `/links/:id` | | Filters: `from_column`, `to_column`, `to_report`, `kind`, `removed=true` |
+| `DELETE /links/:id` | engineer; into a report, only its owner | |
+| `PUT`, `DELETE /links/:id/approval` | steward | Approves a mask, or takes that back |
+| `GET /columns/:id/impact` | | Each live report that depends on it, with the worst path |
+| `GET /columns/:id/sensitivity`, `/reports/:id/sensitivity` | | The labels that reach it, with a path from each labeled column |
+| `GET /exposures` | | Each live report that a label reaches, with a path from the nearest source. Filter: `label` |
+| `POST /removals` | engineer | `column_id`, [`reason`] |
+| `GET /removals` | | Filters: `column_id`, `status`, and `awaiting`, an account that has yet to sign |
+| `GET /removals/:id`, `/removals/:id/reports` | | The affected owners or reports, and who has signed |
+| `PUT`, `DELETE /removals/:id/sign-off` | an affected owner | Signs off, or takes that back |
+| `POST /removals/:id/complete` | engineer | Retires the column, or gets 409 `column_in_use` or `sign_off_missing` |
+| `POST /removals/:id/withdraw` | engineer | |
+| `GET /healthz` | needs no token | |
+
+A list has up to `limit` `items`, 100 at most. If it has a `next`, send that as `after` for more. A
+write that's repeated with the same `Idempotency-Key` header is done once, apart from a new token.
+
+## What's proved, and what's tested
+These are proved, for any graph at any depth, given the links, labels and sign-offs that were loaded:
+- An impact lists every report that depends on the column, once, with a path of real links. It says
+  `breaks` exactly when some path passes values, and the path that it shows is such a one.
+- A label reaches a column or a report exactly when some path passes values and has no approved
+  mask. Each exposed report is listed once, with such a path.
+- A retirement is refused exactly when a report has a path from the column, or a listed sign-off is
+  missing.
+
+Loading those from Postgres, leaving out archived reports, and adding names, totals and the labels'
+text to a reply are only tested. So are the roles, listing the owners who have to sign, and refusing
+a later change that would make a live report depend on a retired column. The tests compare the whole
+server with a plain model, try each route as each role, and race a retirement against new links.
+
+Postgres checks at run time that a column is retired only by a completed removal with no sign-off
+missing, and that only masks are approved, never by whoever registered them.
+
+test/large.py, which needs Python and psql, runs the built server on 200,000 columns, 440,000 links
+and 10,000 reports, with one path of 100,000 links. The slowest request there takes about 2 s. Each
+page follows the links afresh.

@@ -9,7 +9,7 @@ MESH = WIDTH * LAYERS
 ROOT, CHAIN_START, CHAIN_END = MESH + 1, MESH + 2, MESH + 2 + DEPTH
 DEEP_REPORT = REPORTS + 1
 
-# A mesh of 100,000 columns and 300,000 links, in which every column and report depends on ROOT,
+# A mesh of 100,000 columns and 340,000 links, in which every column and report depends on ROOT,
 # and beside it one chain of 100,000 copies.
 REGISTER = f"""
 insert into warehouse_column (table_name, name)
