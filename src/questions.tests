@@ -1,6 +1,9 @@
 import keys
 import server/scenarios
-import ./scenes { add_column, hire, link_columns, link_report, listed, report_on, with_server }
+import ./lineage { Kind }
+import ./scenes {
+  add_column, hire, link_columns, link_report, listed, pages, report_on, with_server,
+}
 
 with scenarios, keys.Keys, keys.KeyChecks = scenes.server_keys()
 
@@ -117,5 +120,65 @@ test "a report with two sensitive sources is one exposure, and its own page has 
     expect listed(eve.get("/reports/{report}/sensitivity"), "source.name") == ["email", "salary"]
     expect eve.get("/reports/{report}/sensitivity?limit=1").json_at("labels") == `["pay","pii"]`
     expect eve.get("/columns/{email}/sensitivity").int_at("items.0.path.size") == 0
+  })
+}
+
+test "following `next` finds every exposure and every source, each once" {
+  with_server(() => {
+    (eve, sam) = (hire("eve", :engineer), hire("sam", :steward))
+    profile = add_column(eve, "profile")
+    for name in ["email", "phone", "address"] {
+      source = add_column(eve, name)
+      _ = scenes.set_labels(sam, source, ["pii"])
+      _ = link_columns(eve, source, :copied, profile)
+    }
+
+    reports = ["A", "B", "C"].map(name => report_on(eve, name, profile, :copied))
+
+    for path in ["/exposures?limit=2", "/exposures?label=pii&limit=2"] {
+      expect pages(eve, path).map(page => listed(page, "report.name")) == [["A", "B"], ["C"]]
+    }
+
+    for target in ["/columns/{profile}", "/reports/{reports[0]}"] {
+      found = pages(eve, "{target}/sensitivity?limit=2")
+      expect found.map(page => listed(page, "source.name")) == [["email", "phone"], ["address"]]
+      expect found.all(page => page.json_at("labels") == `["pii"]`)
+    }
+  })
+}
+
+test "a search for a label finds a column by any of its labels, and by no part of one" {
+  with_server(() => {
+    (eve, sam) = (hire("eve", :engineer), hire("sam", :steward))
+    salary = add_column(eve, "salary")
+    _ = scenes.set_labels(sam, salary, ["gdpr", "pay", "pii"])
+    _ = report_on(eve, "Payroll", salary, :copied)
+
+    for label in ["gdpr", "pay", "pii"] {
+      expect listed(eve.get("/exposures?label={label}"), "report.name") == ["Payroll"]
+    }
+
+    for label in ["p", "payroll", "p_y"] {
+      expect eve.get("/exposures?label={label}").int_at("items.size") == 0
+    }
+  })
+}
+
+test "a column with labels of its own exposes those that it inherits too" {
+  with_server(() => {
+    (eve, sam) = (hire("eve", :engineer), hire("sam", :steward))
+    profile = add_column(eve, "profile")
+    _ = scenes.set_labels(sam, profile, ["internal", "pii"])
+    for (label, kind) in [("pii", Kind.copied), ("pay", :summarized), ("health", :filters)] {
+      source = add_column(eve, label)
+      _ = scenes.set_labels(sam, source, [label])
+      _ = link_columns(eve, source, kind, profile)
+    }
+
+    _ = report_on(eve, "People", profile, :copied)
+
+    found = eve.get("/columns/{profile}/impact")
+    expect found.json_at("items.0.exposes") == `["internal","pay","pii"]`
+    expect found.json_at("column.labels") == `["internal","pii"]`
   })
 }

@@ -89,6 +89,20 @@ pub fn listed(page: Reply, field: Str) -> List<Text> {
   List.filled_by(page.int_at("items.size"), at => page.text_at("items.{at}.{field}"))
 }
 
+// Each page of a list, as a client gets them by following `next`. `path` ends with its query.
+pub fn pages(client: TestClient, path: Str) -> List<Reply> {
+  var found: List<Reply> = [client.get(path)]
+  while next_of(found[found.size - 1]) is some(after) {
+    found.push(client.get("{path}&after={after}"))
+  }
+
+  found
+}
+
+fn next_of(page: Reply) -> Text? {
+  if page.contains("\"next\":") { page.text_at("next") } else { none }
+}
+
 pub fn propose(client: TestClient, column: Int) -> Reply {
   client.post("/removals", json.object().put("column_id", column).finish())
 }
