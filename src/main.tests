@@ -1,10 +1,11 @@
 // Runs generated actions on the server and on a plain model, and compares them. The model is
 // written from NOTES.md, and calls none of the server's code.
+import json
 import keys
 import random
 import server/scenarios { Reply, TestClient }
 import ./lineage { Kind }
-import ./scenes { hire, listed, with_server }
+import ./scenes { hire, listed, pages, with_server }
 
 with scenarios, keys.Keys, keys.KeyChecks = scenes.server_keys()
 
@@ -12,6 +13,7 @@ with scenarios, keys.Keys, keys.KeyChecks = scenes.server_keys()
 // diamonds.
 const column_count = 5
 const node_count = 8
+const all_labels: List<Str> = ["health", "pay", "pii"]
 
 data ModelLink { id: Int, from: Int, to: Int, kind: Kind, is_approved: Bool = false }
 
@@ -20,7 +22,7 @@ data ModelRemoval { id: Int, column: Int, is_signed: Map<Int, Bool> = Map() }
 
 data Model {
   links: List<ModelLink> = [],
-  labeled: Set<Int> = Set(),
+  labels: List<List<Str>> = List.filled(column_count, []),
   retired: Set<Int> = Set(),
   archived: Set<Int> = Set(),
   owned_by_bo: Set<Int> = Set(),
@@ -53,7 +55,29 @@ fn Model.dependents(self, column: Int) -> List<Int> {
 }
 
 fn Model.label_sources(self, node: Int) -> List<Int> {
-  @labeled.keys().sorted().filter(column => @spread(column, link => link.keeps_label()).has(node))
+  List.filled_by(column_count, column => column).filter(column => {
+    not @labels[column].is_empty() and @spread(column, link => link.keeps_label()).has(node)
+  })
+}
+
+fn Model.sources_of(self, label: Str, node: Int) -> List<Int> {
+  @label_sources(node).filter(source => label.is_empty() or @labels[source].has(label))
+}
+
+fn Model.labels_at(self, node: Int) -> List<Str> {
+  all_labels.filter(label => @label_sources(node).any(source => @labels[source].has(label)))
+}
+
+// The fewest links by which a label gets from any of the sources to the node.
+fn Model.distance(self, sources: [Int], node: Int) -> Int {
+  var reached = Set.of(sources), steps = 0
+  while not reached.has(node) {
+    onward = @links.filter(link => reached.has(link.from) and link.keeps_label())
+    reached.extend(onward.map(link => link.to))
+    steps += 1
+  }
+
+  steps
 }
 
 fn Model.uses_retired_column(self) -> Bool {
@@ -113,6 +137,11 @@ fn World.change_link(self, edit model: Model, at: Int, should_remove: Bool) {
   }
 }
 
+fn World.relabel(self, edit model: Model, column: Int, edit rng: random.Rng) {
+  model.labels[column] = all_labels.filter(_ => rng.below(2) == 0)
+  expect scenes.set_labels(@sam, @ids[column], model.labels[column]).status() == 200
+}
+
 fn World.switch_status(self, edit model: Model, report: Int) {
   status = if model.archived.has(report) { "live" } else { "archived" }
   reply = scenes.set_status(@owner(model, report), @ids[report], status)
@@ -162,13 +191,9 @@ fn World.complete(self, edit model: Model, at: Int) {
 fn World.act(self, edit model: Model, edit rng: random.Rng) {
   (column, report) = (rng.below(column_count), column_count + rng.below(node_count - column_count))
   (link_count, removal_count) = (model.links.size, model.removals.size)
-  match rng.below(20) {
+  match rng.below(21) {
     0..=3 if link_count > 0 => @change_link(edit model, rng.below(link_count), rng.below(3) == 0)
-    4 => {
-      toggle(edit model.labeled, column)
-      labels: List<Str> = if model.labeled.has(column) { ["pii"] } else { [] }
-      expect scenes.set_labels(@sam, @ids[column], labels).status() == 200
-    }
+    4 | 13 => @relabel(edit model, column, edit rng)
     5..=6 => @switch_status(edit model, report)
     7 => @hand_over(edit model, report)
     8 => @propose(edit model, column)
@@ -182,78 +207,121 @@ fn World.act(self, edit model: Model, edit rng: random.Rng) {
 
 // ## Comparing what they say
 
-// Each node's name is its number.
-fn nodes_in(page: Reply, field: Str) -> List<Int> {
-  listed(page, field).map(name => name.to_int() else panic("a name should be a number"))
+// One of a list's items, on whichever page it came.
+data Item { page: Reply, at: Int }
+
+fn Item.text(self, field: Str) -> Text { @page.text_at("items.{@at}.{field}") }
+
+fn Item.int(self, field: Str) -> Int { @page.int_at("items.{@at}.{field}") }
+
+fn Item.json(self, field: Str) -> Text { @page.json_at("items.{@at}.{field}") }
+
+fn Item.has(self, field: Str) -> Bool { @page.json_at("items.{@at}").contains("\"{field}\":") }
+
+fn items_in(found: [Reply], limit: Int) -> List<Item> {
+  expect found.all(page => page.int_at("items.size") <= limit)
+  found.flat_map(page => List.filled_by(page.int_at("items.size"), at => Item { page, at }))
 }
 
-fn Model.expect_path(
-  self,
-  page: Reply,
-  item: Int,
-  from: Int,
-  to: Int,
-  follows: fn(ModelLink) -> Bool,
-) {
+// Each node's name is its number.
+fn nodes_in(items: [Item], field: Str) -> List<Int> {
+  items.map(item => item.text(field).to_int() else panic("a name should be a number"))
+}
+
+fn full_name(node: Int) -> Text {
+  if node < column_count { "sales.{node}" } else { "{node}" }
+}
+
+fn Model.owner_name(self, report: Int) -> Str {
+  if @owned_by_bo.has(report) { "bo" } else { "ann" }
+}
+
+fn Model.expect_path(self, item: Item, from: Int, to: Int, follows: fn(ModelLink) -> Bool) {
   var at = from
-  for step in 0..page.int_at("items.{item}.path.size") {
-    id = page.int_at("items.{item}.path.{step}.link_id")
+  for step in 0..item.int("path.size") {
+    id = item.int("path.{step}.link_id")
     link = @links.first_where(known => known.id == id) else panic("the link isn't registered")
     expect link.from == at and follows(link)
+
+    var shown =
+      json.object().put("link_id", id).put("from", full_name(link.from)).put("kind", link.kind)
+    if link.kind == :masked { shown = shown.put("is_approved", link.is_approved) }
+    expect item.json("path.{step}") == shown.put("to", full_name(link.to)).finish()
     at = link.to
   }
 
   expect at == to
 }
 
-fn World.compare_impact(self, model: Model, column: Int) {
-  page = @eve.get("/columns/{@ids[column]}/impact")
-  expect nodes_in(page, "report.name") == model.dependents(column)
+fn World.compare_impact(self, model: Model, column: Int, limit: Int) {
+  found = pages(@eve, "/columns/{@ids[column]}/impact?limit={limit}")
+  items = items_in(found, limit)
+  expect nodes_in(items, "report.name") == model.dependents(column)
   var (broken, exposed) = (0, 0)
-  for item, report in model.dependents(column) {
+  for at, report in model.dependents(column) {
     breaks = model.spread(column, link => link.copies_values()).has(report)
-    exposes = model.spread(column, link => link.keeps_label()).has(report)
-      and not model.label_sources(column).is_empty()
-    expect page.text_at("items.{item}.effect") == if breaks { "breaks" } else { "changes_silently" }
-    expect page.json_at("items.{item}.exposes") == if exposes { `["pii"]` } else { "[]" }
-    model.expect_path(page, item, column, report, link => {
-      (link.copies_values() or not breaks) and (link.keeps_label() or not exposes)
+    is_unmasked = model.spread(column, link => link.keeps_label()).has(report)
+    exposes: List<Str> = if is_unmasked { model.labels_at(column) } else { [] }
+    expect items[at].text("report.owner_name") == model.owner_name(report)
+    expect items[at].text("effect") == if breaks { "breaks" } else { "changes_silently" }
+    expect items[at].json("exposes") == json.encode(exposes)
+    model.expect_path(items[at], column, report, link => {
+      (link.copies_values() or not breaks) and (link.keeps_label() or not is_unmasked)
     })
 
     if breaks { broken += 1 }
-    if exposes { exposed += 1 }
+    if not exposes.is_empty() { exposed += 1 }
   }
 
-  expect page.int_at("totals.breaks") == broken and page.int_at("totals.exposes") == exposed
-  expect page.int_at("totals.changes_silently") == model.dependents(column).size - broken
+  for page in found {
+    expect page.int_at("totals.breaks") == broken and page.int_at("totals.exposes") == exposed
+    expect page.int_at("totals.changes_silently") == model.dependents(column).size - broken
+  }
 }
 
-fn World.compare(self, model: Model) {
-  for column in 0..column_count { @compare_impact(model, column) }
-
-  for node, id in @ids {
-    page = @eve.get("/{if node < column_count { "columns" } else { "reports" }}/{id}/sensitivity")
-    expect nodes_in(page, "source.name") == model.label_sources(node)
-    for item, source in model.label_sources(node) {
-      model.expect_path(page, item, source, node, link => link.keeps_label())
-    }
+fn World.compare_sensitivity(self, model: Model, node: Int, limit: Int) {
+  list = if node < column_count { "columns" } else { "reports" }
+  found = pages(@eve, "/{list}/{@ids[node]}/sensitivity?limit={limit}")
+  for page in found {
+    expect page.json_at("labels") == json.encode(model.labels_at(node))
   }
 
-  exposures = @eve.get("/exposures")
-  exposed = model.live_reports().filter(report => not model.label_sources(report).is_empty())
-  expect nodes_in(exposures, "report.name") == exposed
-  for item, source in nodes_in(exposures, "source.name") {
-    expect model.labeled.has(source)
-    model.expect_path(exposures, item, source, exposed[item], link => link.keeps_label())
+  items = items_in(found, limit)
+  expect nodes_in(items, "source.name") == model.label_sources(node)
+  for at, source in model.label_sources(node) {
+    expect items[at].json("source.labels") == json.encode(model.labels[source])
+    model.expect_path(items[at], source, node, link => link.keeps_label())
   }
+}
 
-  for removal in model.removals {
-    asked = @eve.get("/removals/{removal.id}/reports")
-    expect nodes_in(asked, "name") == removal.is_signed.keys().sorted()
-    for item, report in nodes_in(asked, "name") {
-      expect asked.json_at("items.{item}").contains("signed_at") == removal.is_signed[report]
-    }
+// An empty `label` asks for all of them.
+fn World.compare_exposures(self, model: Model, label: Str, limit: Int) {
+  items = items_in(pages(@eve, "/exposures?label={label}&limit={limit}"), limit)
+  exposed = model.live_reports().filter(report => not model.sources_of(label, report).is_empty())
+  expect nodes_in(items, "report.name") == exposed
+  for at, source in nodes_in(items, "source.name") {
+    sources = model.sources_of(label, exposed[at])
+    expect sources.has(source)
+    expect items[at].text("report.owner_name") == model.owner_name(exposed[at])
+    expect items[at].int("path.size") == model.distance(sources, exposed[at])
+    model.expect_path(items[at], source, exposed[at], link => link.keeps_label())
   }
+}
+
+fn World.compare_removal(self, removal: ModelRemoval, limit: Int) {
+  items = items_in(pages(@eve, "/removals/{removal.id}/reports?limit={limit}"), limit)
+  expect nodes_in(items, "name") == removal.is_signed.keys().sorted()
+  for at, report in nodes_in(items, "name") {
+    expect items[at].has("signed_at") == removal.is_signed[report]
+  }
+}
+
+// Reads each answer in pages of `limit`.
+fn World.compare(self, model: Model, limit: Int) {
+  for column in 0..column_count { @compare_impact(model, column, limit) }
+  for node in 0..node_count { @compare_sensitivity(model, node, limit) }
+  for label in ["", "pay", "pii"] { @compare_exposures(model, label, limit) }
+  for removal in model.removals { @compare_removal(removal, limit) }
 }
 
 test "the server agrees with a plain model" (seed: u32) {
@@ -280,10 +348,10 @@ test "the server agrees with a plain model" (seed: u32) {
       world.complete(edit model, 0)
     }
 
-    for _ in 0..3 {
+    for limit in [100, 1, 2] {
       for _ in 0..25 { world.act(edit model, edit rng) }
 
-      world.compare(model)
+      world.compare(model, limit)
     }
   })
 }
