@@ -168,20 +168,29 @@ fn World.propose(self, edit model: Model, column: Int) {
   }
 }
 
-fn World.sign(self, edit model: Model, at: Int, is_bo: Bool) {
+fn World.set_signed(self, edit model: Model, at: Int, is_bo: Bool, is_signed: Bool) {
   theirs =
     model.removals[at].is_signed.keys().filter(report => model.owned_by_bo.has(report) == is_bo)
-  reply = scenes.sign(if is_bo { @bo } else { @ann }, model.removals[at].id)
+  (signer, id) = (if is_bo { @bo } else { @ann }, model.removals[at].id)
+  reply = if is_signed { scenes.sign(signer, id) } else { signer.delete("/removals/{id}/sign-off") }
   expect reply.status() == if theirs.is_empty() { 403 } else { 204 }
-  for report in theirs { model.removals[at].is_signed[report] = true }
+  for report in theirs { model.removals[at].is_signed[report] = is_signed }
+}
+
+fn World.withdraw(self, edit model: Model, at: Int) {
+  expect @eve.post("/removals/{model.removals[at].id}/withdraw", "").status() == 200
+  model.removals.remove(at)
 }
 
 fn World.complete(self, edit model: Model, at: Int) {
   removal = model.removals[at]
-  may_retire = model.dependents(removal.column).is_empty()
-    and removal.is_signed.all((_, is_signed) => is_signed)
-  expect scenes.complete(@eve, removal.id).status() == if may_retire { 200 } else { 409 }
-  if may_retire {
+  reply = scenes.complete(@eve, removal.id)
+  if not model.dependents(removal.column).is_empty() {
+    expect reply.status() == 409 and reply.text_at("code") == "column_in_use"
+  } else if removal.is_signed.any((_, is_signed) => not is_signed) {
+    expect reply.status() == 409 and reply.text_at("code") == "sign_off_missing"
+  } else {
+    expect reply.status() == 200
     model.retired.add(removal.column)
     model.removals.remove(at)
   }
@@ -191,14 +200,16 @@ fn World.complete(self, edit model: Model, at: Int) {
 fn World.act(self, edit model: Model, edit rng: random.Rng) {
   (column, report) = (rng.below(column_count), column_count + rng.below(node_count - column_count))
   (link_count, removal_count) = (model.links.size, model.removals.size)
-  match rng.below(21) {
+  match rng.below(23) {
     0..=3 if link_count > 0 => @change_link(edit model, rng.below(link_count), rng.below(3) == 0)
-    4 | 13 => @relabel(edit model, column, edit rng)
-    5..=6 => @switch_status(edit model, report)
-    7 => @hand_over(edit model, report)
-    8 => @propose(edit model, column)
-    9..=10 if removal_count > 0 => @sign(edit model, rng.below(removal_count), rng.below(2) == 0)
-    11..=12 if removal_count > 0 => @complete(edit model, rng.below(removal_count))
+    4..=5 => @relabel(edit model, column, edit rng)
+    6..=7 => @switch_status(edit model, report)
+    8 => @hand_over(edit model, report)
+    9 => @propose(edit model, column)
+    10..=12 if removal_count > 0 =>
+      @set_signed(edit model, rng.below(removal_count), rng.below(2) == 0, rng.below(4) > 0)
+    13 if removal_count > 1 => @withdraw(edit model, rng.below(removal_count))
+    14..=15 if removal_count > 0 => @complete(edit model, rng.below(removal_count))
     else => @add_link(edit model, column, Kind.all[rng.below(5)], rng.below(node_count))
   }
 
@@ -308,12 +319,35 @@ fn World.compare_exposures(self, model: Model, label: Str, limit: Int) {
   }
 }
 
-fn World.compare_removal(self, removal: ModelRemoval, limit: Int) {
+// The reports that an owner has been asked to sign for, and whether they have.
+fn Model.asked_of(self, removal: ModelRemoval, owner: Str) -> List<Bool> {
+  removal.is_signed.filter_map((report, is_signed) => {
+    if @owner_name(report) == owner { is_signed } else { none }
+  })
+}
+
+fn World.compare_removal(self, model: Model, removal: ModelRemoval, limit: Int) {
   items = items_in(pages(@eve, "/removals/{removal.id}/reports?limit={limit}"), limit)
   expect nodes_in(items, "name") == removal.is_signed.keys().sorted()
   for at, report in nodes_in(items, "name") {
     expect items[at].has("signed_at") == removal.is_signed[report]
   }
+
+  shown = @eve.get("/removals/{removal.id}")
+  owners = ["ann", "bo"].filter(owner => not model.asked_of(removal, owner).is_empty())
+  expect shown.int_at("owners.size") == owners.size
+  for at, owner in owners {
+    asked = model.asked_of(removal, owner)
+    expect shown.text_at("owners.{at}.name") == owner
+    expect shown.int_at("owners.{at}.reports") == asked.size
+    expect shown.json_at("owners.{at}.has_signed") == "{not asked.has(false)}"
+  }
+}
+
+fn World.compare_awaiting(self, model: Model, owner: Str, client: TestClient, limit: Int) {
+  items = items_in(pages(client, "/removals?awaiting={scenes.id_of(client)}&limit={limit}"), limit)
+  awaiting = model.removals.filter(removal => model.asked_of(removal, owner).has(false))
+  expect items.map(item => item.int("id")) == awaiting.map(removal => removal.id)
 }
 
 // Reads each answer in pages of `limit`.
@@ -321,7 +355,10 @@ fn World.compare(self, model: Model, limit: Int) {
   for column in 0..column_count { @compare_impact(model, column, limit) }
   for node in 0..node_count { @compare_sensitivity(model, node, limit) }
   for label in ["", "pay", "pii"] { @compare_exposures(model, label, limit) }
-  for removal in model.removals { @compare_removal(removal, limit) }
+  for removal in model.removals { @compare_removal(model, removal, limit) }
+
+  @compare_awaiting(model, "ann", @ann, limit)
+  @compare_awaiting(model, "bo", @bo, limit)
 }
 
 test "the server agrees with a plain model" (seed: u32) {
@@ -349,7 +386,7 @@ test "the server agrees with a plain model" (seed: u32) {
     }
 
     for limit in [100, 1, 2] {
-      for _ in 0..25 { world.act(edit model, edit rng) }
+      for _ in 0..30 { world.act(edit model, edit rng) }
 
       world.compare(model, limit)
     }
