@@ -1,11 +1,21 @@
 import keys
 import server/access_test { Customer }
 import server/request_search
-import server/scenarios
+import server/scenarios { TestClient }
 import server/test_db
+import ./rules { with_checked_server }
 import ./scenes { add_column, admin, hire, id_of, with_server }
 
 with scenarios, keys.Keys, keys.KeyChecks = scenes.server_keys()
+
+// Leaves `column` one step away from a live report in each way that there is: by a link that could
+// be added or put back, and by a report that could be brought back.
+fn leave_near_misses(name: Str, eve: TestClient, ann: TestClient, column: Int, in_use: Int) {
+  derived = add_column(eve, "{name} derived")
+  _ = scenes.link_columns(eve, column, :copied, derived)
+  _ = eve.delete("/links/{scenes.link_columns(eve, derived, :joins, in_use).int_at("id")}")
+  _ = scenes.set_status(ann, scenes.report_on(ann, "{name} old", derived, :copied), "archived")
+}
 
 // Sends each route a request that works, and leaves two removals open, of which one is ready.
 fn set_up_team(name: Str) -> Customer {
@@ -20,8 +30,12 @@ fn set_up_team(name: Str) -> Customer {
   _ = scenes.report_on(ann, "{name} hashes", hash, :copied)
   removal = scenes.propose(eve, email).int_at("id")
   _ = scenes.sign(ann, removal)
-  _ = scenes.complete(eve, scenes.propose(eve, add_column(eve, "{name} unused")).int_at("id"))
-  _ = scenes.propose(eve, add_column(eve, "{name} spare"))
+
+  (unused, spare) = (add_column(eve, "{name} unused"), add_column(eve, "{name} spare"))
+  leave_near_misses("{name} unused", eve, ann, unused, hash)
+  leave_near_misses("{name} spare", eve, ann, spare, hash)
+  expect scenes.complete(eve, scenes.propose(eve, unused).int_at("id")).status() == 200
+  _ = scenes.propose(eve, spare)
 
   for list in ["/accounts", "/columns", "/reports", "/removals", "/removals/{removal}/reports"] {
     expect eve.get("{list}?after={eve.get("{list}?limit=1").text_at("next")}").int_at("items.size")
@@ -49,9 +63,9 @@ test "no route lets one role do another's job" {
   access_test.run(with_server, set_up_team, [:shared("/*")], read_rows: test_db.rows)
 }
 
-test "no sequence of requests breaks a rule of the database, or gets a 500" (
+test "no sequence of requests breaks a rule about the stored rows, or gets a 500" (
   seed: request_search.Seed,
 ) {
   set_time_limit(5m)
-  request_search.run(with_server, seed, set_up_team)
+  request_search.run(with_checked_server, seed, set_up_team)
 }
