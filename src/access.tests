@@ -30,6 +30,7 @@ fn set_up_team(name: Str) -> Customer {
   _ = scenes.report_on(ann, "{name} hashes", hash, :copied)
   removal = scenes.propose(eve, email).int_at("id")
   _ = scenes.sign(ann, removal)
+  unsigned = scenes.report_on(ann, "{name} sign-ups", email, :filters)
 
   (unused, spare) = (add_column(eve, "{name} unused"), add_column(eve, "{name} spare"))
   leave_near_misses("{name} unused", eve, ann, unused, hash)
@@ -43,15 +44,29 @@ fn set_up_team(name: Str) -> Customer {
   }
 
   owner_id = id_of(ann)
+  not_steward: List<TestClient> = [eve, ann, admin()]
+  not_engineer: List<TestClient> = [sam, ann, admin()]
+  not_owner: List<TestClient> = [eve, sam, admin()]
   Customer {
     people: [eve, sam, ann],
     staff: [admin()],
     never_changes: [
-      ([eve, ann], "select id, labels from warehouse_column where cardinality(labels) > 0"),
-      ([eve, ann], "select id, approved_by from link where approved_by is not null"),
-      ([sam, ann], "select id, retired_at from warehouse_column"),
+      (not_steward, "select id, labels from warehouse_column where cardinality(labels) > 0"),
+      (not_steward, "select id, approved_by from link where approved_by is not null"),
+      (not_engineer, "select id, retired_at from warehouse_column"),
+      (not_engineer, "select id, removed_at from link where to_column is not null"),
+      (not_engineer, "select * from removal"),
       ([eve, sam], "select * from report where id = {report}"),
+      ([admin()], "select id, name, status from report where id = {report}"),
+      (
+        not_owner,
+        "select id, removed_at from link where to_report is not null and registered_by = {owner_id}",
+      ),
       ([eve, sam], "select * from sign_off where owner_id = {owner_id} and signed_at is not null"),
+      (
+        not_owner,
+        "select signed_at from sign_off where report_id = {unsigned} and removal_id = {removal}",
+      ),
       ([eve, sam, ann], "select id, name, role, token_hash::text from account"),
     ],
   }
