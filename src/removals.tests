@@ -1,4 +1,5 @@
 import keys
+import tasks
 import server/scenarios { TestClient }
 import ./scenes {
   add_column, admin, hire, id_of, link_columns, listed, propose, report_on, sign, with_server,
@@ -99,6 +100,50 @@ test "a report's new owner signs for it, unless the removal is closed" {
 
     _ = eve.post("/removals/{removal}/withdraw", "")
     _ = scenes.hand_over(bo, report, id_of(ann))
+    expect awaited(removal) == ["bo"]
+  })
+}
+
+type Rival = links_report | links_columns | goes_live | is_handed_over
+
+test "an owner who becomes affected just as a removal is proposed is asked" {
+  rival = each(Rival.all)
+  with_server(() => {
+    (eve, ann, bo) = (hire("eve", :engineer), hire("ann", :analyst), hire("bo", :analyst))
+    (price, tax) = (add_column(eve, "price"), add_column(eve, "tax"))
+    (live, archived) = (report_on(ann, "Tax", tax, :copied), report_on(ann, "Old", price, :copied))
+    _ = scenes.set_status(ann, archived, "archived")
+    gift = if rival == :is_handed_over { report_on(bo, "Gift", price, :copied) } else { 0 }
+    ann_id = id_of(ann)
+
+    replies = simulate(only: [], () => tasks.map_index(2, turn => {
+      if turn == 0 { return propose(eve, price) }
+      match rival {
+        :links_report => scenes.link_report(ann, price, :copied, live)
+        :links_columns => link_columns(eve, price, :joins, tax)
+        :goes_live => scenes.set_status(ann, archived, "live")
+        :is_handed_over => scenes.hand_over(bo, gift, ann_id)
+      }
+    }))
+
+    expect replies.all(reply => reply.status() < 300)
+    expect awaited(replies[0].int_at("id")) == ["ann"]
+  })
+}
+
+test "a sign-off that's given as its report is handed over doesn't bind the new owner" {
+  with_server(() => {
+    (eve, ann, bo) = (hire("eve", :engineer), hire("ann", :analyst), hire("bo", :analyst))
+    price = add_column(eve, "price")
+    report = report_on(ann, "Revenue", price, :copied)
+    (removal, bo_id) = (propose(eve, price).int_at("id"), id_of(bo))
+
+    statuses = simulate(only: [], () => tasks.map_index(2, turn => {
+      if turn == 0 { return sign(ann, removal).status() }
+      scenes.hand_over(admin(), report, bo_id).status()
+    }))
+
+    expect statuses[0] is 204 | 403 and statuses[1] == 200
     expect awaited(removal) == ["bo"]
   })
 }

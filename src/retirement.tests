@@ -105,6 +105,26 @@ test "when a column is retired as a report comes to depend on it, only one of th
   })
 }
 
+test "when a column is retired as a sign-off is taken back, only one of them happens" {
+  with_server(() => {
+    (eve, ann) = (hire("eve", :engineer), hire("ann", :analyst))
+    price = add_column(eve, "price")
+    report = report_on(ann, "Revenue", price, :copied)
+    removal = propose(eve, price).int_at("id")
+    _ = sign(ann, removal)
+    _ = set_status(ann, report, "archived")
+
+    statuses = simulate(only: [], () => tasks.map_index(2, turn => {
+      if turn == 0 { return complete(eve, removal).status() }
+      ann.delete("/removals/{removal}/sign-off").status()
+    }))
+
+    is_retired = eve.get("/columns/{price}").contains("retired_at")
+    expect statuses == if is_retired { [200, 409] } else { [409, 204] }
+    expect eve.get("/removals/{removal}").json_at("owners.0.has_signed") == "{is_retired}"
+  })
+}
+
 test "the database itself refuses a retirement that isn't signed off" {
   with_server(() => {
     eve = hire("eve", :engineer)
