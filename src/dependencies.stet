@@ -4,11 +4,35 @@ import error
 import server/db { Tx }
 import ./access
 import ./impact
-import ./lineage { Node }
+import ./lineage { Link, Node, leads }
 import ./reports
 import ./walks
 
+// Whether the report has been checked against the columns behind `node`, and passed.
+spec fn was_checked(report_id: Int, node: Node) -> Bool {
+  any now_depend_on(_, report_ids, from) returned _ { report_ids.has(report_id) and from == node }
+}
+
 pub fn after_new_link(edit tx: Tx, from_column: Int, to: Node) {
+  // Every live report that the new link leads to, at any depth, is checked.
+  claim if succeeds and to is :column(id) {
+    any walks.downstream(_, starts) returned loaded {
+      starts == [id] and every report_id: Int {
+        every path: List<Link> {
+          if leads(loaded, id, :influence, path, :report(report_id)) {
+            was_checked(report_id, :column(from_column))
+          }
+        }
+      }
+    }
+  }
+
+  claim if succeeds and to is :report(id) {
+    was_checked(id, :column(from_column)) or any reports.find(_, found_id) returned report {
+      found_id == id and report.status == :archived
+    }
+  }
+
   dependents: List<Int> = match to {
     :column(id) => impact.dependents(walks.downstream(edit tx, [id]), id)
     :report(id) => if reports.find(edit tx, id).status == :live { [id] } else { [] }
@@ -18,6 +42,8 @@ pub fn after_new_link(edit tx: Tx, from_column: Int, to: Node) {
 }
 
 pub fn after_going_live(edit tx: Tx, report_id: Int) {
+  claim if succeeds { was_checked(report_id, :report(report_id)) }
+
   now_depend_on(edit tx, [report_id], :report(report_id))
 }
 

@@ -69,6 +69,16 @@ fn check_room_for_link(edit tx: Tx, report_id: Int) {
 }
 
 fn add_link(caller: Member, edit tx: Tx, new: NewLink) -> Created<LinkRow> {
+  // No link is saved without a look at what it makes live reports depend on.
+  claim if succeeds {
+    any dependencies.after_new_link(_, from, to) returned _ {
+      from == new.from_column and match to {
+        :column(id) => new.to_column == some(id) and new.to_report is none
+        :report(id) => new.to_report == some(id) and new.to_column is none
+      }
+    }
+  }
+
   target = new.target()
   report_owner: Int? = match target {
     :column(_) => none

@@ -17,6 +17,32 @@ import ./questions
 import ./removals
 import ./reports
 
+// Only these write to the database, so a new route can't until it's listed. If it can make a live
+// report depend on more columns, it has to end in dependencies.stet, and claim that as the first
+// two do.
+claim never uses Db.write except [
+  links.add_link,
+  reports.set_status,
+
+  // These retire a column, or decide who has to sign for that.
+  removals.complete,
+  removals.add_removal,
+  reports.set_owner,
+
+  // These add no dependency and no affected owner.
+  accounts.add_account,
+  accounts.replace_token,
+  accounts.revoke_token,
+  columns.add_column,
+  columns.set_labels,
+  links.remove_link,
+  links.approve_mask,
+  links.revoke_approval,
+  removals.set_signed,
+  removals.withdraw,
+  reports.add_report,
+]
+
 fn add_routes(edit router: http.Router<Text>) {
   accounts.add_routes(edit router)
   columns.add_routes(edit router)

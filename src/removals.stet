@@ -11,6 +11,7 @@ import server/verbs { Verbs }
 import ./access { Engineer, Member, Removals }
 import ./columns { Column }
 import ./impact
+import ./lineage { Link, leads }
 import ./names { Note }
 import ./retirement { Refusal, SignOff }
 import ./walks
@@ -57,6 +58,21 @@ fn find_open(edit tx: Tx, id: Int) -> Removal {
 data Proposal is Json { column_id: Int, reason: Note = "" }
 
 fn add_removal(engineer: Engineer, edit tx: Tx, new: Proposal) -> Created<Removal> {
+  // Every report that depends on the column, at any depth, is among those to be signed for.
+  claim if succeeds {
+    any walks.downstream(_, starts) returned loaded {
+      starts == [new.column_id] and any access.ask_for_sign_offs(_, asked) returned _ {
+        every report_id: Int {
+          every path: List<Link> {
+            if leads(loaded, new.column_id, :influence, path, :report(report_id)) {
+              asked.has(report_id)
+            }
+          }
+        }
+      }
+    }
+  }
+
   columns.check_in_use(edit tx, "column_id", new.column_id)
   added = tx.execute_one<Removal>("""
     insert into {access.removals_for_engineer(engineer)} (column_id, reason, status, proposed_by)
@@ -114,6 +130,16 @@ fn explain(refusal: Refusal) -> error.Error {
 }
 
 fn complete(engineer: Engineer, edit tx: Tx, id: Int) -> Removal {
+  // It only succeeds if nothing stood in the way, among all the links that lead on from the column.
+  claim if succeeds {
+    any find_open(_, found_id) returned removal {
+      found_id == id and any walks.downstream(_, starts) returned loaded {
+        starts == [removal.column_id]
+          and retirement.refusal(loaded, removal.column_id, _) returned none
+      }
+    }
+  }
+
   column_id = find_open(edit tx, id).column_id
   links = walks.downstream(edit tx, [column_id])
   sign_offs = tx.all<SignOff>("""

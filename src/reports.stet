@@ -62,6 +62,12 @@ fn show_report(_: Member, edit tx: Tx, id: Int) -> Report { find(edit tx, id) }
 data NewStatus is Json { status: Status }
 
 fn set_status(caller: Member, edit tx: Tx, id: Int, new: NewStatus) -> Report {
+  // No report is brought back without a look at what it depends on.
+  claim if succeeds and new.status == :live {
+    dependencies.after_going_live(_, id) returned _
+      or any find(_, found_id) returned before { found_id == id and before.status == :live }
+  }
+
   report = find(edit tx, id)
   own_reports = access.reports_for_owner(caller, report.owner_id)
   tx.must_change("update {own_reports} set status = {new.status} where id = {id}")
@@ -75,6 +81,13 @@ fn set_status(caller: Member, edit tx: Tx, id: Int, new: NewStatus) -> Report {
 data NewOwner is Json { owner_id: Int }
 
 fn set_owner(caller: Member, edit tx: Tx, id: Int, new: NewOwner) -> Report {
+  // No report changes hands without its new owner's being asked to sign.
+  claim if succeeds {
+    access.ask_new_owner(id, new.owner_id) returned _ or any find(_, found_id) returned before {
+      found_id == id and before.owner_id == new.owner_id
+    }
+  }
+
   report = find(edit tx, id)
   handover = access.hand_over(caller, id, report.owner_id, new.owner_id)
   if new.owner_id == report.owner_id { return report }
