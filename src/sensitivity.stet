@@ -41,6 +41,15 @@ pub fn exposed_reports(links: [Link], labeled: Set<Int>, wanted: Wanted) -> Expo
     labeled.has(item.source_id) and leaks(links, item.source_id, item.path, :report(item.report_id))
   }
 
+  // No labeled column has a shorter path to the report than the one that's shown.
+  claim every item in result.items {
+    every source_id in labeled {
+      every other: List<Link> {
+        if leaks(links, source_id, other, :report(item.report_id)) { item.path.size <= other.size }
+      }
+    }
+  }
+
   trace = labels_from(links, labeled.keys().map(id => Node.column(id)), :downstream).run()
   window = wanted.window(trace.reports(), id => trace.path_size(:report(id)))
   items = window.ids.map(report_id => {

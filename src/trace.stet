@@ -43,12 +43,21 @@ spec fn Search.explains(self, arrivals: Map<Node, Arrival>, node: Node, arrival:
     and arrival.depth == before.depth + 1
 }
 
+// Whether the search has come to `node` by at most that many links.
+spec fn is_within(arrivals: Map<Node, Arrival>, node: Node, depth: Int) -> Bool {
+  arrivals.get(node) is some(arrival) and arrival.depth <= depth
+}
+
+spec fn depth_of(arrivals: Map<Node, Arrival>, node: Node) -> Int {
+  if arrivals.get(node) is some(arrival) { arrival.depth } else { 0 }
+}
+
 // The answer to a Search.
 pub type Trace { pub readonly search: Search, arrivals: Map<Node, Arrival> }
-  claim every start in @search.starts { @arrivals.has(start) }
+  claim every start in @search.starts { is_within(@arrivals, start, 0) }
   claim every link in @search.links {
-    if link.carries(@search.cargo) and @arrivals.has(@search.direction.entry(link)) {
-      @arrivals.has(@search.direction.exit(link))
+    if link.carries(@search.cargo) and @arrivals.get(@search.direction.entry(link)) is some(near) {
+      is_within(@arrivals, @search.direction.exit(link), near.depth + 1)
     }
   }
   claim every node, arrival in @arrivals { @search.explains(@arrivals, node, arrival) }
@@ -95,11 +104,20 @@ pub fn Search.run(self) -> Trace {
 
   var done = 0
   while done < queue.size {
-    invariant every start in @starts { arrivals.has(start) }
+    invariant every start in @starts { is_within(arrivals, start, 0) }
     invariant every known, arrival in arrivals { @explains(arrivals, known, arrival) }
     invariant every known in queue { arrivals.has(known) }
     invariant every known, _ in arrivals { queue.has(known) }
     invariant every i in 0..done { @is_followed_from(arrivals, queue[i]) }
+
+    // The queue is in order of depth, and nothing is over one link deeper than its next node.
+    invariant every j in 0..queue.size {
+      every i in 0..j { depth_of(arrivals, queue[i]) <= depth_of(arrivals, queue[j]) }
+    }
+
+    invariant if done < queue.size {
+      every _, arrival in arrivals { arrival.depth <= depth_of(arrivals, queue[done]) + 1 }
+    }
 
     node = queue[done]
     if by_entry.get(node) is some(onward) { @follow(node, onward, edit arrivals, edit queue) }
@@ -110,11 +128,12 @@ pub fn Search.run(self) -> Trace {
   Trace { search: self, arrivals }
 }
 
-// Whether the search has arrived at the far end of each link that it may take from `node`.
+// Whether the search has arrived at the far end of each link that it may take from `node`, and by
+// no more links than that way takes.
 spec fn Search.is_followed_from(self, arrivals: Map<Node, Arrival>, node: Node) -> Bool {
   every link in @links {
     if link.carries(@cargo) and @direction.entry(link) == node {
-      arrivals.has(@direction.exit(link))
+      is_within(arrivals, @direction.exit(link), depth_of(arrivals, node) + 1)
     }
   }
 }
@@ -138,8 +157,16 @@ fn Search.follow(
   claim every known, arrival in arrivals { @explains(arrivals, known, arrival) }
   claim every known in queue { arrivals.has(known) }
   claim every known, _ in arrivals { queue.has(known) }
-  claim every known, _ in old arrivals { arrivals.has(known) }
+  claim every known, arrival in old arrivals { arrivals.get(known) == some(arrival) }
+  claim every known, arrival in arrivals {
+    (old arrivals).has(known) or arrival.depth == depth_of(arrivals, node) + 1
+  }
+
   claim (old queue).is_prefix_of(queue)
+  claim every i in (old queue).size..queue.size {
+    depth_of(arrivals, queue[i]) == depth_of(arrivals, node) + 1
+  }
+
   claim every link in onward { arrivals.has(@direction.exit(link)) }
 
   depth = arrivals[node].depth + 1
@@ -185,7 +212,7 @@ spec fn path_back(trace: Trace, node: Node) -> [Link] {
 
 proof fn reaches_end_of(trace: Trace, path: [Link], end: Node) {
   require trace.search.is_path(path, end)
-  claim trace.arrivals.has(end)
+  claim is_within(trace.arrivals, end, path.size)
 
   if path.last() is some(last) {
     reaches_end_of(trace, path[..path.size - 1], trace.search.direction.entry(last))
@@ -223,12 +250,20 @@ pub fn Trace.path_size(self, node: Node) -> Size {
 pub fn Trace.path_to(self, node: Node) -> List<Link> {
   require @reaches(node)
   claim @search.is_path(result, node)
+  claim result.size == @path_size(node)
   claim terminates
+
+  // No path from any start is shorter.
+  claim every other: List<Link> {
+    if @search.is_path(other, node) { result.size <= other.size }
+  } by {
+    reaches_end_of(self, other, node)
+  }
 
   direction = @search.direction
   var path = List<Link>(), at = node
   while @arrivals[at].link is some(link) {
-    invariant @arrivals.has(at)
+    invariant @arrivals.has(at) and path.size + @arrivals[at].depth == @arrivals[node].depth
     invariant every taken in path { @search.links.has(taken) and taken.carries(@search.cargo) }
     invariant if path.size == 0 {
       at == node
