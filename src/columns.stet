@@ -48,6 +48,10 @@ pub fn labeled(label: Str?) -> sql.Rows<Columns> {
 }
 
 pub fn by_id(edit tx: Tx, ids: [Int]) -> Map<Int, Column> {
+  claim if succeeds {
+    every id, column in result { column.id.value == id }
+  }
+
   found = tx.all<Column>("select * from {access.columns()} where id = any({ids})")
   Map.of(found, column => (column.id.value, column))
 }

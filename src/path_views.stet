@@ -13,6 +13,7 @@ pub data ReportView is Json, Row { id: Int, name: Text, owner_id: Int, owner_nam
 data ColumnName is Row { id: Int, name: Text }
 
 pub type Directory { column_names: Map<Int, Text>, reports: Map<Int, ReportView> }
+  claim every id, report in @reports { report.id == id }
 
 // Looks up both ends of each link.
 pub fn Directory.load(edit tx: Tx, links: [Link]) -> Directory {
@@ -40,7 +41,11 @@ pub fn Directory.load(edit tx: Tx, links: [Link]) -> Directory {
   }
 }
 
-pub fn Directory.report(self, id: Int) -> ReportView { @reports[id] }
+pub fn Directory.report(self, id: Int) -> ReportView {
+  claim result.id == id
+
+  @reports[id]
+}
 
 fn Directory.name_of(self, node: Node) -> Text {
   match node {
@@ -49,7 +54,17 @@ fn Directory.name_of(self, node: Node) -> Text {
   }
 }
 
+// Whether the steps are the path's links, in order.
+pub spec fn shows(steps: [Step], path: [Link]) -> Bool {
+  steps.size == path.size
+    and (every i in 0..path.size {
+      steps[i].link_id == path[i].id and steps[i].kind == path[i].kind
+    })
+}
+
 pub fn Directory.steps(self, path: [Link]) -> List<Step> {
+  claim shows(result, path)
+
   path.map(link => Step {
     link_id: link.id,
     from: @name_of(:column(link.from_column)),

@@ -9,7 +9,7 @@ import ./impact { Effect }
 import ./lineage { Node }
 import ./names { Label }
 import ./paging { Wanted }
-import ./path_views { Directory, ReportView, Step }
+import ./path_views { Directory, ReportView, Step, shows }
 import ./reports
 import ./sensitivity { Sources }
 import ./walks
@@ -35,6 +35,22 @@ data Totals is Json { breaks: Int, changes_silently: Int, exposes: Int }
 data ImpactView is Json { column: Column, totals: Totals, items: List<AffectedReport>, next: Int? }
 
 fn show_impact(_: Member, edit tx: Tx, id: Int, wanted: Wanted) -> ImpactView {
+  // The reply has the whole of the page that was worked out, and the way to the next.
+  claim if succeeds {
+    any impact.assess(_, column_id, asked) returned page {
+      (column_id, asked) == (id, wanted)
+        and result.next == page.next
+        and result.totals.breaks == page.broken_count
+        and result.totals.changes_silently == page.affected_count - page.broken_count
+        and result.items.size == page.findings.size
+        and every i, item in result.items {
+          item.report.id == page.findings[i].report_id
+            and item.effect == page.findings[i].effect
+            and shows(item.path, page.findings[i].path)
+        }
+    }
+  }
+
   column = columns.find(edit tx, id)
   found = impact.assess(walks.downstream(edit tx, [id]), id, wanted)
   labels = labels_of(edit tx, sources_of(edit tx, :column(id), Wanted { limit: 1 }))
@@ -77,6 +93,18 @@ data SourceView is Json { source: Column, path: List<Step> }
 // `labels` are those of all pages.
 data SensitivityView is Json { labels: List<Text>, items: List<SourceView>, next: Int? }
 
+// Whether the reply has the whole of the page that was worked out, and the way to the next.
+spec fn SensitivityView.answers(self, target: Node, wanted: Wanted) -> Bool {
+  any sensitivity.sources(_, _, node, asked) returned page {
+    (node, asked) == (target, wanted)
+      and @next == page.next
+      and @items.size == page.items.size
+      and every i, item in @items {
+        item.source.id.value == page.items[i].column_id and shows(item.path, page.items[i].path)
+      }
+  }
+}
+
 fn sensitivity_of(edit tx: Tx, target: Node, wanted: Wanted) -> SensitivityView {
   found = sources_of(edit tx, target, wanted)
   sources = columns.by_id(edit tx, found.items.map(item => item.column_id))
@@ -92,12 +120,16 @@ fn sensitivity_of(edit tx: Tx, target: Node, wanted: Wanted) -> SensitivityView 
 }
 
 fn show_column_sensitivity(_: Member, edit tx: Tx, id: Int, wanted: Wanted) -> SensitivityView {
+  claim if succeeds { result.answers(:column(id), wanted) }
+
   _ = columns.find(edit tx, id)
   sensitivity_of(edit tx, :column(id), wanted)
 }
 
 // This answers for an archived report too, so its owner can look before they bring it back.
 fn show_report_sensitivity(_: Member, edit tx: Tx, id: Int, wanted: Wanted) -> SensitivityView {
+  claim if succeeds { result.answers(:report(id), wanted) }
+
   _ = reports.find(edit tx, id)
   sensitivity_of(edit tx, :report(id), wanted)
 }
@@ -109,6 +141,20 @@ data Exposure is Json { report: ReportView, source: Column, path: List<Step> }
 data Exposures is Json { items: List<Exposure>, next: Int? }
 
 fn list_exposures(_: Member, edit tx: Tx, filter: Filter, wanted: Wanted) -> Exposures {
+  // The reply has the whole of the page that was worked out, and the way to the next.
+  claim if succeeds {
+    any sensitivity.exposed_reports(_, _, asked) returned page {
+      asked == wanted
+        and result.next == page.next
+        and result.items.size == page.items.size
+        and every i, item in result.items {
+          item.report.id == page.items[i].report_id
+            and item.source.id.value == page.items[i].source_id
+            and shows(item.path, page.items[i].path)
+        }
+    }
+  }
+
   labeled = tx.all<Int>("select id from {columns.labeled(filter.label)} order by id")
   found = sensitivity.exposed_reports(walks.downstream(edit tx, labeled), Set.of(labeled), wanted)
   sources = columns.by_id(edit tx, found.items.map(item => item.source_id))
