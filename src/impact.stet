@@ -59,6 +59,40 @@ pub fn dependents(links: [Link], column_id: Int) -> List<Int> {
   from_column(links, column_id, :influence).run().reports()
 }
 
+// Whether `ids` has each report that the cargo gets to from the column, once, and no other.
+spec fn are_reached(links: [Link], column_id: Int, cargo: Cargo, ids: [Int]) -> Bool {
+  is_ascending(ids)
+    and (every report_id: Int {
+      every path: List<Link> {
+        if leads(links, column_id, cargo, path, :report(report_id)) { ids.has(report_id) }
+      }
+    })
+    and (every report_id in ids {
+      Int.min_value() <= report_id <= Int.max_value() and any path: AnyPath {
+        leads(links, column_id, cargo, path.links, :report(report_id))
+      }
+    })
+}
+
+spec data AnyReports { ids: List<Int> }
+
+// Whether the cargo gets to exactly that many reports.
+spec fn reaches_exactly(links: [Link], column_id: Int, cargo: Cargo, count: Int) -> Bool {
+  any reports: AnyReports {
+    are_reached(links, column_id, cargo, reports.ids) and reports.ids.size == count
+  }
+}
+
+fn count_reports(trace: Trace, links: [Link], column_id: Int, cargo: Cargo) -> Size {
+  proved require identical(trace.search, from_column(links, column_id, cargo))
+  claim reaches_exactly(links, column_id, cargo, result)
+
+  ids = trace.reports()
+  spec found = AnyReports { ids }
+  prove are_reached(links, column_id, cargo, found.ids)
+  ids.size
+}
+
 data Traces { influence: Trace, values: Trace, labels: Trace }
 
 // The trace whose path shows the worst that the report gets from the column.
@@ -101,6 +135,11 @@ pub fn assess(links: [Link], column_id: Int, wanted: Wanted) -> Impact {
   claim if result.next is some(last) { last > wanted.after }
   claim every finding in result.findings { finding.is_right(links, column_id) }
 
+  // The totals count each report once, whichever page it's on.
+  claim reaches_exactly(links, column_id, :influence, result.affected_count)
+  claim reaches_exactly(links, column_id, :values, result.broken_count)
+  claim reaches_exactly(links, column_id, :labels, result.unmasked_count)
+
   traces = Traces {
     influence: from_column(links, column_id, :influence).run(),
     values: from_column(links, column_id, :values).run(),
@@ -112,8 +151,8 @@ pub fn assess(links: [Link], column_id: Int, wanted: Wanted) -> Impact {
   Impact {
     findings: window.ids.map(id => traces.finding(links, column_id, id)),
     next: window.next,
-    affected_count: affected.size,
-    broken_count: traces.values.reports().size,
-    unmasked_count: traces.labels.reports().size,
+    affected_count: count_reports(traces.influence, links, column_id, :influence),
+    broken_count: count_reports(traces.values, links, column_id, :values),
+    unmasked_count: count_reports(traces.labels, links, column_id, :labels),
   }
 }

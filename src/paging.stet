@@ -33,6 +33,9 @@ pub fn Wanted.window(self, ids: [Int], path_size: pure fn(Int) -> Size) -> Windo
 
   claim if result.next is some(last) { last > @after }
 
+  // Following `next` comes to an end, and never leads to an empty page.
+  claim if result.next is some(last) { result.ids.has(last) and ids.any(id => id > last) }
+
   var chosen = List<Int>(), links = 0
   for at, id in ids {
     invariant every taken in chosen { ids[..at].has(taken) and taken > @after }

@@ -1,7 +1,7 @@
 // Where the labels that stewards put on columns get to.
 import ./lineage { Link, Node, leads }
 import ./paging { Wanted, is_ascending }
-import ./trace { Direction, Search }
+import ./trace { AnyPath, Direction, Search }
 
 fn labels_from(links: [Link], take starts: List<Node>, direction: Direction) -> Search {
   Search { links, starts, direction, cargo: :labels }
@@ -77,6 +77,11 @@ pub fn sources(links: [Link], labeled: Set<Int>, target: Node, wanted: Wanted) -
     }
   }
 
+  // No label is made up, even on a later page.
+  claim every source_id in result.column_ids {
+    any path: AnyPath { leaks(links, source_id, path.links, target) }
+  }
+
   // Each source is on just one page, with a path that its labels really take.
   claim every source_id in result.column_ids {
     labeled.has(source_id)
@@ -107,6 +112,14 @@ pub fn sources(links: [Link], labeled: Set<Int>, target: Node, wanted: Wanted) -
     }
   } by {
     reads_both_ways(links, source_id, path, target)
+  }
+
+  prove every source_id in column_ids {
+    any path: AnyPath { leaks(links, source_id, path.links, target) }
+  } by {
+    spec back = trace.path_back(:column(source_id))
+    spec found = AnyPath { links: back.reversed() }
+    prove leaks(links, source_id, found.links, target)
   }
 
   prove every item in items { leaks(links, item.column_id, item.path, target) }

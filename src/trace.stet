@@ -194,20 +194,21 @@ pub fn Trace.reaches(self, node: Node) -> Bool {
   claim if result {
     any path: AnyPath { @search.is_path(path.links, node) }
   } by {
-    spec found = AnyPath { links: path_back(self, node) }
+    spec found = AnyPath { links: @path_back(node) }
     prove @search.is_path(found.links, node)
   }
 
   @arrivals.has(node)
 }
 
-spec fn path_back(trace: Trace, node: Node) -> [Link] {
-  claim if trace.arrivals.has(node) { trace.search.is_path(result, node) }
-  decreases if trace.arrivals.get(node) is some(arrival) { arrival.depth } else { 0 }
+// A path to the node for proofs, in which a list has no limit on its size.
+pub spec fn Trace.path_back(self, node: Node) -> [Link] {
+  claim if @arrivals.has(node) { @search.is_path(result, node) }
+  decreases depth_of(@arrivals, node)
 
-  arrival = trace.arrivals.get(node) else return []
+  arrival = @arrivals.get(node) else return []
   link = arrival.link else return []
-  path_back(trace, trace.search.direction.entry(link)) + [link]
+  @path_back(@search.direction.entry(link)) + [link]
 }
 
 proof fn reaches_end_of(trace: Trace, path: [Link], end: Node) {
