@@ -1,3 +1,4 @@
+import json
 import keys
 import server/scenarios
 import ./scenes { admin, hire, post_column, with_server }
@@ -40,5 +41,17 @@ test "only a steward labels a column" {
 
     expect eve.get("/columns/{email}").json_at("labels") == `["gdpr","pii"]`
     expect scenes.set_labels(sam, email, []).int_at("labels.size") == 0
+  })
+}
+
+test "a column has up to 20 labels" {
+  with_server(() => {
+    (email, sam) = (scenes.add_column(hire("eve", :engineer), "email"), hire("sam", :steward))
+    labels = List.filled_by(21, at => "label-{at}")
+    body = json.object().put("labels", labels).finish()
+    expect sam.put("/columns/{email}/labels", body).status() == 400
+
+    most = json.object().put("labels", labels[..20]).finish()
+    expect sam.put("/columns/{email}/labels", most).int_at("labels.size") == 20
   })
 }

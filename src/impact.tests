@@ -37,3 +37,11 @@ test "a column that no report uses has no impact" {
   impact = assess([link(1, :copied, :column(2)), link(3, :copied, :report(1))], 1, Wanted {})
   expect impact.findings.is_empty() and impact.affected_count == 0 and impact.next is none
 }
+
+test "a page ends early once its paths have 10,000 links, and no path is cut short" {
+  var links = List.filled_by(4_999, at => link(at + 1, :copied, :column(at + 2)))
+  for report in 1..=3 { links.push(link(5_000, :copied, :report(report))) }
+
+  impact = assess(links, 1, Wanted {})
+  expect impact.findings.map(finding => finding.path.size) == [5_000, 5_000] and impact.next == 2
+}

@@ -1,6 +1,9 @@
+import error
 import keys
 import sql { Sql }
+import server/db
 import server/scenarios
+import server/test_db
 import ./scenes {
   add_column, add_report, admin, hire, id_of, link_columns, link_report, with_rows, with_server,
 }
@@ -106,5 +109,38 @@ test "a steward can't approve their own mask" {
     mask = link_report(sam, add_column(eve, "email"), :masked, add_report(sam, "Mine")).int_at("id")
     expect scenes.approve(sam, mask).status() == 403
     expect scenes.approve(hire("sue", :steward), mask).status() == 200
+  })
+}
+
+test "a mask that's removed and added again needs a new approval" {
+  with_server(() => {
+    (eve, sam) = (hire("eve", :engineer), hire("sam", :steward))
+    (email, hash) = (add_column(eve, "email"), add_column(eve, "hash"))
+    _ = scenes.set_labels(sam, email, ["pii"])
+    first = link_columns(eve, email, :masked, hash).int_at("id")
+    _ = scenes.approve(sam, first)
+    _ = eve.delete("/links/{first}")
+    _ = link_columns(eve, email, :masked, hash)
+    expect scenes.approve(sam, first).status() == 404
+    expect eve.get("/columns/{hash}/sensitivity").json_at("labels") == `["pii"]`
+  })
+}
+
+test "the database itself refuses an approval of one's own mask, or of a copy" {
+  with_server(() => {
+    eve = hire("eve", :engineer)
+    (email, hash) = (add_column(eve, "email"), add_column(eve, "hash"))
+    for kind in [Kind.masked, :copied] { _ = link_columns(eve, email, kind, hash) }
+
+    (eve_id, sam_id) = (id_of(eve), id_of(hire("sam", :steward)))
+    with db.Pool = db.new_pool(), db.Db = test_db.of_scene() {
+      for (kind, by) in [(Kind.masked, eve_id), (Kind.copied, sam_id)] {
+        expect db.execute(
+          "update link set approved_by = {by} where kind = {kind}"
+        ) fails error.Error { .. }
+      }
+
+      expect db.execute("update link set approved_by = {sam_id} where kind = 'masked'") == 1
+    }
   })
 }

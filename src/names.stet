@@ -17,6 +17,8 @@ expect not is_name(each("", " ", "email ", "a\nb", "x".repeat(201)))
 // Free text, such as a reason.
 pub type Note = Text where it.char_count() <= 1_000
 
+expect Note.of("é".repeat(1_000)) is not none and Note.of("x".repeat(1_001)) is none
+
 // A kind of sensitive data, such as "pii". It has one spelling, so a search for it misses nothing.
 pub type Label = Text where is_label(it), "must be 1 to 50 of a-z, 0-9, - and _"
 
