@@ -25,6 +25,7 @@ SPEC.md is a short brief. These are the readings that were chosen, for the owner
 4. Only a steward labels a column or approves a mask, and nobody approves their own mask.
 5. No live report ever depends on a retired column, whichever of them changed last.
 6. A column isn't retired until every affected owner has signed off, and nobody signs for me.
+7. While a removal is open, the present owner of each live report that depends on its column is asked to sign.
 
 ## Other rules
 - A column's table and name are unique together, whatever their case, among columns that aren't retired.

@@ -79,21 +79,41 @@ A list has up to `limit` `items`, 100 at most. If it has a `next`, send that as 
 write that's repeated with the same `Idempotency-Key` header is done once, apart from a new token.
 
 ## What's proved, and what's tested
-These are proved, for any graph at any depth, given the links, labels and sign-offs that were loaded:
+**Proved,** for any graph at any depth, given the links, labeled columns and sign-offs that were loaded:
 - An impact lists every report that depends on the column, once, with a path of real links. It says
-  `breaks` exactly when some path passes values, and the path that it shows is such a one.
-- A label reaches a column or a report exactly when some path passes values and has no approved
-  mask. Each exposed report is listed once, with such a path.
-- A retirement is refused exactly when a report has a path from the column, or a listed sign-off is
-  missing.
+  `breaks` exactly when some path passes values, and the path that it shows is such a one. Its totals
+  of `breaks` and `changes_silently` are exact.
+- A column's labels reach another column or a report exactly when some path passes values and has no
+  approved mask. Each exposed report is listed once, with such a path, and no labeled column has a
+  shorter one. A sensitivity lists each source once.
+- A page of any of those has everything after `after`, up to its `next`, or to the end if it has none.
+  That holds of the reply's own `next`, ids, effects and links, before they're written as JSON.
+- A retirement is refused if a report has a path from the column, or a listed sign-off is missing.
+  Those two refusals are never given wrongly.
 
-Loading those from Postgres, leaving out archived reports, and adding names, totals and the labels'
-text to a reply are only tested. So are the roles, listing the owners who have to sign, and refusing
-a later change that would make a live report depend on a retired column. The tests compare the whole
-server with a plain model, try each route as each role, and race a retirement against new links.
+**Proved of the routes that write.** The compiler refuses a write from any function that src/main.stet
+doesn't list, so a new route can't write until someone has decided where it belongs there.
+- No link is added and no report is brought back, unless the live reports that it affects have passed
+  the check in src/dependencies.stet, which refuses a retired column and asks for sign-offs.
+- A proposal asks about every report that depends on the column, and a handover asks the new owner.
 
-Postgres checks at run time that a column is retired only by a completed removal with no sign-off
-missing, and that only masks are approved, never by whoever registered them.
+Those two say which functions are called, and for which reports. A proof can't see what SQL does, so
+it's only tested that the check finds each retired column and open removal, that the requests for
+sign-offs are saved, and that the other listed writers add no dependency.
+
+**Checked at run time,** by Postgres: a column is retired only by a completed removal with no sign-off
+missing, and only masks are approved, never by whoever registered them.
+
+**Only tested:** loading rows from Postgres, leaving out archived reports, the `label` filter, the
+names and labels in a reply, and so an impact's `exposes` and its total. So are the roles, the quotas,
+a page's size and what happens when requests overlap.
+- src/main.tests compares the whole server with a plain model, reading each answer in pages.
+- src/access.tests tries each route as each role, and searches for requests that break a rule of
+  src/rules.tests. Those say that no live report depends on a retired column, and that every affected
+  owner is asked. Both tests cover routes that are added later. A real database doesn't have those
+  rules, since they would make all writers take turns, so a write by hand in psql can break them.
+- Other tests race a retirement and a proposal against new dependents, and a sign-off against a
+  handover and a retirement.
 
 test/large.py, which needs Python and psql, runs the built server on 200,000 columns, 440,000 links
 and 10,000 reports, with one path of 100,000 links. The slowest request there takes about 2 s. Each
