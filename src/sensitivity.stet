@@ -51,9 +51,13 @@ pub fn exposed_reports(links: [Link], labeled: Set<Int>, wanted: Wanted) -> Expo
   }
 
   trace = labels_from(links, labeled.keys().map(id => Node.column(id)), :downstream).run()
+  prove every start in trace.search.starts { start is :column(id) and labeled.has(id) }
+
   window = wanted.window(trace.reports(), id => trace.path_size(:report(id)))
   items = window.ids.map(report_id => {
     path = trace.path_to(:report(report_id))
+    prove trace.search.starts.has(:column(path[0].from_column))
+    prove labeled.has(path[0].from_column)
     ExposedReport { report_id, source_id: path[0].from_column, path }
   })
 
