@@ -79,7 +79,7 @@ A list has up to `limit` `items`, 100 at most. If it has a `next`, send that as 
 write that's repeated with the same `Idempotency-Key` header is done once, apart from a new token.
 
 ## What's proved, and what's tested
-**Proved,** for any graph at any depth, given the links, labeled columns and sign-offs that were loaded:
+**Proved,** for any graph at any depth, given the links, labeled columns and sign-offs that a route supplies:
 - An impact lists every report that depends on the column, once, with a path of real links. It says
   `breaks` exactly when some path passes values, and the path that it shows is such a one. Its totals
   of `breaks` and `changes_silently` are exact.
@@ -88,8 +88,8 @@ write that's repeated with the same `Idempotency-Key` header is done once, apart
   shorter one. A sensitivity lists each source once.
 - A page of any of those has everything after `after`, up to its `next`, or to the end if it has none.
   That holds of the reply's own `next`, ids, effects and links, before they're written as JSON.
-- A retirement is refused if a report has a path from the column, or a listed sign-off is missing.
-  Those two refusals are never given wrongly.
+- The check before a retirement objects exactly when a report has a path from the column, or a listed
+  sign-off is missing. No removal is completed if it objects.
 
 **Proved of the routes that write.** The compiler refuses a write from any function that src/main.stet
 doesn't list, so a new route can't write until someone has decided where it belongs there.
@@ -104,7 +104,7 @@ sign-offs are saved, and that the other listed writers add no dependency.
 **Checked at run time,** by Postgres: a column is retired only by a completed removal with no sign-off
 missing, and only masks are approved, never by whoever registered them.
 
-**Only tested:** loading rows from Postgres, leaving out archived reports, the `label` filter, the
+**Only tested:** loading and supplying those rows, leaving out archived reports, the `label` filter, the
 names and labels in a reply, and so an impact's `exposes` and its total. So are the roles, the quotas,
 a page's size and what happens when requests overlap.
 - src/main.tests compares the whole server with a plain model, reading each answer in pages.

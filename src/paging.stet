@@ -38,6 +38,7 @@ pub fn Wanted.window(self, ids: [Int], path_size: pure fn(Int) -> Size) -> Windo
 
   var chosen = List<Int>(), links = 0
   for at, id in ids {
+    // So far, the page has just the ids that come after `after`.
     invariant every taken in chosen { ids[..at].has(taken) and taken > @after }
     invariant every seen in ids[..at] {
       if seen > @after { chosen.has(seen) }

@@ -130,12 +130,14 @@ fn explain(refusal: Refusal) -> error.Error {
 }
 
 fn complete(engineer: Engineer, edit tx: Tx, id: Int) -> Removal {
-  // It only succeeds if nothing stood in the way, among all the links that lead on from the column.
+  // It only succeeds if nothing stood in the way, among all the links and sign-offs that it loaded.
   claim if succeeds {
     any find_open(_, found_id) returned removal {
       found_id == id and any walks.downstream(_, starts) returned loaded {
         starts == [removal.column_id]
-          and retirement.refusal(loaded, removal.column_id, _) returned none
+          and any Tx.all<SignOff>(_, _) returned sign_offs {
+            retirement.refusal(loaded, removal.column_id, sign_offs) returned none
+          }
       }
     }
   }
