@@ -24,3 +24,14 @@ test "an admin ends the token of someone who has left" {
     expect admin().get("/accounts").text_at("items.1.name") == "ann"
   })
 }
+
+test "nobody is told that ADMIN_TOKEN was ended or replaced" {
+  with_server(() => {
+    root = hire("root", :admin)
+    for reply in [root.delete("/accounts/1/token"), root.post("/accounts/1/token", "")] {
+      expect reply.status() == 409 and reply.text_at("code") == "token_is_a_setting"
+    }
+
+    expect admin().get("/me").status() == 200
+  })
+}
