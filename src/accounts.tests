@@ -1,5 +1,5 @@
 import keys
-import server/scenarios { anonymous }
+import server/scenarios { TestClient, anonymous }
 import ./scenes { admin, hire, with_server }
 
 with scenarios, keys.Keys, keys.KeyChecks = scenes.server_keys()
@@ -33,5 +33,20 @@ test "nobody is told that ADMIN_TOKEN was ended or replaced" {
     }
 
     expect admin().get("/me").status() == 200
+  })
+}
+
+test "an account's token stops working exactly when the admin is told so, and nobody else's does" {
+  (id, should_replace) = (each(1..=5), each(false, true))
+  with_server(() => {
+    var clients: List<TestClient> = [admin()]
+    for role in Role.all { clients.push(hire(role.name, role)) }
+
+    path = "/accounts/{id}/token"
+    reply = if should_replace { admin().post(path, "") } else { admin().delete(path) }
+    for at, client in clients {
+      is_ended = at + 1 == id and reply.status() < 300
+      expect client.get("/me").status() == if is_ended { 401 } else { 200 }
+    }
   })
 }
