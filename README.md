@@ -51,7 +51,7 @@ Every account may use each `GET`, and may own reports. Fields in brackets are op
 | Route | Who | What |
 |-|-|-|
 | `POST /accounts` | admin | `name`, `role` |
-| `POST`, `DELETE /accounts/:id/token` | admin | Replaces or ends its token |
+| `POST`, `DELETE /accounts/:id/token` | admin | Replaces or ends its token. Account 1's is `ADMIN_TOKEN`, so it gets 409 `token_is_a_setting` |
 | `GET /accounts`, `/me` | | |
 | `POST /columns` | engineer | `table_name`, `name` |
 | `GET /columns`, `/columns/:id` | | Filters: `table_name`, `name` |

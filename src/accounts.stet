@@ -1,4 +1,5 @@
 // Admins add accounts, and hand out their tokens.
+import error
 import json { Json }
 import sql { Row }
 import server/auth
@@ -30,8 +31,18 @@ fn add_account(admin: Staff<Text>, edit tx: Tx, new: NewAccount) -> Created<Adde
     """)))
 }
 
+fn check_token_is_stored(id: Int) {
+  if id == access.admin_id {
+    fail error.conflict(
+      "that account's token is ADMIN_TOKEN, so change that and restart the server",
+      code: "token_is_a_setting",
+    )
+  }
+}
+
 // The account's last token stops working. `must_change` fails with 404 if no row matches.
 fn replace_token(admin: Staff<Text>, edit tx: Tx, id: Int) -> http.Response {
+  check_token_is_stored(id)
   token = auth.new_token()
   tx.must_change(
     "update {access.accounts_for_admin(admin)} set token_hash = {token.hash} where id = {id}"
@@ -41,6 +52,7 @@ fn replace_token(admin: Staff<Text>, edit tx: Tx, id: Int) -> http.Response {
 
 // The account stays, since it's named in what it did.
 fn revoke_token(admin: Staff<Text>, edit tx: Tx, id: Int) {
+  check_token_is_stored(id)
   tx.must_change("update {access.accounts_for_admin(admin)} set token_hash = null where id = {id}")
 }
 

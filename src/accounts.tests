@@ -50,3 +50,15 @@ test "an account's token stops working exactly when the admin is told so, and no
     }
   })
 }
+
+const issued_tokens: Sql = """
+  update account set token_hash = sha256('spare');
+  insert into account (name, role, token_hash) values ('root', 'admin', sha256('root'))
+  """
+
+test "a token that was once issued to the first admin ends, and other admins keep theirs" {
+  scenes.with_old_rows([issued_tokens], () => {
+    expect scenes.with_token("spare", "spare").get("/me").status() == 401
+    expect scenes.with_token("root", "root").get("/me").status() == 200
+  })
+}

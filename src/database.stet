@@ -131,5 +131,14 @@ pub Migrations is db.Schema {
           or not exists (select 1 from sign_off where removal_id = new.id and signed_at is null)
         """,
     ),
+    // The first admin's token is ADMIN_TOKEN. A stored one would outlast a change of that.
+    db.step(
+      "first_admin_has_no_stored_token",
+      """
+        update account set token_hash = null where id = 1;
+        alter table account
+          add constraint first_admin_has_no_stored_token check (id <> 1 or token_hash is null)
+        """,
+    ),
   ]
 }

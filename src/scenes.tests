@@ -24,7 +24,12 @@ pub fn with_rows(inserts: [Sql], scene: fn()) {
   test_db.run(server.main, database.Migrations.steps, inserts: inserts, scene)
 }
 
-fn with_token(name: Str, token: Str) -> TestClient {
+// The same, but the rows are from the first release, and the server runs the later migrations.
+pub fn with_old_rows(inserts: [Sql], scene: fn()) {
+  test_db.run(server.main, database.Migrations.steps[..11], inserts: inserts, scene)
+}
+
+pub fn with_token(name: Str, token: Str) -> TestClient {
   as_user(name).with_header("authorization", "Bearer {token}")
 }
 
