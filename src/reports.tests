@@ -46,3 +46,11 @@ test "nobody gets more reports than their quota" {
     expect hand_over(ann, scenes.add_report(ann, "Gift"), 1).text_at("code") == "quota"
   })
 }
+
+test "a report that I'm handed doesn't stop me from registering my own" {
+  scenes.with_old_rows([nearly_full], () => {
+    ann = hire("ann", :analyst)
+    expect hand_over(ann, scenes.add_report(ann, "Junk"), 1).status() == 200
+    expect admin().post("/reports", `{"name":"Last"}`).status() == 201
+  })
+}
