@@ -54,3 +54,22 @@ test "a report that I'm handed doesn't stop me from registering my own" {
     expect admin().post("/reports", `{"name":"Last"}`).status() == 201
   })
 }
+
+const two_nearly_full: Sql = """
+  insert into account (name, role, token_hash)
+    values ('ann', 'analyst', sha256('ann')), ('sam', 'steward', sha256('sam'));
+  insert into report (name, owner_id, status)
+    select 'Old', 3 - n % 2, 'live' from generate_series(1, 2 * 9999) n
+  """
+
+test "handovers neither use up anyone's quota nor give them more" {
+  scenes.with_old_rows([two_nearly_full], () => {
+    (ann, sam) = (scenes.with_token("ann", "ann"), scenes.with_token("sam", "sam"))
+    expect hand_over(ann, 1, each(1..=3)).status() == 200
+    expect hand_over(sam, 2, each(1..=3)).status() == 200
+    for client in [ann, sam] {
+      expect client.post("/reports", `{"name":"Last"}`).status() == 201
+      expect client.post("/reports", `{"name":"More"}`).status() == 409
+    }
+  })
+}
