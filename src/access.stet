@@ -54,6 +54,9 @@ pub Member is verbs.Caller<Text> {
   }
 }
 
+// Engineers keep the whole register, and may do that for others.
+pub fn Member.has_quotas(self) -> Bool { @role != :engineer }
+
 pub check Engineer { pub readonly id: Int }
 
 pub Engineer is verbs.Caller<Text> {
@@ -106,7 +109,11 @@ pub fn columns_for_steward(_: Steward) -> Writable<Columns, Everyone> { Columns.
 // ## Reports
 
 pub type Reports {}
-Reports is tables.Shared { name = "report" }
+
+Reports is tables.Shared {
+  name = "report"
+  fixed = ["registered_by"]
+}
 
 pub Reports is row_ids.Table {
   Key = Int

@@ -140,5 +140,15 @@ pub Migrations is db.Schema {
           add constraint first_admin_has_no_stored_token check (id <> 1 or token_hash is null)
         """,
     ),
+    // A report counts toward the quota of whoever registered it. For older reports that isn't
+    // known, so it's their owner. It's null if the first release adds one during an upgrade.
+    db.step(
+      "add_report_registered_by",
+      """
+        alter table report add registered_by bigint references account;
+        update report set registered_by = owner_id;
+        create index report_by_registrant on report (registered_by)
+        """,
+    ),
   ]
 }

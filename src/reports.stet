@@ -12,7 +12,7 @@ import ./access { Member, Person, Reports }
 import ./dependencies
 import ./names { Name }
 
-const max_reports_per_owner = 10_000
+const max_reports_per_account = 10_000
 
 pub fn add_routes(edit router: http.Router<Text>) {
   router.change("POST /reports", add_report)
@@ -31,20 +31,26 @@ pub data Report is Json, Row { id: Id<Reports>, name: Text, owner_id: Int, statu
 // Fails with 404 if there's no such report.
 pub fn find(edit tx: Tx, id: Int) -> Report { error.found(tx.find<Report>(access.reports(), id)) }
 
-fn check_room_for_report(edit tx: Tx, owner_id: Int) {
-  owned_now = tx.one<Int>("select count(*) from {access.reports()} where owner_id = {owner_id}")
-  if row.required(owned_now) >= max_reports_per_owner {
-    fail error.conflict("nobody may own over {max_reports_per_owner} reports", code: "quota")
+// This goes by who registered a report, so that nobody can use up another's quota by handovers.
+fn check_room_for_report(edit tx: Tx, caller: Member) {
+  if not caller.has_quotas() { return }
+
+  count = tx.one<Int>("select count(*) from {access.reports()} where registered_by = {caller.id}")
+  if row.required(count) >= max_reports_per_account {
+    fail error.conflict(
+      "you may not register over {max_reports_per_account} reports",
+      code: "quota",
+    )
   }
 }
 
 data NewReport is Json { name: Name }
 
 fn add_report(caller: Member, edit tx: Tx, new: NewReport) -> Created<Report> {
-  check_room_for_report(edit tx, caller.id)
+  check_room_for_report(edit tx, caller)
   Created(row.required(tx.execute_one<Report>("""
-    insert into {access.reports_for_owner(caller, caller.id)} (name, owner_id, status)
-    values ({new.name}, {caller.id}, 'live') returning *
+    insert into {access.reports_for_owner(caller, caller.id)} (name, owner_id, status, registered_by)
+    values ({new.name}, {caller.id}, 'live', {caller.id}) returning *
     """)))
 }
 
@@ -94,7 +100,6 @@ fn set_owner(caller: Member, edit tx: Tx, id: Int, new: NewOwner) -> Report {
 
   owner = tx.find<Person>(access.people(), new.owner_id)
   _ = error.check_field("owner_id", owner, "isn't an account")
-  check_room_for_report(edit tx, new.owner_id)
   tx.must_change(handover)
   tx.execute(access.ask_new_owner(id, new.owner_id))
   Report { ..report, owner_id: new.owner_id }

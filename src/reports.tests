@@ -37,13 +37,13 @@ const nearly_full: Sql = """
   insert into report (name, owner_id, status) select 'Old', 1, 'live' from generate_series(1, 9999)
   """
 
-test "nobody gets more reports than their quota" {
-  with_rows([nearly_full], () => {
+test "nobody registers more reports than their quota, though they may be handed more" {
+  scenes.with_old_rows([nearly_full], () => {
     expect admin().post("/reports", `{"name":"Last"}`).status() == 201
     expect admin().post("/reports", `{"name":"More"}`).text_at("code") == "quota"
 
     ann = hire("ann", :analyst)
-    expect hand_over(ann, scenes.add_report(ann, "Gift"), 1).text_at("code") == "quota"
+    expect hand_over(ann, scenes.add_report(ann, "Gift"), 1).int_at("owner_id") == 1
   })
 }
 
@@ -71,5 +71,17 @@ test "handovers neither use up anyone's quota nor give them more" {
       expect client.post("/reports", `{"name":"Last"}`).status() == 201
       expect client.post("/reports", `{"name":"More"}`).status() == 409
     }
+  })
+}
+
+const busy_engineer: Sql = """
+  insert into account (name, role, token_hash) values ('eve', 'engineer', sha256('eve'));
+  insert into report (name, owner_id, status, registered_by)
+    select 'For others', 1, 'live', 2 from generate_series(1, 10000)
+  """
+
+test "an engineer who registers everyone's reports has no quota" {
+  with_rows([busy_engineer], () => {
+    expect scenes.with_token("eve", "eve").post("/reports", `{"name":"More"}`).status() == 201
   })
 }
