@@ -144,3 +144,21 @@ test "the database itself refuses an approval of one's own mask, or of a copy" {
     }
   })
 }
+
+// Ann has registered 99,999 links, into reports 1 to 50. Report 51 is hers too, and has none.
+const many_links: Sql = """
+  insert into account (name, role, token_hash) values ('ann', 'analyst', sha256('ann'));
+  insert into report (name, owner_id, status) select 'Wide', 2, 'live' from generate_series(1, 51);
+  insert into warehouse_column (table_name, name) select 'wide', n from generate_series(1, 2000) n;
+  insert into link (from_column, to_report, kind, note, registered_by)
+    select n % 2000 + 1, n / 2000 + 1, 'copied', '', 2 from generate_series(1, 99999) n
+  """
+
+test "an analyst can't add more links than everyone else's questions can follow" {
+  set_time_limit(120s)
+  with_rows([many_links], () => {
+    ann = scenes.with_token("ann", "ann")
+    expect link_report(ann, 1, :copied, 51).status() == 201
+    expect link_report(ann, 2, :copied, 51).status() == 409
+  })
+}
