@@ -162,3 +162,39 @@ test "an analyst can't add more links than everyone else's questions can follow"
     expect link_report(ann, 2, :copied, 51).status() == 409
   })
 }
+
+// How many links, of three, the owner can add to a new report. They're removed again.
+fn room_for_links(owner: scenarios.TestClient) -> Int {
+  report = add_report(owner, "Trial")
+  replies = [1, 2, 3].map(column => link_report(owner, column, :copied, report))
+  for reply in replies {
+    if reply.status() == 201 {
+      expect owner.delete("/links/{reply.int_at("id")}").status() == 204
+    } else {
+      expect reply.text_at("code") == "quota"
+    }
+  }
+
+  replies.count(reply => reply.status() == 201)
+}
+
+type Move = archives | hands_over | gets_report | gets_link | removes_link
+
+test "only removing my own link changes how many more I may add" {
+  set_time_limit(120s)
+  with_rows([many_links], () => {
+    (ann, eve) = (scenes.with_token("ann", "ann"), hire("eve", :engineer))
+    for move in Move.all {
+      reply = match move {
+        :archives => scenes.set_status(ann, 2, "archived")
+        :hands_over => scenes.hand_over(ann, 3, id_of(eve))
+        :gets_report => scenes.hand_over(eve, scenes.report_on(eve, "Gift", 1, :copied), id_of(ann))
+        :gets_link => link_report(eve, 1, :joins, 51)
+        :removes_link => ann.delete("/links/1")
+      }
+
+      expect reply.status() < 300
+      expect room_for_links(ann) == if move == :removes_link { 2 } else { 1 }
+    }
+  })
+}
