@@ -41,5 +41,5 @@ SPEC.md is a short brief. These are the readings that were chosen, for the owner
 - A page of paths ends early once they have 10,000 links in all. A path is never cut short.
 - A name has up to 200 characters, with no control characters and no space at either end. A note or a reason has up to 1,000.
 - A label is 1 to 50 of a-z, 0-9, - and _, and a column has up to 20.
-- A report has up to 2,000 links. Anyone but an engineer may register up to 10,000 reports, even if they're then archived or handed over. Past those, a write gets 409 `quota`. Reports that you're handed don't count.
+- A report has up to 2,000 links. Anyone but an engineer may register up to 10,000 reports and 100,000 links, even if the reports are then archived or handed over. Past those, a write gets 409 `quota`. Removed links don't count, and nor does what you're handed.
 - A request that follows links fails if it needs over 1 GiB, 5 s of computing at a stretch or 30 s in all.

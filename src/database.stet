@@ -150,5 +150,12 @@ pub Migrations is db.Schema {
         create index report_by_registrant on report (registered_by)
         """,
     ),
+    db.step(
+      "index_link_by_registrant",
+      """
+        create index concurrently if not exists link_by_registrant on link (registered_by)
+          where removed_at is null
+        """,
+    ),
   ]
 }

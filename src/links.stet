@@ -17,6 +17,9 @@ import ./reports { Report }
 
 const max_links_per_report = 2_000
 
+// Anyone's question may have to follow all of these.
+const max_links_per_account = 100_000
+
 pub fn add_routes(edit router: http.Router<Text>) {
   router.change("POST /links", add_link)
   router.read("GET /links", list_links)
@@ -61,10 +64,17 @@ fn NewLink.target(self) -> Node {
   }
 }
 
-fn check_room_for_link(edit tx: Tx, report_id: Int) {
+fn check_room_for_link(edit tx: Tx, caller: Member, report_id: Int) {
   linked = tx.one<Int>("select count(*) from {access.links()} where to_report = {report_id}")
   if row.required(linked) >= max_links_per_report {
     fail error.conflict("no report may have over {max_links_per_report} links", code: "quota")
+  }
+
+  if not caller.has_quotas() { return }
+
+  added = tx.one<Int>("select count(*) from {access.links()} where registered_by = {caller.id}")
+  if row.required(added) >= max_links_per_account {
+    fail error.conflict("you may not register over {max_links_per_account} links", code: "quota")
   }
 }
 
@@ -92,7 +102,7 @@ fn add_link(caller: Member, edit tx: Tx, new: NewLink) -> Created<LinkRow> {
   columns.check_in_use(edit tx, "from_column", new.from_column)
   match target {
     :column(id) => columns.check_in_use(edit tx, "to_column", id)
-    :report(id) => check_room_for_link(edit tx, id)
+    :report(id) => check_room_for_link(edit tx, caller, id)
   }
 
   added = tx.execute_one<LinkRow>("""
