@@ -50,3 +50,33 @@ test "one account's many slow questions don't hold up another's requests" {
     expect flood(40, _ => ann.get("/exposures")).all(reply => reply.status() == 200)
   })
 }
+
+type Slow = impact | sensitivity | list | link | going_live | proposal
+
+// 600 is more than the server runs at once.
+test "no number of slow requests, of any kind, holds up another account" {
+  set_time_limit(120s)
+  (slow, count) = (each(Slow.all), each(20, 600))
+  with_rows([lock_function], () => {
+    eve = hire("eve", :engineer)
+    (column, report) = (add_column(eve, "price"), scenes.add_report(eve, "Revenue"))
+    _ = scenes.set_status(eve, report, "archived")
+    replies = flood(count, _ => match slow {
+      :impact => eve.get("/columns/{column}/impact")
+      :sensitivity => eve.get("/reports/{report}/sensitivity")
+      :list => eve.get("/links")
+      :link => scenes.link_report(eve, column, :copied, report)
+      :going_live => scenes.set_status(eve, report, "live")
+      :proposal => scenes.propose(eve, column)
+    })
+
+    // The first 100 are served. Only one of them can add the link or the proposal.
+    served = replies.map(reply => reply.status()).filter(status => status != 429).sorted()
+    expect served.size == min(count, 100)
+    for at, status in served {
+      expect status == if slow is not :link | :proposal { 200 } else if at == 0 { 201 } else { 409 }
+    }
+
+    expect eve.get("/me").status() == 200
+  })
+}
