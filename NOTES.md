@@ -42,4 +42,5 @@ SPEC.md is a short brief. These are the readings that were chosen, for the owner
 - A name has up to 200 characters, with no control characters and no space at either end. A note or a reason has up to 1,000.
 - A label is 1 to 50 of a-z, 0-9, - and _, and a column has up to 20.
 - A report has up to 2,000 links. Anyone but an engineer may register up to 10,000 reports and 100,000 links, even if the reports are then archived or handed over. Past those, a write gets 409 `quota`. Removed links don't count, and nor does what you're handed.
+- Each copy of the server runs 4 of an account's requests at once, and the rest wait. One that waits for 20 s, or comes when the account has 100 under way, gets 429 `busy`.
 - A request that follows links fails if it needs over 1 GiB, 5 s of computing at a stretch or 30 s in all.

@@ -8,10 +8,12 @@ import system
 import server/config
 import server/db { Db, Tx }
 import server/http
+import server/slots { Slots }
 import ./access { Role }
 import ./accounts
 import ./columns
 import ./database
+import ./fair_share
 import ./links
 import ./questions
 import ./removals
@@ -81,16 +83,19 @@ pub fn main() {
   // Up to four cores serve requests. They share what's created above, and the database's
   // connections. Each has its own copy of anything that's created inside this call
   // (`stet doc SERVICE.cores`).
-  cores.each(config.core_count(port), _ => {
-    with Db = opened {
-      http.serve(
-        host,
-        port,
-        http_config,
-        request => access.sign_in(request, admin_token),
-        http.json_errors,
-        add_routes,
-      )
-    }
-  })
+  with Slots = slots.SlotTable.new() {
+    cores.each(config.core_count(port), _ => {
+      with Db = opened {
+        http.serve(
+          host,
+          port,
+          http_config,
+          request => access.sign_in(request, admin_token),
+          http.json_errors,
+          add_routes,
+          order: fair_share.InTurn {},
+        )
+      }
+    })
+  }
 }
