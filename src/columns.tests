@@ -55,3 +55,11 @@ test "a column has up to 20 labels" {
     expect sam.put("/columns/{email}/labels", most).int_at("labels.size") == 20
   })
 }
+
+test "a column with a Greek name isn't registered again in capitals" {
+  with_server(() => {
+    eve = hire("eve", :engineer)
+    expect post_column(eve, "staff", "μισθος").status() == 201
+    expect post_column(eve, "staff", "ΜΙΣΘΟΣ").status() == 409
+  })
+}
