@@ -1,5 +1,6 @@
 import json
 import keys
+import unicode
 import server/scenarios
 import ./scenes { admin, hire, post_column, with_server }
 
@@ -61,5 +62,34 @@ test "a column with a Greek name isn't registered again in capitals" {
     eve = hire("eve", :engineer)
     expect post_column(eve, "staff", "μισθος").status() == 201
     expect post_column(eve, "staff", "ΜΙΣΘΟΣ").status() == 409
+  })
+}
+
+// As in a database whose locale is C, where `lower` only knows A to Z.
+const c_locale: Sql = """
+  alter table warehouse_column
+    alter table_name type text collate "C", alter name type text collate "C"
+  """
+
+fn spellings(word: Str) -> List<Text> {
+  capitals = word.char_list().map(char => "{unicode.upper_char(char)}").join("")
+  [word, capitals, unicode.nfd(word), unicode.nfd(capitals)]
+}
+
+test "every spelling of a name is one column, and no other name is, in any locale" {
+  inserts: List<Sql> = if each(false, true) { [c_locale] } else { [] }
+  scenes.with_rows(inserts, () => {
+    eve = hire("eve", :engineer)
+    for word in ["resume", "résumé", "masse", "maße", "größe", "заказы", "μισθός", "lương"] {
+      id = post_column(eve, word, word).int_at("id")
+      for other in spellings(word) {
+        expect post_column(eve, other, word).status() == 409
+        expect post_column(eve, word, other).status() == 409
+        for field in ["table_name", "name"] {
+          found = eve.get("/columns?{field}={other.percent_encode()}")
+          expect found.int_at("items.size") == 1 and found.int_at("items.0.id") == id
+        }
+      }
+    }
   })
 }
