@@ -28,7 +28,7 @@ SPEC.md is a short brief. These are the readings that were chosen, for the owner
 7. While a removal is open, the present owner of each live report that depends on its column is asked to sign.
 
 ## Other rules
-- A column's table and name are unique together, whatever their case, among columns that aren't retired.
+- A column's table and name are unique together, whatever their case and however their accents are encoded, among columns that aren't retired.
 - Columns, reports and links can't be renamed or edited. A link that's removed and added again needs a new approval.
 - Links may form cycles, and two columns may have one link of each kind.
 - Retirement is final. A retired column can't get new links, but keeps its old ones, so its labels still flow.

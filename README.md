@@ -5,7 +5,8 @@ column, it tells you whose reports would break, whose would change silently and 
 sensitive values. It gathers those owners' sign-offs before the column is retired.
 
 ## Running it
-Postgres 14 or later has to be installed.
+Postgres 14 or later has to be installed. It needs ICU, which the usual packages have, and a UTF-8
+database.
 
     export ADMIN_TOKEN=$(openssl rand -hex 16)
     stet run        # serves http://127.0.0.1:8080, on a development database

@@ -56,12 +56,21 @@ pub fn by_id(edit tx: Tx, ids: [Int]) -> Map<Int, Column> {
   Map.of(found, column => (column.id.value, column))
 }
 
+// The columns that have these names, however they're spelled. None matches any name.
+fn named(table_name: Str?, name: Str?) -> sql.Rows<Columns> {
+  var rows = access.columns()
+  if table_name is some(text) { rows = rows.where("name_key(table_name) = name_key({text})") }
+  if name is some(text) { rows = rows.where("name_key(name) = name_key({text})") }
+  rows
+}
+
 data NewColumn is Json { table_name: Name, name: Name }
 
 fn add_column(engineer: Engineer, edit tx: Tx, new: NewColumn) -> Created<Column> {
+  namesakes = named(new.table_name, new.name).where("retired_at is null")
   added = tx.execute_one<Column>("""
     insert into {access.columns_for_engineer(engineer)} (table_name, name)
-    values ({new.table_name}, {new.name})
+    select {new.table_name}::text, {new.name}::text where not exists (select 1 from {namesakes})
     on conflict do nothing returning *
     """)
   Created(added else fail error.conflict("that column is already registered", code: "name_taken"))
@@ -70,10 +79,7 @@ fn add_column(engineer: Engineer, edit tx: Tx, new: NewColumn) -> Created<Column
 data Filter is http.Query { table_name: Name? = none, name: Name? = none }
 
 fn list_columns(_: Member, filter: Filter, paging: owned.Wanted<100>) -> Page<Column> {
-  var rows = access.columns()
-  if filter.table_name is some(name) { rows = rows.where("lower(table_name) = lower({name})") }
-  if filter.name is some(name) { rows = rows.where("lower(name) = lower({name})") }
-  db.page<Column>(rows, "id", paging.page())
+  db.page<Column>(named(filter.table_name, filter.name), "id", paging.page())
 }
 
 fn show_column(_: Member, edit tx: Tx, id: Int) -> Column { find(edit tx, id) }

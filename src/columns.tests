@@ -1,5 +1,6 @@
 import json
 import keys
+import tasks
 import unicode
 import server/scenarios
 import ./scenes { admin, hire, post_column, with_server }
@@ -91,5 +92,27 @@ test "every spelling of a name is one column, and no other name is, in any local
         }
       }
     }
+  })
+}
+
+test "of two spellings that are registered at once, only one is added" {
+  with_server(() => {
+    (eve, names) = (hire("eve", :engineer), spellings("μισθός"))
+    statuses = simulate(only: [], () => tasks.map_index(2, turn => {
+      post_column(eve, "staff", names[turn]).status()
+    }))
+
+    expect statuses.sorted() == [201, 409]
+  })
+}
+
+const two_spellings: Sql = """
+  insert into warehouse_column (table_name, name) values ('staff', 'μισθος'), ('staff', 'ΜΙΣΘΟΣ')
+  """
+
+test "two spellings that are already registered both stay, and a search finds both" {
+  scenes.with_old_rows([two_spellings], () => {
+    name = "Μισθος".percent_encode()
+    expect scenes.listed(admin().get("/columns?name={name}"), "name") == ["μισθος", "ΜΙΣΘΟΣ"]
   })
 }

@@ -157,5 +157,23 @@ pub Migrations is db.Schema {
           where removed_at is null
         """,
     ),
+    // Names with one key differ only in case, or in whether an accent is a character of its own.
+    // The inner `lower` is column_name's, which depends on the database's locale. ICU's doesn't,
+    // but it keeps Greek's two small sigmas apart. The index isn't unique, since the first release
+    // may have let in two spellings of a column.
+    db.step(
+      "add_name_key",
+      """
+        create function name_key(name text) returns text language sql immutable parallel safe
+          return normalize(translate(lower(lower(normalize(name)) collate "und-x-icu"), 'ς', 'σ'))
+        """,
+    ),
+    db.step(
+      "index_column_by_key",
+      """
+        create index concurrently if not exists column_by_key
+          on warehouse_column (name_key(table_name), name_key(name))
+        """,
+    ),
   ]
 }
