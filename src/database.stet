@@ -175,5 +175,12 @@ pub Migrations is db.Schema {
           on warehouse_column (name_key(table_name), name_key(name))
         """,
     ),
+    // name_key is too slow to run on every row. Postgres only prefers these indexes to a scan once
+    // it has analyzed them.
+    db.step(
+      "index_column_by_name_key",
+      "create index concurrently if not exists column_by_name_key on warehouse_column (name_key(name))",
+    ),
+    db.step("analyze_name_keys", "analyze warehouse_column"),
   ]
 }
