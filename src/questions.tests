@@ -182,3 +182,16 @@ test "a column with labels of its own exposes those that it inherits too" {
     expect found.json_at("column.labels") == `["internal","pii"]`
   })
 }
+
+test "a report behind an approved mask counts as breaking, but not as exposing" {
+  with_server(() => {
+    (eve, sam) = (hire("eve", :engineer), hire("sam", :steward))
+    (email, hash) = (scenes.add_column(eve, "email"), scenes.add_column(eve, "hash"))
+    _ = scenes.set_labels(sam, email, ["pii"])
+    _ = scenes.approve(sam, scenes.link_columns(eve, email, :masked, hash).int_at("id"))
+    for column in [email, hash] { _ = scenes.report_on(eve, "Users", column, :copied) }
+
+    expect eve.get("/columns/{email}/impact").json_at("totals")
+      == `{"breaks":2,"changes_silently":0,"exposes":1}`
+  })
+}

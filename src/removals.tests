@@ -147,3 +147,14 @@ test "a sign-off that's given as its report is handed over doesn't bind the new 
     expect awaited(removal) == ["bo"]
   })
 }
+
+test "a closed removal doesn't ask about later reports" {
+  with_server(() => {
+    (eve, ann) = (hire("eve", :engineer), hire("ann", :analyst))
+    price = add_column(eve, "price")
+    removal = propose(eve, price).int_at("id")
+    _ = eve.post("/removals/{removal}/withdraw", "")
+    _ = report_on(ann, "Revenue", price, :copied)
+    expect awaited(removal).is_empty()
+  })
+}

@@ -155,3 +155,13 @@ test "a retry retires a column once, even if a reply is lost" {
     expect complete(eve, removal).text_at("code") == "removal_closed"
   })
 }
+
+test "a sign-off that another removal lacks doesn't hold a column back" {
+  with_server(() => {
+    eve = hire("eve", :engineer)
+    (price, unused) = (add_column(eve, "price"), add_column(eve, "unused"))
+    _ = report_on(hire("ann", :analyst), "Revenue", price, :copied)
+    expect propose(eve, price).status() == 201
+    expect complete(eve, propose(eve, unused).int_at("id")).status() == 200
+  })
+}
