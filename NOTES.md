@@ -15,7 +15,20 @@ SPEC.md is a short brief. These are the readings that were chosen, for the owner
 5. **May an engineer remove a link between two columns alone?** Yes, since the register has to follow
    the warehouse. That ends the labels and dependencies that ran through it, and a proposal that's
    made afterward doesn't ask those owners. The register keeps who removed the link, and when.
+   So an engineer can get round an owner who won't sign: remove the link, withdraw and propose again.
+   Likewise, an owner can end their report's exposure by unlinking it. The alternative is that a
+   steward approves removing a link that carries a label, and a new proposal asks the last one's owners.
 6. **Is a mask approved for one label, or for all?** For all, including labels that are added later.
+7. **Should a copy stay sensitive once its source is retired?** It does until its link is removed. But
+   that link has to go before a live report may use the copy, and the report then shows no label unless
+   a steward labels the copy. The alternative is that such a link carries labels, and isn't a dependency.
+8. **May anyone hold up a removal?** Yes, by linking a live report of theirs to the column. The way out
+   is for an admin to hand it over, which also lets the new owner sign. Nobody can decline a handover.
+9. **Are names that only look alike one column?** No. A name with an invisible character, such as a byte
+   order mark, is another name. So are table `a.b` with column `c` and table `a` with column `b.c`, though
+   a path shows both as `a.b.c`. The alternative is to refuse them.
+10. **Are the quotas and limits below right?** The brief gives none. Engineers are trusted not to
+    overfill the register, and nothing limits how many removed links are kept.
 
 ## Rules that must always hold
 1. If my report depends on a column, however indirectly, that column's impact lists it, and says
@@ -43,4 +56,5 @@ SPEC.md is a short brief. These are the readings that were chosen, for the owner
 - A label is 1 to 50 of a-z, 0-9, - and _, and a column has up to 20.
 - A report has up to 2,000 links. Anyone but an engineer may register up to 10,000 reports and 100,000 links, even if the reports are then archived or handed over. Past those, a write gets 409 `quota`. Removed links don't count, and nor does what you're handed.
 - Each copy of the server runs 4 of an account's requests at once, and the rest wait. One that waits for 20 s, or comes when the account has 100 under way, gets 429 `busy`.
-- A request that follows links fails if it needs over 1 GiB, 5 s of computing at a stretch or 30 s in all.
+- A request that follows links fails if it needs over 1 GiB, 3 s between two statements or 30 s in all. Three million links fit, and five million don't.
+- `/healthz` says that the server is up, and doesn't ask the database.

@@ -103,11 +103,11 @@ it's only tested that the check finds each retired column and open removal, that
 sign-offs are saved, and that the other listed writers add no dependency.
 
 **Checked at run time,** by Postgres: a column is retired only by a completed removal with no sign-off
-missing, and only masks are approved, never by whoever registered them.
+missing, and only masks are approved, never by whoever registered them. No token is stored for account 1.
 
 **Only tested:** loading and supplying those rows, leaving out archived reports, the `label` filter, the
 names and labels in a reply, and so an impact's `exposes` and its total. So are the roles, the quotas,
-a page's size and what happens when requests overlap.
+a page's size, that names are unique and what happens when requests overlap.
 - src/main.tests compares the whole server with a plain model, reading each answer in pages.
 - src/access.tests tries each route as each role, and searches for requests that break a rule of
   src/rules.tests. Those say that no live report depends on a retired column, and that every affected
@@ -115,6 +115,7 @@ a page's size and what happens when requests overlap.
   rules, since they would make all writers take turns, so a write by hand in psql can break them.
 - Other tests race a retirement and a proposal against new dependents, and a sign-off against a
   handover and a retirement.
+- src/fair_share.tests has one account send hundreds of slow requests, while another has to be served.
 
 test/large.py, which needs Python and psql, runs the built server on 200,000 columns, 440,000 links
 and 10,000 reports, with one path of 100,000 links. The slowest request there takes about 2 s. Each
