@@ -3,32 +3,18 @@
 ## Open questions
 SPEC.md is a short brief. These are the readings that were chosen, for the owner to confirm.
 
-1. **What breaks, and what changes silently?** A report *breaks* if the column's values reach it, by
-   copies, summaries and masks. It *changes silently* if every path to it has a filter or a join,
-   even if the report itself filters on that very column. Both count as depending on the column.
-2. **Does a summary stop a label?** No. The brief says that a label stops *only* at an approved mask,
-   and `max(salary)` is somebody's salary. A filter or a join copies no values, so it carries no label.
-3. **Do sign-offs let a column go while a live report depends on it?** No, both rules hold. An owner
-   signs off, and their report is also archived or moved off the column.
-4. **Who is an affected owner?** The owner of each live report that depended on the column at any
-   time while the proposal was open. Columns have no owners.
 5. **May an engineer remove a link between two columns alone?** Yes, since the register has to follow
    the warehouse. That ends the labels and dependencies that ran through it, and a proposal that's
    made afterward doesn't ask those owners. The register keeps who removed the link, and when.
    So an engineer can get round an owner who won't sign: remove the link, withdraw and propose again.
    Likewise, an owner can end their report's exposure by unlinking it. The alternative is that a
    steward approves removing a link that carries a label, and a new proposal asks the last one's owners.
-6. **Is a mask approved for one label, or for all?** For all, including labels that are added later.
 7. **Should a copy stay sensitive once its source is retired?** It does until its link is removed. But
    that link has to go before a live report may use the copy, and the report then shows no label unless
    a steward labels the copy. The alternative is that such a link carries labels, and isn't a dependency.
-8. **May anyone hold up a removal?** Yes, by linking a live report of theirs to the column. The way out
-   is for an admin to hand it over, which also lets the new owner sign. Nobody can decline a handover.
 9. **Are names that only look alike one column?** No. A name with an invisible character, such as a byte
    order mark, is another name. So are table `a.b` with column `c` and table `a` with column `b.c`, though
    a path shows both as `a.b.c`. The alternative is to refuse them.
-10. **Are the quotas and limits below right?** The brief gives none. Engineers are trusted not to
-    overfill the register, and nothing limits how many removed links are kept.
 
 ## Rules that must always hold
 1. If my report depends on a column, however indirectly, that column's impact lists it, and says
@@ -41,6 +27,12 @@ SPEC.md is a short brief. These are the readings that were chosen, for the owner
 7. While a removal is open, the present owner of each live report that depends on its column is asked to sign.
 
 ## Other rules
+- A report breaks if the column's values reach it. It changes silently if every path to it has a filter or a join, even if the report itself filters on that very column. Both count as depending on the column.
+- A summary doesn't stop a label, since `max(salary)` is somebody's salary. A filter or a join copies no values, so it carries none.
+- A mask is approved for all labels, including those that are added later.
+- Sign-offs don't let a column go while a live report depends on it. An owner signs off, and their report is also archived or moved off the column.
+- An affected owner is the owner of each live report that depended on the column at any time while the proposal was open. Columns have no owners.
+- Anyone may hold up a removal, by linking a live report of theirs to the column. The way out is for an admin to hand it over, which also lets the new owner sign. Nobody can decline a handover.
 - A column's table and name are unique together, whatever their case and however their accents are encoded, among columns that aren't retired.
 - Columns, reports and links can't be renamed or edited. A link that's removed and added again needs a new approval.
 - Links may form cycles, and two columns may have one link of each kind.
@@ -55,6 +47,7 @@ SPEC.md is a short brief. These are the readings that were chosen, for the owner
 - A name has up to 200 characters, with no control characters and no space at either end. A note or a reason has up to 1,000.
 - A label is 1 to 50 of a-z, 0-9, - and _, and a column has up to 20.
 - A report has up to 2,000 links. Anyone but an engineer may register up to 10,000 reports and 100,000 links, even if the reports are then archived or handed over. Past those, a write gets 409 `quota`. Removed links don't count, and nor does what you're handed.
+- Engineers are trusted not to overfill the register, and nothing limits how many removed links are kept.
 - Each copy of the server runs 4 of an account's requests at once, and the rest wait. One that waits for 20 s, or comes when the account has 100 under way, gets 429 `busy`.
 - A request that follows links fails if it needs over 1 GiB, 3 s between two statements or 30 s in all. Three million links fit, and five million don't.
 - `/healthz` says that the server is up, and doesn't ask the database.
