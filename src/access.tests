@@ -24,6 +24,8 @@ fn set_up_team(name: Str) -> Customer {
   (email, hash) = (add_column(eve, "{name} email"), add_column(eve, "{name} hash"))
   _ = scenes.set_labels(sam, email, ["pii"])
   _ = scenes.approve(sam, scenes.link_columns(eve, email, :masked, hash).int_at("id"))
+  contact = add_column(eve, "{name} contact")
+  _ = scenes.link_columns(eve, email, :copied, contact)
   report = scenes.report_on(ann, "{name} users", email, :copied)
   _ = scenes.set_status(ann, report, "live")
   _ = scenes.hand_over(ann, report, id_of(ann))
@@ -51,7 +53,17 @@ fn set_up_team(name: Str) -> Customer {
     people: [eve, sam, ann],
     staff: [admin()],
     never_changes: [
-      (not_steward, "select id, labels from warehouse_column where cardinality(labels) > 0"),
+      ([ann, admin()], "select id, labels from warehouse_column where cardinality(labels) > 0"),
+
+      // An engineer only adds a label by removing a link into its column, and takes none off.
+      ([eve], "select id from warehouse_column where id = {email} and 'pii' = any(labels)"),
+      (
+        [eve],
+        """
+          select id, labels from warehouse_column where cardinality(labels) > 0 and not exists (
+            select 1 from link where to_column = warehouse_column.id and removed_at is not null)
+          """,
+      ),
       (not_steward, "select id, approved_by from link where approved_by is not null"),
       (not_engineer, "select id, retired_at from warehouse_column"),
       (not_engineer, "select id, removed_at from link where to_column is not null"),

@@ -1,5 +1,8 @@
 import keys
+import random
+import tasks
 import server/scenarios { TestClient }
+import ./lineage { Kind }
 import ./scenes {
   add_column, add_report, admin, hire, link_columns, link_report, set_labels, with_server,
 }
@@ -29,5 +32,64 @@ test "a copy of a retired column keeps its label, until a steward takes it off" 
 
     _ = set_labels(sam, b, [])
     expect ann.get("/exposures").int_at("items.size") == 0
+  })
+}
+
+// The labels of each column and report, counting those that reach it.
+fn all_labels(columns: [Int], reports: [Int]) -> List<Text> {
+  paths = columns.map(id => "/columns/{id}") + reports.map(id => "/reports/{id}")
+  paths.map(path => admin().get("{path}/sensitivity").json_at("labels"))
+}
+
+test "no column's or report's labels change as the links between columns are removed" (seed: u32) {
+  set_time_limit(120s)
+  with_server(() => {
+    (eve, sam) = (hire("eve", :engineer), hire("sam", :steward))
+    var rng = random.new(seed), links = List<Int>()
+    columns = List.filled_by(5, at => add_column(eve, "{at}"))
+    reports = columns[3..].map(column => scenes.report_on(eve, "On {column}", column, :copied))
+    for label in ["health", "pay", "pii", "pii"] {
+      _ = set_labels(sam, columns[rng.below(5)], [label])
+    }
+
+    for _ in 0..10 {
+      kind = Kind.all[rng.below(5)]
+      added = link_columns(eve, columns[rng.below(5)], kind, columns[rng.below(5)])
+      if added.status() == 409 { continue }  // It was drawn twice.
+
+      links.push(added.int_at("id"))
+      if kind == :masked and rng.below(2) == 0 { _ = scenes.approve(sam, added.int_at("id")) }
+    }
+
+    before = all_labels(columns, reports)
+    for link in links {
+      expect unlink(eve, link) == 204
+      expect all_labels(columns, reports) == before
+    }
+  })
+}
+
+// With the links A to M and M to B, these are removed at the same time as the second of them.
+type Rival = link_before | other_way | other_label
+
+test "no labels change when two links are removed at once" {
+  rival = each(Rival.all)
+  with_server(() => {
+    (eve, sam) = (hire("eve", :engineer), hire("sam", :steward))
+    columns = ["a", "m", "x", "b"].map(name => add_column(eve, name))
+    [a, m, x, b] = columns else panic("there are four names")
+    report = scenes.report_on(eve, "Users", b, :copied)
+    _ = set_labels(sam, a, ["pii"])
+    _ = set_labels(sam, x, [if rival == :other_label { "pay" } else { "pii" }])
+    first = link_columns(eve, a, :copied, m).int_at("id")
+    links = [
+      link_columns(eve, m, :copied, b).int_at("id"),
+      if rival == :link_before { first } else { link_columns(eve, x, :copied, b).int_at("id") },
+    ]
+
+    before = all_labels(columns, [report])
+    statuses = simulate(only: [], () => tasks.map_index(2, turn => unlink(eve, links[turn])))
+    expect statuses == [204, 204]
+    expect all_labels(columns, [report]) == before
   })
 }

@@ -80,6 +80,17 @@ fn Model.distance(self, sources: [Int], node: Int) -> Int {
   steps
 }
 
+// Each label that a column would lose with the link becomes one of its own.
+fn Model.remove_link(edit self, at: Int) {
+  target = @links[at].to
+  had = @labels_at(target)
+  @links.remove(at)
+  if target >= column_count { return }
+
+  lost = had.filter(label => not @labels_at(target).has(label))
+  @labels[target] = (@labels[target] + lost).sorted()
+}
+
 fn Model.uses_retired_column(self) -> Bool {
   @retired.any(column => not @dependents(column).is_empty())
 }
@@ -127,7 +138,7 @@ fn World.change_link(self, edit model: Model, at: Int, should_remove: Bool) {
   if should_remove {
     remover = if link.to < column_count { @eve } else { @owner(model, link.to) }
     expect remover.delete("/links/{link.id}").status() == 204
-    model.links.remove(at)
+    model.remove_link(at)
   } else if link.is_approved {
     expect @sam.delete("/links/{link.id}/approval").status() == 204
     model.links[at].is_approved = false
@@ -380,6 +391,7 @@ test "the server agrees with a plain model" (seed: u32) {
     // Chance seldom retires a column that others were made from, so half of the runs begin that
     // way.
     if seed % 2 == 0 {
+      world.relabel(edit model, 0, edit rng)
       world.add_link(edit model, 0, :copied, 1)
       world.propose(edit model, 0)
       world.complete(edit model, 0)

@@ -70,6 +70,24 @@ const rules: List<db.Step> = [
   ),
   db_rules.on_insert("link_starts_unapproved", "link", "new.approved_by is null"),
   db_rules.on_update("removed_link_is_final", "link", "old.removed_at is null"),
+  db_rules.on_update(
+    "removed_link_sheds_no_label",
+    "link",
+    """
+      new.removed_at is null or new.to_column is null or (
+        with recursive behind (id, is_linked) as (
+          select new.to_column, true
+          union
+          select back.from_column, behind.is_linked and back.removed_at is null
+          from behind join link back on back.to_column = behind.id
+          where back.kind not in ('filters', 'joins') and back.approved_by is null
+            and (back.removed_at is null or back.id = new.id))
+        select not exists (
+          select 1 from behind join warehouse_column source on source.id = behind.id,
+            unnest(source.labels) own (label)
+          group by own.label having not bool_or(behind.is_linked)))
+      """,
+  ),
 ]
 
 // Like `scenes.with_server`. A request that would break a rule gets a 500.
@@ -133,5 +151,12 @@ test "each rule refuses a write that breaks it" {
         """,
     )
     expect_broken("removed_link_is_final", "update link set removed_at = null, removed_by = null")
+
+    _ = scenes.set_labels(sam, price, ["pii"])
+    copy_id = link_columns(eve, price, :copied, tax).int_at("id")
+    expect_broken(
+      "removed_link_sheds_no_label",
+      "update link set removed_at = now(), removed_by = 2 where id = {copy_id}",
+    )
   })
 }
