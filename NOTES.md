@@ -9,9 +9,6 @@ SPEC.md is a short brief. These are the readings that were chosen, for the owner
    So an engineer can get round an owner who won't sign: remove the link, withdraw and propose again.
    Likewise, an owner can end their report's exposure by unlinking it. The alternative is that a
    steward approves removing a link that carries a label, and a new proposal asks the last one's owners.
-7. **Should a copy stay sensitive once its source is retired?** It does until its link is removed. But
-   that link has to go before a live report may use the copy, and the report then shows no label unless
-   a steward labels the copy. The alternative is that such a link carries labels, and isn't a dependency.
 9. **Are names that only look alike one column?** No. A name with an invisible character, such as a byte
    order mark, is another name. So are table `a.b` with column `c` and table `a` with column `b.c`, though
    a path shows both as `a.b.c`. The alternative is to refuse them.
@@ -21,10 +18,13 @@ SPEC.md is a short brief. These are the readings that were chosen, for the owner
    rightly whether it would break or change silently.
 2. Each affected report is listed once, with a path that's made of registered links.
 3. A sensitive label follows copied values to any depth, and stops only at an approved mask.
-4. Only a steward labels a column or approves a mask, and nobody approves their own mask.
+4. Only a steward labels a column or approves a mask, and nobody approves their own mask. The one
+   exception is a label that's kept under rule 8, which comes to no place that it didn't reach.
 5. No live report ever depends on a retired column, whichever of them changed last.
 6. A column isn't retired until every affected owner has signed off, and nobody signs for me.
 7. While a removal is open, the present owner of each live report that depends on its column is asked to sign.
+8. Removing a link between columns never changes which labels any column or report has, counting those
+   that reach it, even when requests overlap.
 
 ## Other rules
 - A report breaks if the column's values reach it. It changes silently if every path to it has a filter or a join, even if the report itself filters on that very column. Both count as depending on the column.
@@ -36,7 +36,8 @@ SPEC.md is a short brief. These are the readings that were chosen, for the owner
 - A column's table and name are unique together, whatever their case and however their accents are encoded, among columns that aren't retired.
 - Columns, reports and links can't be renamed or edited. A link that's removed and added again needs a new approval.
 - Links may form cycles, and two columns may have one link of each kind.
-- Retirement is final. A retired column can't get new links, but keeps its old ones, so its labels still flow.
+- A link that was removed before labels were kept has left none behind.
+- Retirement is final. A retired column can't get new links, but keeps its old ones, so its labels still flow and those links are still dependencies.
 - Adding a link, or making a report live, gets 409 `column_retired` if a live report would then depend on a retired column. Remove the old link first.
 - An archived report is in no impact or list of exposures, but its own sensitivity can be asked for.
 - A column has one open removal at a time. A withdrawn one's sign-offs don't count toward the next.

@@ -45,6 +45,11 @@ The last call answers:
 A report `breaks` if some path passes the column's values to it, and otherwise it `changes_silently`.
 It `exposes` the column's labels, its own or inherited, if some path passes those on too.
 
+Values that were copied stay where they are. So when a link between two columns is removed, each label
+that its target would lose becomes one of the target's own, even if either column is retired. It then
+flows on from there, until a steward takes it off. If the target would have over 20 labels of its own,
+the request gets 409 `quota`, and the link stays. Removing a link into a report keeps nothing.
+
 ## Routes
 An account is an `analyst`, an `engineer`, a `steward` or an `admin`, and no role includes another.
 Every account may use each `GET`, and may own reports. Fields in brackets are optional.
@@ -63,7 +68,7 @@ Every account may use each `GET`, and may own reports. Fields in brackets are op
 | `PUT /reports/:id/owner` | its owner, admin | `owner_id` |
 | `POST /links` | engineer, or the report's owner | `from_column`, `kind`, `to_column` or `to_report`, [`note`] |
 | `GET /links`, `/links/:id` | | Filters: `from_column`, `to_column`, `to_report`, `kind`, `removed=true` |
-| `DELETE /links/:id` | engineer; into a report, only its owner | |
+| `DELETE /links/:id` | engineer; into a report, only its owner | A column keeps the labels that it brought |
 | `PUT`, `DELETE /links/:id/approval` | steward | Approves a mask, or takes that back |
 | `GET /columns/:id/impact` | | Each live report that depends on it, with the worst path |
 | `GET /columns/:id/sensitivity`, `/reports/:id/sensitivity` | | The labels that reach it, with a path from each labeled column |

@@ -106,6 +106,12 @@ pub fn columns_for_engineer(_: Engineer) -> Writable<Columns, Everyone> { Column
 
 pub fn columns_for_steward(_: Steward) -> Writable<Columns, Everyone> { Columns.rows() }
 
+// For the labels that a column keeps when an engineer removes a link into it.
+pub fn columns_to_keep_labels(caller: Member) -> Writable<Columns, Everyone> {
+  if caller.role != :engineer { fail error.forbidden("only an engineer may do that") }
+  Columns.rows()
+}
+
 // ## Reports
 
 pub type Reports {}

@@ -10,6 +10,8 @@ import server/verbs { Verbs }
 import ./access { Columns, Engineer, Member, Steward }
 import ./names { Label, Name }
 
+const max_labels = 20
+
 pub fn add_routes(edit router: http.Router<Text>) {
   router.change("POST /columns", add_column)
   router.read("GET /columns", list_columns)
@@ -84,7 +86,7 @@ fn list_columns(_: Member, filter: Filter, paging: owned.Wanted<100>) -> Page<Co
 
 fn show_column(_: Member, edit tx: Tx, id: Int) -> Column { find(edit tx, id) }
 
-type Labels = List<Label> where it.size <= 20
+type Labels = List<Label> where it.size <= max_labels
 data NewLabels is Json { labels: Labels }
 
 fn set_labels(steward: Steward, edit tx: Tx, id: Int, new: NewLabels) -> Column {
@@ -94,4 +96,15 @@ fn set_labels(steward: Steward, edit tx: Tx, id: Int, new: NewLabels) -> Column 
     update {access.columns_for_steward(steward)} set labels = {labels}::text[] where id = {id}
     returning *
     """))
+}
+
+// Adds labels that aren't yet among the column's own, even if it's retired.
+pub fn keep_labels(caller: Member, edit tx: Tx, id: Int, kept: [Text]) {
+  columns = access.columns_to_keep_labels(caller)
+  labels = (find(edit tx, id).labels + kept).sorted()
+  if labels.size > max_labels {
+    fail error.conflict("column {id} would have over {max_labels} labels of its own", code: "quota")
+  }
+
+  tx.must_change("update {columns} set labels = {labels}::text[] where id = {id}")
 }

@@ -1,3 +1,4 @@
+import json
 import keys
 import random
 import tasks
@@ -32,6 +33,90 @@ test "a copy of a retired column keeps its label, until a steward takes it off" 
 
     _ = set_labels(sam, b, [])
     expect ann.get("/exposures").int_at("items.size") == 0
+  })
+}
+
+test "a column keeps only the labels that it would lose" {
+  with_server(() => {
+    (eve, sam) = (hire("eve", :engineer), hire("sam", :steward))
+    [a, m, x, b] =
+      ["a", "m", "x", "b"].map(name => add_column(eve, name)) else panic("there are four names")
+    _ = set_labels(sam, a, ["pay", "pii"])
+    _ = set_labels(sam, x, ["pii"])
+    _ = set_labels(sam, b, ["health"])
+    _ = link_columns(eve, a, :copied, m)
+    link = link_columns(eve, m, :summarized, b).int_at("id")
+    _ = link_columns(eve, x, :copied, b)
+
+    expect unlink(eve, link) == 204
+    expect own_labels(b) == `["health","pay"]` and own_labels(m) == "[]"
+    expect eve.get("/columns/{b}/sensitivity").json_at("labels") == `["health","pay","pii"]`
+  })
+}
+
+test "an approved mask, a filter or a join leaves no label behind" {
+  (kind, is_approved, kept) = each(
+    (Kind.masked, false, `["pii"]`),
+    (Kind.masked, true, "[]"),
+    (Kind.filters, false, "[]"),
+    (Kind.joins, false, "[]"),
+  )
+  with_server(() => {
+    (eve, sam) = (hire("eve", :engineer), hire("sam", :steward))
+    (a, b) = (add_column(eve, "a"), add_column(eve, "b"))
+    _ = set_labels(sam, a, ["pii"])
+    link = link_columns(eve, a, kind, b).int_at("id")
+    if is_approved { _ = scenes.approve(sam, link) }
+
+    expect unlink(eve, link) == 204 and own_labels(b) == kept
+  })
+}
+
+test "a label that only comes back round a cycle is kept" {
+  with_server(() => {
+    eve = hire("eve", :engineer)
+    (a, b, c) = (add_column(eve, "a"), add_column(eve, "b"), add_column(eve, "c"))
+    _ = set_labels(hire("sam", :steward), a, ["pii"])
+    link = link_columns(eve, a, :copied, b).int_at("id")
+    for (from, to) in [(b, c), (c, b)] { _ = link_columns(eve, from, :copied, to) }
+
+    expect unlink(eve, link) == 204
+    expect own_labels(b) == `["pii"]` and own_labels(c) == "[]"
+  })
+}
+
+test "a retired column keeps a label too, and a report keeps none" {
+  with_server(() => {
+    eve = hire("eve", :engineer)
+    (a, b, report) = (add_column(eve, "a"), add_column(eve, "b"), add_report(eve, "Users"))
+    _ = set_labels(hire("sam", :steward), a, ["pii"])
+    links = [link_columns(eve, a, :copied, b), link_report(eve, a, :copied, report)]
+    expect scenes.complete(eve, scenes.propose(eve, b).int_at("id")).status() == 200
+
+    for link in links { expect unlink(eve, link.int_at("id")) == 204 }
+
+    expect own_labels(b) == `["pii"]`
+    expect eve.get("/reports/{report}/sensitivity").json_at("labels") == "[]"
+  })
+}
+
+test "a link stays while its target has no room for the labels" {
+  with_server(() => {
+    (eve, sam) = (hire("eve", :engineer), hire("sam", :steward))
+    (a, b) = (add_column(eve, "a"), add_column(eve, "b"))
+    others = List.filled_by(20, at => "tag-{at.zero_pad(2)}")
+    _ = set_labels(sam, a, ["pii"])
+    _ = set_labels(sam, b, others.map(label => label[..]))
+    link = link_columns(eve, a, :copied, b).int_at("id")
+
+    refused = eve.delete("/links/{link}")
+    expect refused.status() == 409 and refused.text_at("code") == "quota"
+    expect eve.get("/links/{link}").status() == 200 and own_labels(b) == json.encode(others)
+    expect unlink(sam, link) == 403
+
+    _ = set_labels(sam, b, others[1..].map(label => label[..]))
+    expect unlink(eve, link) == 204
+    expect own_labels(b) == json.encode((others[1..] + ["pii"]).sorted())
   })
 }
 
@@ -91,5 +176,23 @@ test "no labels change when two links are removed at once" {
     statuses = simulate(only: [], () => tasks.map_index(2, turn => unlink(eve, links[turn])))
     expect statuses == [204, 204]
     expect all_labels(columns, [report]) == before
+  })
+}
+
+test "removing a link doesn't undo a steward's labels that are set at the same time" {
+  with_server(() => {
+    (eve, sam) = (hire("eve", :engineer), hire("sam", :steward))
+    (a, b) = (add_column(eve, "a"), add_column(eve, "b"))
+    _ = set_labels(sam, a, ["pii"])
+    _ = set_labels(sam, b, ["pay"])
+    link = link_columns(eve, a, :copied, b).int_at("id")
+
+    statuses = simulate(only: [], () => tasks.map_index(2, turn => {
+      if turn == 0 { unlink(eve, link) } else { set_labels(sam, b, ["health"]).status() }
+    }))
+
+    // A steward's labels replace all of the column's own, so "pii" goes if they come second.
+    expect statuses == [204, 200]
+    expect own_labels(b) is `["health","pii"]` | `["health"]`
   })
 }

@@ -11,6 +11,7 @@ import server/verbs { Verbs }
 import ./access { Links, Member, Steward }
 import ./columns
 import ./dependencies
+import ./kept_labels
 import ./lineage { Kind, Node }
 import ./names { Note }
 import ./reports { Report }
@@ -44,6 +45,8 @@ data LinkRow {
 
 LinkRow is Json
 LinkRow is Row
+
+fn LinkRow.carries_labels(self) -> Bool { lineage.passes(:labels, @kind, @approved_by is not none) }
 
 // Fails with 404 if there's no such link, or it was removed.
 fn find(edit tx: Tx, id: Int) -> LinkRow { error.found(tx.find<LinkRow>(access.links(), id)) }
@@ -139,6 +142,10 @@ fn remove_link(caller: Member, edit tx: Tx, id: Int) {
   link = find(edit tx, id)
   report_owner = link.to_report.map(report_id => reports.find(edit tx, report_id).owner_id)
   links = access.links_to_remove(caller, report_owner)
+  if link.to_column is some(target_id) and link.carries_labels() {
+    kept_labels.before_removal(caller, edit tx, id, target_id)
+  }
+
   tx.must_change("update {links} set removed_by = {caller.id}, removed_at = now() where id = {id}")
 }
 

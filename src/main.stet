@@ -31,13 +31,15 @@ claim never uses Db.write except [
   removals.add_removal,
   reports.set_owner,
 
+  // This ends a label's way to a column, so it has the column keep the label.
+  links.remove_link,
+
   // These add no dependency and no affected owner.
   accounts.add_account,
   accounts.replace_token,
   accounts.revoke_token,
   columns.add_column,
   columns.set_labels,
-  links.remove_link,
   links.approve_mask,
   links.revoke_approval,
   removals.set_signed,

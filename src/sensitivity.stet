@@ -1,7 +1,7 @@
 // Where the labels that stewards put on columns get to.
 import ./lineage { Link, Node, leads }
 import ./paging { Wanted, is_ascending }
-import ./trace { AnyPath, Direction, Search }
+import ./trace { AnyPath, Direction, Search, Trace }
 
 fn labels_from(links: [Link], take starts: List<Node>, direction: Direction) -> Search {
   Search { links, starts, direction, cargo: :labels }
@@ -129,6 +129,22 @@ pub fn sources(links: [Link], labeled: Set<Int>, target: Node, wanted: Wanted) -
   prove every item in items { leaks(links, item.column_id, item.path, target) }
 
   Sources { column_ids, items, next: window.next }
+}
+
+// ## The labels that a link's target would lose without it
+
+fn reaches_any(upstream: Trace, source_ids: [Int]) -> Bool {
+  source_ids.any(id => upstream.reaches(:column(id)))
+}
+
+// `labels` says which columns have each label of their own.
+pub fn lost_labels(links: [Link], removed: Link, labels: Map<Text, List<Int>>) -> List<Text> {
+  rest = links.filter(link => link != removed)
+  before = labels_from(links, [removed.to], :upstream).run()
+  after = labels_from(rest, [removed.to], :upstream).run()
+  labels.keys().filter(label => {
+    reaches_any(before, labels[label]) and not reaches_any(after, labels[label])
+  })
 }
 
 // A path down from the source is the same as a path up from the target.

@@ -1,0 +1,28 @@
+// Values that were copied stay where they are. So when a link between two columns is removed, each
+// label that its target would lose becomes one of the target's own.
+import sql { Row }
+import server/db { Tx }
+import ./access { Member }
+import ./columns
+import ./sensitivity
+import ./walks
+
+// Call this while the link is still there. Fails with 409 if the labels don't fit.
+pub fn before_removal(caller: Member, edit tx: Tx, link_id: Int, target_id: Int) {
+  links = walks.upstream(edit tx, :column(target_id))
+  removed = links.first_where(link => link.id == link_id) else panic("a link leads to its target")
+  labels = labels_on(edit tx, walks.columns_behind(removed.to, links))
+  lost = sensitivity.lost_labels(links, removed, labels)
+  if not lost.is_empty() { columns.keep_labels(caller, edit tx, target_id, lost) }
+}
+
+data LabelRow is Row { label: Text, column_ids: List<Int> }
+
+// Each label that any of these columns has of its own, and which of them have it.
+fn labels_on(edit tx: Tx, column_ids: [Int]) -> Map<Text, List<Int>> {
+  found = tx.all<LabelRow>("""
+    select label, array_agg(id) as column_ids from {columns.labeled(none)}, unnest(labels) label
+    where id = any({column_ids}) group by label
+    """)
+  Map.of(found, row => (row.label, row.column_ids))
+}
