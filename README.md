@@ -94,6 +94,8 @@ write that's repeated with the same `Idempotency-Key` header is done once, apart
   shorter one. A sensitivity lists each source once.
 - A page of any of those has everything after `after`, up to its `next`, or to the end if it has none.
   That holds of the reply's own `next`, ids, effects and links, before they're written as JSON.
+- The labels that are worked out for a removed link's target are just those that it would lose. If it
+  keeps them, no column or report loses a label or gains one.
 - The check before a retirement objects exactly when a report has a path from the column, or a listed
   sign-off is missing. No removal is completed if it objects.
 
@@ -102,10 +104,12 @@ doesn't list, so a new route can't write until someone has decided where it belo
 - No link is added and no report is brought back, unless the live reports that it affects have passed
   the check in src/dependencies.stet, which refuses a retired column and asks for sign-offs.
 - A proposal asks about every report that depends on the column, and a handover asks the new owner.
+- No link that carries labels into a column is removed, unless the labels that the column would lose
+  have been worked out and passed on to be saved.
 
-Those two say which functions are called, and for which reports. A proof can't see what SQL does, so
-it's only tested that the check finds each retired column and open removal, that the requests for
-sign-offs are saved, and that the other listed writers add no dependency.
+Those three say which functions are called, and with what. A proof can't see what SQL does, so it's
+only tested that the check finds each retired column and open removal, that the requests for sign-offs
+and the kept labels are saved, and that the other listed writers add no dependency and remove no link.
 
 **Checked at run time,** by Postgres: a column is retired only by a completed removal with no sign-off
 missing, and only masks are approved, never by whoever registered them. No token is stored for account 1.
@@ -115,11 +119,12 @@ names and labels in a reply, and so an impact's `exposes` and its total. So are 
 a page's size, that names are unique and what happens when requests overlap.
 - src/main.tests compares the whole server with a plain model, reading each answer in pages.
 - src/access.tests tries each route as each role, and searches for requests that break a rule of
-  src/rules.tests. Those say that no live report depends on a retired column, and that every affected
-  owner is asked. Both tests cover routes that are added later. A real database doesn't have those
-  rules, since they would make all writers take turns, so a write by hand in psql can break them.
-- Other tests race a retirement and a proposal against new dependents, and a sign-off against a
-  handover and a retirement.
+  src/rules.tests. Those say that no live report depends on a retired column, that every affected
+  owner is asked, and that no column loses a label with a link. Both tests cover routes that are added
+  later. A real database doesn't have those rules, since they would make all writers take turns, so a
+  write by hand in psql can break them.
+- Other tests race a retirement and a proposal against new dependents, a sign-off against a handover
+  and a retirement, and a link's removal against another's and against a steward's labels.
 - src/fair_share.tests has one account send hundreds of slow requests, while another has to be served.
 
 test/large.py, which needs Python and psql, runs the built server on 200,000 columns, 440,000 links

@@ -9,6 +9,17 @@ import ./walks
 
 // Call this while the link is still there. Fails with 409 if the labels don't fit.
 pub fn before_removal(caller: Member, edit tx: Tx, link_id: Int, target_id: Int) {
+  // The target is given all that it would lose, by the links that were loaded.
+  claim if succeeds {
+    any walks.upstream(_, node) returned loaded {
+      node == :column(target_id) and any sensitivity.lost_labels(searched, gone, _) returned found {
+        searched == loaded
+          and gone.id == link_id
+          and (found.is_empty() or columns.keep_labels(_, _, target_id, found) returned _)
+      }
+    }
+  }
+
   links = walks.upstream(edit tx, :column(target_id))
   removed = links.first_where(link => link.id == link_id) else panic("a link leads to its target")
   labels = labels_on(edit tx, walks.columns_behind(removed.to, links))

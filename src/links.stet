@@ -139,6 +139,17 @@ fn list_links(_: Member, filter: Filter, paging: owned.Wanted<100>) -> Page<Link
 fn show_link(_: Member, edit tx: Tx, id: Int) -> LinkRow { find(edit tx, id) }
 
 fn remove_link(caller: Member, edit tx: Tx, id: Int) {
+  // No link that carries labels into a column goes without a look at what the column would lose.
+  claim if succeeds {
+    any find(_, found_id) returned found {
+      found_id == id and match found.to_column {
+        some(target_id) if found.carries_labels() =>
+          kept_labels.before_removal(_, _, id, target_id) returned _
+        else => true
+      }
+    }
+  }
+
   link = find(edit tx, id)
   report_owner = link.to_report.map(report_id => reports.find(edit tx, report_id).owner_id)
   links = access.links_to_remove(caller, report_owner)

@@ -211,7 +211,7 @@ pub spec fn Trace.path_back(self, node: Node) -> [Link] {
   @path_back(@search.direction.entry(link)) + [link]
 }
 
-proof fn reaches_end_of(trace: Trace, path: [Link], end: Node) {
+pub proof fn reaches_end_of(trace: Trace, path: [Link], end: Node) {
   require trace.search.is_path(path, end)
   claim is_within(trace.arrivals, end, path.size)
 
