@@ -215,6 +215,7 @@ pub proof fn no_labels_change(
       == gets_to(rest, if lost.has(label) { source_ids + [target_id] } else { source_ids }, node)
   }
 
+  // None is lost: it goes round the link, or gets to the target and goes on from there.
   prove every id in source_ids {
     every path: AnyPath {
       if leaks(links, id, path.links, node) {
@@ -234,14 +235,14 @@ pub proof fn no_labels_change(
   prove every id in source_ids {
     if flows(links, id, removed.to) and flows(rest, target_id, node) { flows(links, id, node) }
   } by {
-    flows_on(links, rest, id, target_id, node)
+    flows_on(links, rest, id, target_id, node)  // A kept label only goes where it already went.
   }
 
   prove every id in source_ids {
     if flows(rest, id, node) { flows(links, id, node) }
   } by {
     prove leaks(links, id, AnyPath { links: [] }.links, :column(id))
-    flows_on(links, rest, id, id, node)
+    flows_on(links, rest, id, id, node)  // A path without the link was one before.
   }
 }
 
