@@ -158,3 +158,31 @@ test "a closed removal doesn't ask about later reports" {
     expect awaited(removal).is_empty()
   })
 }
+
+// Returns a new column, its link to a copy, and a report that uses the copy.
+fn report_on_copy(eve: TestClient, owner: TestClient) -> (Int, Int, Int) {
+  (price, total) = (add_column(eve, "price"), add_column(eve, "total"))
+  link = link_columns(eve, price, :copied, total).int_at("id")
+  (price, link, report_on(owner, "Revenue", total, :copied))
+}
+
+test "cutting a link, withdrawing and proposing again doesn't get round an owner" {
+  signs_first = each(false, true)
+  with_server(() => {
+    (eve, ann) = (hire("eve", :engineer), hire("ann", :analyst))
+    (price, link, _) = report_on_copy(eve, ann)
+    first = propose(eve, price).int_at("id")
+    if signs_first { expect sign(ann, first).status() == 204 }
+
+    _ = eve.delete("/links/{link}")
+    _ = scenes.withdraw(eve, first)
+    second = propose(eve, price).int_at("id")
+    expect awaited(second) == ["ann"]
+    expect eve.get("/removals/{second}").int_at("owners.0.reports") == 1
+    expect listed(eve.get("/removals?awaiting={id_of(ann)}"), "id") == ["{second}"]
+
+    refused = scenes.complete(eve, second)
+    expect refused.status() == 409 and refused.text_at("code") == "sign_off_missing"
+    expect sign(ann, second).status() == 204 and scenes.complete(eve, second).status() == 200
+  })
+}

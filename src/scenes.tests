@@ -119,3 +119,7 @@ pub fn sign(client: TestClient, removal: Int) -> Reply {
 pub fn complete(client: TestClient, removal: Int) -> Reply {
   client.post("/removals/{removal}/complete", "")
 }
+
+pub fn withdraw(client: TestClient, removal: Int) -> Reply {
+  client.post("/removals/{removal}/withdraw", "")
+}
