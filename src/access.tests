@@ -17,7 +17,19 @@ fn leave_near_misses(name: Str, eve: TestClient, ann: TestClient, column: Int, i
   _ = scenes.set_status(ann, scenes.report_on(ann, "{name} old", derived, :copied), "archived")
 }
 
-// Sends each route a request that works, and leaves two removals open, of which one is ready.
+// Withdraws a proposal whose report has been cut off, and proposes again while that's archived.
+fn propose_twice(name: Str, eve: TestClient, ann: TestClient) {
+  (source, derived) = (add_column(eve, "{name} source"), add_column(eve, "{name} cut off"))
+  link = scenes.link_columns(eve, source, :copied, derived).int_at("id")
+  report = scenes.report_on(ann, "{name} cut off", derived, :copied)
+  first = scenes.propose(eve, source).int_at("id")
+  _ = eve.delete("/links/{link}")
+  _ = scenes.withdraw(eve, first)
+  _ = scenes.set_status(ann, report, "archived")
+  _ = scenes.propose(eve, source)
+}
+
+// Sends each route a request that works, and leaves three removals open, of which two are ready.
 fn set_up_team(name: Str) -> Customer {
   (eve, sam) = (hire("{name} engineer", :engineer), hire("{name} steward", :steward))
   ann = hire("{name} analyst", :analyst)
@@ -39,6 +51,7 @@ fn set_up_team(name: Str) -> Customer {
   leave_near_misses("{name} spare", eve, ann, spare, hash)
   expect scenes.complete(eve, scenes.propose(eve, unused).int_at("id")).status() == 200
   _ = scenes.propose(eve, spare)
+  propose_twice(name, eve, ann)
 
   for list in ["/accounts", "/columns", "/reports", "/removals", "/removals/{removal}/reports"] {
     expect eve.get("{list}?after={eve.get("{list}?limit=1").text_at("next")}").int_at("items.size")

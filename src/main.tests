@@ -27,6 +27,7 @@ data Model {
   archived: Set<Int> = Set(),
   owned_by_bo: Set<Int> = Set(),
   removals: List<ModelRemoval> = [],
+  withdrawn: List<ModelRemoval> = [],
 }
 
 fn ModelLink.copies_values(self) -> Bool { @kind is :copied | :summarized | :masked }
@@ -95,9 +96,16 @@ fn Model.uses_retired_column(self) -> Bool {
   @retired.any(column => not @dependents(column).is_empty())
 }
 
+fn Model.listed_earlier(self, column: Int) -> List<Int> {
+  @live_reports().filter(report => {
+    @withdrawn.any(removal => removal.column == column and removal.is_signed.has(report))
+  })
+}
+
 fn Model.ask_affected_owners(edit self) {
   for at in 0..@removals.size {
-    for report in @dependents(@removals[at].column) {
+    column = @removals[at].column
+    for report in @dependents(column) + @listed_earlier(column) {
       _ = @removals[at].is_signed.get_or_insert(report, false)
     }
   }
@@ -190,7 +198,7 @@ fn World.set_signed(self, edit model: Model, at: Int, is_bo: Bool, is_signed: Bo
 
 fn World.withdraw(self, edit model: Model, at: Int) {
   expect @eve.post("/removals/{model.removals[at].id}/withdraw", "").status() == 200
-  model.removals.remove(at)
+  model.withdrawn.push(model.removals.remove(at))
 }
 
 fn World.complete(self, edit model: Model, at: Int) {
@@ -395,6 +403,17 @@ test "the server agrees with a plain model" (seed: u32) {
       world.add_link(edit model, 0, :copied, 1)
       world.propose(edit model, 0)
       world.complete(edit model, 0)
+    }
+
+    // A quarter begin by withdrawing a proposal whose reports have been cut off, which is as rare.
+    if seed % 4 == 1 {
+      world.add_link(edit model, 0, :copied, 1)
+      for report in model.live_reports() { world.add_link(edit model, 1, :copied, report) }
+
+      world.propose(edit model, 0)
+      model.ask_affected_owners()
+      world.change_link(edit model, 0, true)
+      world.withdraw(edit model, 0)
     }
 
     for limit in [100, 1, 2] {

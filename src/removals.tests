@@ -186,3 +186,48 @@ test "cutting a link, withdrawing and proposing again doesn't get round an owner
     expect sign(ann, second).status() == 204 and scenes.complete(eve, second).status() == 200
   })
 }
+
+type Move = proposes_again | switches_status | hands_over | signs
+
+test "whatever happens after a live report is cut off, its owner has to sign the open proposal" {
+  set_time_limit(120s)
+  moves = [each(Move.all), each(Move.all), each(Move.all)]
+  with_server(() => {
+    (eve, ann, bo) = (hire("eve", :engineer), hire("ann", :analyst), hire("bo", :analyst))
+    (price, link, report) = report_on_copy(eve, ann)
+    var removal = propose(eve, price).int_at("id")
+    var is_live = true
+    var is_anns = true
+    var is_signed = false
+    _ = eve.delete("/links/{link}")
+
+    for move in moves {
+      (owner, other) = if is_anns { (ann, bo) } else { (bo, ann) }
+      match move {
+        :proposes_again => {
+          _ = scenes.withdraw(eve, removal)
+          removal = propose(eve, price).int_at("id")
+          is_signed = false
+        }
+        :switches_status => {
+          is_live = not is_live
+          _ = scenes.set_status(owner, report, if is_live { "live" } else { "archived" })
+        }
+        :hands_over => {
+          _ = scenes.hand_over(owner, report, id_of(other))
+          is_anns = not is_anns
+          is_signed = false
+        }
+        :signs => is_signed = sign(owner, removal).status() == 204
+      }
+
+      if is_live {
+        expect awaited(removal) == if is_signed { [] } else if is_anns { ["ann"] } else { ["bo"] }
+      }
+    }
+
+    if is_live {
+      expect scenes.complete(eve, removal).status() == if is_signed { 200 } else { 409 }
+    }
+  })
+}

@@ -48,6 +48,18 @@ const rules: List<db.Step> = [
       """,
   ),
   db_rules.always(
+    "proposing_again_spares_nobody",
+    "removal",
+    """
+      status <> 'open' or not exists (
+        select 1 from removal earlier
+          join sign_off listed on listed.removal_id = earlier.id
+          join report on report.id = listed.report_id
+        where earlier.column_id = removal.column_id and report.status = 'live' and not exists (
+          select 1 from sign_off where removal_id = removal.id and report_id = report.id))
+      """,
+  ),
+  db_rules.always(
     "the_present_owner_is_asked",
     "sign_off",
     """
@@ -113,7 +125,7 @@ test "each rule refuses a write that breaks it" {
       name => add_column(eve, name)
     ) else panic("there are four names")
     _ = link_columns(eve, legacy, :filters, total)
-    _ = link_columns(eve, price, :filters, tax)
+    filter_id = link_columns(eve, price, :filters, tax).int_at("id")
     (on_legacy, on_price) = (report_on(eve, "A", total, :copied), report_on(eve, "B", tax, :copied))
     for report in [on_legacy, on_price] { _ = scenes.set_status(eve, report, "archived") }
 
@@ -157,6 +169,14 @@ test "each rule refuses a write that breaks it" {
     expect_broken(
       "removed_link_sheds_no_label",
       "update link set removed_at = now(), removed_by = 2 where id = {copy_id}",
+    )
+
+    _ = scenes.withdraw(eve, removal)
+    _ = eve.delete("/links/{copy_id}")
+    _ = eve.delete("/links/{filter_id}")
+    expect_broken(
+      "proposing_again_spares_nobody",
+      "insert into removal (column_id, reason, status, proposed_by) values ({price}, '', 'open', 2)",
     )
   })
 }
