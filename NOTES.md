@@ -3,12 +3,11 @@
 ## Open questions
 SPEC.md is a short brief. These are the readings that were chosen, for the owner to confirm.
 
-5. **May an engineer remove a link between two columns alone?** Yes, since the register has to follow
-   the warehouse. That ends the labels and dependencies that ran through it, and a proposal that's
-   made afterward doesn't ask those owners. The register keeps who removed the link, and when.
-   So an engineer can get round an owner who won't sign: remove the link, withdraw and propose again.
-   Likewise, an owner can end their report's exposure by unlinking it. The alternative is that a
-   steward approves removing a link that carries a label, and a new proposal asks the last one's owners.
+1. **Is a report asked again if it was archived when the new proposal was made, and comes back while
+   that's open?** Yes, if an earlier proposal for the column listed it. The ticket only lists reports that
+   are live when the proposal is made, but rule 9 would otherwise be broken for this one's owner.
+2. **Does a proposal that was already open at the upgrade get the earlier ones' reports?** No, the ticket
+   only speaks of new proposals. Withdrawing it and proposing again brings them in.
 9. **Are names that only look alike one column?** No. A name with an invisible character, such as a byte
    order mark, is another name. So are table `a.b` with column `c` and table `a` with column `b.c`, though
    a path shows both as `a.b.c`. The alternative is to refuse them.
@@ -25,13 +24,15 @@ SPEC.md is a short brief. These are the readings that were chosen, for the owner
 7. While a removal is open, the present owner of each live report that depends on its column is asked to sign.
 8. Removing a link between columns never changes which labels any column or report has, counting those
    that reach it, even when requests overlap.
+9. Withdrawing and proposing again never spares a live report's owner from signing.
 
 ## Other rules
 - A report breaks if the column's values reach it. It changes silently if every path to it has a filter or a join, even if the report itself filters on that very column. Both count as depending on the column.
 - A summary doesn't stop a label, since `max(salary)` is somebody's salary. A filter or a join copies no values, so it carries none.
 - A mask is approved for all labels, including those that are added later.
 - Sign-offs don't let a column go while a live report depends on it. An owner signs off, and their report is also archived or moved off the column.
-- An affected owner is the owner of each live report that depended on the column at any time while the proposal was open. Columns have no owners.
+- An affected owner is the owner of each live report that depended on the column at any time while the proposal was open, or that an earlier proposal for the column listed, however long ago. Columns have no owners.
+- An engineer may remove a link between two columns alone, since the register has to follow the warehouse. It keeps who removed the link, and when.
 - Anyone may hold up a removal, by linking a live report of theirs to the column. The way out is for an admin to hand it over, which also lets the new owner sign. Nobody can decline a handover.
 - A column's table and name are unique together, whatever their case and however their accents are encoded, among columns that aren't retired.
 - Columns, reports and links can't be renamed or edited. A link that's removed and added again needs a new approval.

@@ -50,6 +50,14 @@ that its target would lose becomes one of the target's own, even if either colum
 flows on from there, until a steward takes it off. If the target would have over 20 labels of its own,
 the request gets 409 `quota`, and the link stays. Removing a link into a report keeps nothing.
 
+## Removals
+A proposal lists each live report that depends on its column. It also lists each live report that any
+earlier proposal for that column listed, whether or not that still depends on it. Each is listed once,
+unsigned, under its present owner. An archived one is added if it's made live while the proposal is open.
+
+A report that stopped depending on the column before any proposal listed it isn't asked. So if an
+engineer removes a link before the first proposal, the owners beyond that link don't sign.
+
 ## Routes
 An account is an `analyst`, an `engineer`, a `steward` or an `admin`, and no role includes another.
 Every account may use each `GET`, and may own reports. Fields in brackets are optional.
@@ -103,13 +111,15 @@ write that's repeated with the same `Idempotency-Key` header is done once, apart
 doesn't list, so a new route can't write until someone has decided where it belongs there.
 - No link is added and no report is brought back, unless the live reports that it affects have passed
   the check in src/dependencies.stet, which refuses a retired column and asks for sign-offs.
-- A proposal asks about every report that depends on the column, and a handover asks the new owner.
+- A proposal asks about every report that depends on the column, and every one that was found on an
+  earlier proposal. A handover asks the new owner.
 - No link that carries labels into a column is removed, unless the labels that the column would lose
   have been worked out and passed on to be saved.
 
 Those three say which functions are called, and with what. A proof can't see what SQL does, so it's
 only tested that the check finds each retired column and open removal, that the requests for sign-offs
 and the kept labels are saved, and that the other listed writers add no dependency and remove no link.
+Finding an earlier proposal's reports, and asking again about one that's brought back, are only tested too.
 
 **Checked at run time,** by Postgres: a column is retired only by a completed removal with no sign-off
 missing, and only masks are approved, never by whoever registered them. No token is stored for account 1.
@@ -120,9 +130,9 @@ a page's size, that names are unique and what happens when requests overlap.
 - src/main.tests compares the whole server with a plain model, reading each answer in pages.
 - src/access.tests tries each route as each role, and searches for requests that break a rule of
   src/rules.tests. Those say that no live report depends on a retired column, that every affected
-  owner is asked, and that no column loses a label with a link. Both tests cover routes that are added
-  later. A real database doesn't have those rules, since they would make all writers take turns, so a
-  write by hand in psql can break them.
+  owner is asked, even after a withdrawal, and that no column loses a label with a link. Both tests
+  cover routes that are added later. A real database doesn't have those rules, since they would make
+  all writers take turns, so a write by hand in psql can break them.
 - Other tests race a retirement and a proposal against new dependents, a sign-off against a handover
   and a retirement, and a link's removal against another's and against a steward's labels.
 - src/fair_share.tests has one account send hundreds of slow requests, while another has to be served.

@@ -182,5 +182,10 @@ pub Migrations is db.Schema {
       "create index concurrently if not exists column_by_name_key on warehouse_column (name_key(name))",
     ),
     db.step("analyze_name_keys", "analyze warehouse_column"),
+    // A new proposal reads the column's earlier ones.
+    db.step(
+      "index_removal_by_column",
+      "create index concurrently if not exists removal_by_column on removal (column_id)",
+    ),
   ]
 }

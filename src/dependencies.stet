@@ -45,6 +45,21 @@ pub fn after_going_live(edit tx: Tx, report_id: Int) {
   claim if succeeds { was_checked(report_id, :report(report_id)) }
 
   now_depend_on(edit tx, [report_id], :report(report_id))
+  ask_again(edit tx, report_id)
+}
+
+// A proposal that's made while a report is archived doesn't take it over from the earlier ones for
+// its column. It does once the report is back, or proposing again would have spared the owner.
+fn ask_again(edit tx: Tx, report_id: Int) {
+  listings = access.sign_offs().where("report_id = {report_id}")
+  earlier = access.removals().where("id in (select removal_id from {listings})")
+  removal_ids = tx.all<Int>("""
+    select id from {access.removals()}
+    where status = 'open' and column_id in (select column_id from {earlier})
+    """)
+  if not removal_ids.is_empty() {
+    tx.execute(access.ask_for_sign_offs(removal_ids, [report_id]))
+  }
 }
 
 // These live reports now depend on every column that `node` does.

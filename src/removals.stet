@@ -57,6 +57,16 @@ fn find_open(edit tx: Tx, id: Int) -> Removal {
 
 data Proposal is Json { column_id: Int, reason: Note = "" }
 
+// The live reports that any proposal for the column has listed, whether or not they depend on it.
+fn listed_before(edit tx: Tx, column_id: Int) -> List<Int> {
+  proposals = access.removals().where("column_id = {column_id}")
+  listed = access.sign_offs().where("removal_id in (select removal.id from {proposals})")
+  tx.all<Int>("""
+    select id from {access.reports()}
+    where status = 'live' and id in (select report_id from {listed})
+    """)
+}
+
 fn add_removal(engineer: Engineer, edit tx: Tx, new: Proposal) -> Created<Removal> {
   // Every report that depends on the column, at any depth, is among those to be signed for.
   claim if succeeds {
@@ -73,6 +83,15 @@ fn add_removal(engineer: Engineer, edit tx: Tx, new: Proposal) -> Created<Remova
     }
   }
 
+  // So is every report that was found on an earlier proposal.
+  claim if succeeds {
+    any listed_before(_, column_id) returned listed {
+      column_id == new.column_id and any access.ask_for_sign_offs(_, asked) returned _ {
+        every report_id in listed { asked.has(report_id) }
+      }
+    }
+  }
+
   columns.check_in_use(edit tx, "column_id", new.column_id)
   added = tx.execute_one<Removal>("""
     insert into {access.removals_for_engineer(engineer)} (column_id, reason, status, proposed_by)
@@ -82,7 +101,8 @@ fn add_removal(engineer: Engineer, edit tx: Tx, new: Proposal) -> Created<Remova
     else fail error.conflict("that column's removal is already proposed", code: "already_proposed")
 
   affected = impact.dependents(walks.downstream(edit tx, [new.column_id]), new.column_id)
-  tx.execute(access.ask_for_sign_offs([added.id.value], affected))
+  earlier = listed_before(edit tx, new.column_id)
+  tx.execute(access.ask_for_sign_offs([added.id.value], affected + earlier))
   Created(added)
 }
 

@@ -187,6 +187,76 @@ test "cutting a link, withdrawing and proposing again doesn't get round an owner
   })
 }
 
+test "a report that's archived isn't listed again until it's live, and then under its new owner" {
+  with_server(() => {
+    (eve, ann, bo) = (hire("eve", :engineer), hire("ann", :analyst), hire("bo", :analyst))
+    (price, link, report) = report_on_copy(eve, ann)
+    first = propose(eve, price).int_at("id")
+    _ = eve.delete("/links/{link}")
+    _ = scenes.withdraw(eve, first)
+    _ = scenes.set_status(ann, report, "archived")
+    second = propose(eve, price).int_at("id")
+    expect eve.get("/removals/{second}").int_at("owners.size") == 0
+
+    _ = scenes.withdraw(eve, second)
+    _ = scenes.set_status(ann, report, "live")
+    _ = scenes.hand_over(ann, report, id_of(bo))
+    third = propose(eve, price).int_at("id")
+    expect awaited(third) == ["bo"] and eve.get("/removals/{third}").int_at("owners.size") == 1
+    expect eve.get("/removals/{second}").int_at("owners.size") == 0
+  })
+}
+
+test "a report that was cut off before any proposal for the column listed it isn't asked" {
+  with_server(() => {
+    (eve, ann) = (hire("eve", :engineer), hire("ann", :analyst))
+    (price, link, report) = report_on_copy(eve, ann)
+    tax = add_column(eve, "tax")
+    _ = scenes.link_report(ann, tax, :copied, report)
+    _ = scenes.withdraw(eve, propose(eve, tax).int_at("id"))
+    _ = eve.delete("/links/{link}")
+    removal = propose(eve, price).int_at("id")
+    for status in ["archived", "live"] { _ = scenes.set_status(ann, report, status) }
+
+    expect scenes.complete(eve, removal).status() == 200
+  })
+}
+
+const withdrawn_long_ago: Sql = """
+  insert into account (name, role) values ('ann', 'analyst');
+  insert into warehouse_column (table_name, name) values ('sales', 'price');
+  insert into report (name, owner_id, status) values ('Revenue', 2, 'live');
+  insert into removal (column_id, reason, status, proposed_by) values (1, '', 'withdrawn', 1);
+  insert into sign_off values (1, 1, 2, now())
+  """
+
+test "a proposal that was withdrawn under the first release counts too" {
+  scenes.with_old_rows([withdrawn_long_ago], () => {
+    expect awaited(propose(hire("eve", :engineer), 1).int_at("id")) == ["ann"]
+  })
+}
+
+test "a cut-off report that's brought back or handed over just as it's proposed again is asked" {
+  is_handover = each(false, true)
+  with_server(() => {
+    (eve, ann, bo) = (hire("eve", :engineer), hire("ann", :analyst), hire("bo", :analyst))
+    (price, link, report) = report_on_copy(eve, ann)
+    _ = scenes.withdraw(eve, propose(eve, price).int_at("id"))
+    _ = eve.delete("/links/{link}")
+    if not is_handover { _ = scenes.set_status(ann, report, "archived") }
+
+    bo_id = id_of(bo)
+    replies = simulate(only: [], () => tasks.map_index(2, turn => {
+      if turn == 0 { return propose(eve, price) }
+      if is_handover { return scenes.hand_over(ann, report, bo_id) }
+      scenes.set_status(ann, report, "live")
+    }))
+
+    expect replies.map(reply => reply.status()) == [201, 200]
+    expect awaited(replies[0].int_at("id")) == if is_handover { ["bo"] } else { ["ann"] }
+  })
+}
+
 type Move = proposes_again | switches_status | hands_over | signs
 
 test "whatever happens after a live report is cut off, its owner has to sign the open proposal" {
