@@ -116,3 +116,20 @@ test "two spellings that are already registered both stay, and a search finds bo
     expect scenes.listed(admin().get("/columns?name={name}"), "name") == ["μισθος", "ΜΙΣΘΟΣ"]
   })
 }
+
+test "a column isn't registered again with an invisible character in its name" {
+  with_server(() => {
+    eve = hire("eve", :engineer)
+    expect post_column(eve, "t", "email").status() == 201
+    for name in ["\u{feff}email", "em\u{200b}ail", "em\u{ad}ail", "em\u{2060}ail"] {
+      refused = post_column(eve, "t", name)
+      expect refused.status() == 400 and refused.text_at("field") == "name"
+    }
+
+    refused = post_column(eve, "\u{feff}t", "email")
+    expect refused.status() == 400 and refused.text_at("field") == "table_name"
+    for name in ["Umsätze", "名前"] { expect post_column(eve, "t", name).status() == 201 }
+
+    expect eve.post("/reports", json.object().put("name", "a\u{200c}b").finish()).status() == 201
+  })
+}
