@@ -133,3 +133,74 @@ test "a column isn't registered again with an invisible character in its name" {
     expect eve.post("/reports", json.object().put("name", "a\u{200c}b").finish()).status() == 201
   })
 }
+
+// The first and last of each run of characters in Unicode's category Cf.
+const format_characters: List<(u32, u32)> = [
+  (0xad, 0xad),
+  (0x600, 0x605),
+  (0x61c, 0x61c),
+  (0x6dd, 0x6dd),
+  (0x70f, 0x70f),
+  (0x890, 0x891),
+  (0x8e2, 0x8e2),
+  (0x180e, 0x180e),
+  (0x200b, 0x200f),
+  (0x202a, 0x202e),
+  (0x2060, 0x2064),
+  (0x2066, 0x206f),
+  (0xfeff, 0xfeff),
+  (0xfff9, 0xfffb),
+  (0x110bd, 0x110bd),
+  (0x110cd, 0x110cd),
+  (0x13430, 0x1343f),
+  (0x1bca0, 0x1bca3),
+  (0x1d173, 0x1d17a),
+  (0xe0001, 0xe0001),
+  (0xe0020, 0xe007f),
+]
+
+test "no format character gets into a new column's names, wherever it stands" {
+  set_time_limit(120s)
+  with_server(() => {
+    eve = hire("eve", :engineer)
+    for (first, last) in format_characters {
+      for code in first..=last {
+        char = Char.of(code) else panic("it's a character")
+        for name in ["{char}ab", "a{char}b", "ab{char}"] {
+          expect post_column(eve, "t", name).json_at("field") == `"name"`
+          expect post_column(eve, name, "c").json_at("field") == `"table_name"`
+        }
+      }
+    }
+
+    expect eve.get("/columns").int_at("items.size") == 0
+  })
+}
+
+test "other look-alikes are different columns, and an account's name may have a format character" {
+  with_server(() => {
+    eve = hire("e\u{200c}ve", :engineer)
+    for name in ["pay", "p\u{430}y", "pa\u{fe0f}y", "b.c"] {
+      expect post_column(eve, "a", name).status() == 201
+    }
+
+    expect post_column(eve, "a.b", "c").status() == 201
+  })
+}
+
+const with_byte_order_mark: Sql = """
+  insert into warehouse_column (table_name, name) values (chr(65279) || 't', chr(65279) || 'email')
+  """
+
+test "a column that already has a format character is read, found, linked and retired" {
+  scenes.with_old_rows([with_byte_order_mark], () => {
+    eve = hire("eve", :engineer)
+    expect eve.get("/columns/1").text_at("name") == "\u{feff}email"
+    for filter in ["table_name=%EF%BB%BFt", "name=%EF%BB%BFemail"] {
+      expect scenes.listed(eve.get("/columns?{filter}"), "id") == ["1"]
+    }
+
+    expect scenes.link_columns(eve, 1, :copied, scenes.add_column(eve, "email")).status() == 201
+    expect scenes.complete(eve, scenes.propose(eve, 1).int_at("id")).status() == 200
+  })
+}
