@@ -8,9 +8,6 @@ SPEC.md is a short brief. These are the readings that were chosen, for the owner
    are live when the proposal is made, but rule 9 would otherwise be broken for this one's owner.
 2. **Does a proposal that was already open at the upgrade get the earlier ones' reports?** No, the ticket
    only speaks of new proposals. Withdrawing it and proposing again brings them in.
-9. **Are names that only look alike one column?** No. A name with an invisible character, such as a byte
-   order mark, is another name. So are table `a.b` with column `c` and table `a` with column `b.c`, though
-   a path shows both as `a.b.c`. The alternative is to refuse them.
 
 ## Rules that must always hold
 1. If my report depends on a column, however indirectly, that column's impact lists it, and says
@@ -35,6 +32,8 @@ SPEC.md is a short brief. These are the readings that were chosen, for the owner
 - An engineer may remove a link between two columns alone, since the register has to follow the warehouse. It keeps who removed the link, and when.
 - Anyone may hold up a removal, by linking a live report of theirs to the column. The way out is for an admin to hand it over, which also lets the new owner sign. Nobody can decline a handover.
 - A column's table and name are unique together, whatever their case and however their accents are encoded, among columns that aren't retired.
+- Table `a.b` with column `c`, and table `a` with column `b.c`, are two columns, though a path shows both as `a.b.c`.
+- A column that already has a format character in its names can still be read, linked and retired, and is found by a search that has that character.
 - Columns, reports and links can't be renamed or edited. A link that's removed and added again needs a new approval.
 - Links may form cycles, and two columns may have one link of each kind.
 - A link that was removed before labels were kept has left none behind.

@@ -35,6 +35,11 @@ The last call answers:
                 "path": [{"link_id": 1, "from": "raw.orders.price", "kind": "summarized", "to": "mart.daily.total"},
                          {"link_id": 2, "from": "mart.daily.total", "kind": "copied", "to": "Revenue"}]}]}
 
+## Columns
+A new column's `table_name` or `name` gets 400 if it has a Unicode format character (category Cf), such
+as a byte order mark or a zero-width space. Other look-alikes remain different columns, such as `pay`
+with a Latin and with a Cyrillic `a`.
+
 ## Links
 | A link's `kind` | Passes on values | Passes on labels |
 |-|-|-|
@@ -126,7 +131,7 @@ missing, and only masks are approved, never by whoever registered them. No token
 
 **Only tested:** loading and supplying those rows, leaving out archived reports, the `label` filter, the
 names and labels in a reply, and so an impact's `exposes` and its total. So are the roles, the quotas,
-a page's size, that names are unique and what happens when requests overlap.
+a page's size, which names are allowed, that they're unique and what happens when requests overlap.
 - src/main.tests compares the whole server with a plain model, reading each answer in pages.
 - src/access.tests tries each route as each role, and searches for requests that break a rule of
   src/rules.tests. Those say that no live report depends on a retired column, that every affected

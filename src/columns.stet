@@ -8,7 +8,7 @@ import server/owned
 import server/row_ids { Id }
 import server/verbs { Verbs }
 import ./access { Columns, Engineer, Member, Steward }
-import ./names { Label, Name }
+import ./names { ColumnName, Label, Name }
 
 const max_labels = 20
 
@@ -66,7 +66,7 @@ fn named(table_name: Str?, name: Str?) -> sql.Rows<Columns> {
   rows
 }
 
-data NewColumn is Json { table_name: Name, name: Name }
+data NewColumn is Json { table_name: ColumnName, name: ColumnName }
 
 fn add_column(engineer: Engineer, edit tx: Tx, new: NewColumn) -> Created<Column> {
   namesakes = named(new.table_name, new.name).where("retired_at is null")

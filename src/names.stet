@@ -14,6 +14,12 @@ fn is_name(text: Str) -> Bool {
 expect is_name("sales.orders") and is_name("Umsätze je Woche") and is_name("é".repeat(200))
 expect not is_name(each("", " ", "email ", "a\nb", "x".repeat(201)))
 
+// What a new column or its table is called. A format character is mostly invisible, so one column
+// could be registered twice. Older columns may have one, so a search takes any Name.
+pub type ColumnName = Name
+  where not it.char_list().any(char => unicode.category(char) == :format),
+    "must have no format characters, such as a byte order mark"
+
 // Free text, such as a reason.
 pub type Note = Text where it.char_count() <= 1_000
 
