@@ -45,7 +45,7 @@ SPEC.md is a short brief. These are the readings that were chosen, for the owner
 - A report that's handed over during an open removal needs its new owner's sign-off.
 - An admin can issue any account's token, and so has to be trusted not to sign as someone else.
 - A page of paths ends early once they have 10,000 links in all. A path is never cut short.
-- A name has up to 200 characters, with no control characters and no space at either end. A note or a reason has up to 1,000.
+- A name has up to 200 characters, with no control characters and no space at either end. A note or a reason has up to 1,000, with no NUL. A 400 for any of those names the field.
 - A label is 1 to 50 of a-z, 0-9, - and _, and a column has up to 20.
 - A report has up to 2,000 links. Anyone but an engineer may register up to 10,000 reports and 100,000 links, even if the reports are then archived or handed over. Past those, a write gets 409 `quota`. Removed links don't count, and nor does what you're handed.
 - Engineers are trusted not to overfill the register, and nothing limits how many removed links are kept.

@@ -20,8 +20,8 @@ pub type ColumnName = Name
   where not it.char_list().any(char => unicode.category(char) == :format),
     "must have no format characters, such as a byte order mark"
 
-// Free text, such as a reason.
-pub type Note = Text where it.char_count() <= 1_000
+// Free text, such as a reason. Postgres can't store a NUL.
+pub type Note = Text where it.char_count() <= 1_000, not it.has(0), "must have no NUL character"
 
 expect Note.of("é".repeat(1_000)) is not none and Note.of("x".repeat(1_001)) is none
 
