@@ -143,5 +143,5 @@ a page's size, which names are allowed, that they're unique and what happens whe
 - src/fair_share.tests has one account send hundreds of slow requests, while another has to be served.
 
 test/large.py, which needs Python and psql, runs the built server on 200,000 columns, 440,000 links
-and 10,000 reports, with one path of 100,000 links. The slowest request there takes about 2 s. Each
-page follows the links afresh.
+and 10,000 reports, with one path of 100,000 links. The slowest request there takes 2 to 3 s. Each
+page follows the links afresh, and so does removing a link that carries labels into a column.

@@ -102,6 +102,51 @@ def propose_removals(eve, ann):
     assert expect(409, eve, "POST", "/links", join)["code"] == "column_retired"
 
 
+def links_into(eve, column):
+    return [link["id"] for link in expect(200, eve, "GET", f"/links?to_column={column}")["items"]]
+
+
+def remove_links(eve, ann):
+    """A column keeps a label that came from the far end of the chain, or through the mesh."""
+    for column in [CHAIN_END, MESH]:
+        for link in links_into(eve, column):
+            expect(204, eve, "DELETE", f"/links/{link}")
+        assert expect(200, eve, "GET", f"/columns/{column}")["labels"] == ["pii"]
+
+    expect(200, ann, "PUT", f"/reports/{DEEP_REPORT}/status", {"status": "live"})
+    assert expect(200, eve, "GET", f"/reports/{DEEP_REPORT}/sensitivity")["labels"] == ["pii"]
+
+
+def propose_again(eve):
+    """Cuts a column off from all of the mesh's reports. Its next proposal still lists them."""
+    source = expect(201, eve, "POST", "/columns", {"table_name": "raw", "name": "source"})["id"]
+    copy = {"from_column": source, "to_column": ROOT, "kind": "copied"}
+    link = expect(201, eve, "POST", "/links", copy)["id"]
+    first = expect(201, eve, "POST", "/removals", {"column_id": source})["id"]
+    expect(204, eve, "DELETE", f"/links/{link}")
+    expect(200, eve, "POST", f"/removals/{first}/withdraw")
+    second = expect(201, eve, "POST", "/removals", {"column_id": source})["id"]
+    [owner] = expect(200, eve, "GET", f"/removals/{second}")["owners"]
+    assert owner["reports"] == REPORTS and not owner["has_signed"]
+    assert expect(409, eve, "POST", f"/removals/{second}/complete")["code"] == "sign_off_missing"
+
+
+def race_link_removals(eve, sam, turn):
+    """Removes both of a label's ways to a column at once. The column has to keep it."""
+    *sources, target = [
+        expect(201, eve, "POST", "/columns", {"table_name": f"race {turn}", "name": name})["id"]
+        for name in "axb"
+    ]
+    for source in sources:
+        expect(200, sam, "PUT", f"/columns/{source}/labels", {"labels": ["pii"]})
+        copy = {"from_column": source, "to_column": target, "kind": "copied"}
+        expect(201, eve, "POST", "/links", copy)
+    with ThreadPoolExecutor(2) as pool:
+        paths = [f"/links/{link}" for link in links_into(eve, target)]
+        list(pool.map(lambda path: expect(204, eve, "DELETE", path), paths))
+    assert expect(200, eve, "GET", f"/columns/{target}")["labels"] == ["pii"]
+
+
 def race_retirement(eve, turn):
     """Retires a new column while a report is linked to it. Exactly one of the two may succeed."""
     column = expect(201, eve, "POST", "/columns", {"table_name": "race", "name": f"c{turn}"})["id"]
@@ -120,13 +165,16 @@ with open("server.log", "w") as log:
     server = subprocess.Popen([os.environ["PROGRAM"]], env=settings, stdout=log, stderr=log)
 try:
     wait_until_up()
-    eve, ann = hire("eve", "engineer"), hire("ann", "analyst")
+    eve, ann, sam = hire("eve", "engineer"), hire("ann", "analyst"), hire("sam", "steward")
     psql = ["psql", "-q", "-v", "ON_ERROR_STOP=1", os.environ["DATABASE_URL"]]
     subprocess.run(psql, input=REGISTER, text=True, check=True)
     ask_questions(eve)
     propose_removals(eve, ann)
+    remove_links(eve, ann)
+    propose_again(eve)
     with ThreadPoolExecutor(8) as pool:
         list(pool.map(lambda turn: race_retirement(eve, turn), range(100)))
+        list(pool.map(lambda turn: race_link_removals(eve, sam, turn), range(100)))
 except BaseException:
     print(*open("server.log").readlines()[-10:], sep="")
     raise
