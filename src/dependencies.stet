@@ -48,8 +48,8 @@ pub fn after_going_live(edit tx: Tx, report_id: Int) {
   ask_again(edit tx, report_id)
 }
 
-// A proposal that's made while a report is archived doesn't take it over from the earlier ones for
-// its column. It does once the report is back, or proposing again would have spared the owner.
+// A new proposal leaves out the archived reports that its column's earlier ones listed. It gets
+// each of those when it's brought back, since proposing again mustn't spare the owner.
 fn ask_again(edit tx: Tx, report_id: Int) {
   listings = access.sign_offs().where("report_id = {report_id}")
   earlier = access.removals().where("id in (select removal_id from {listings})")

@@ -46,7 +46,11 @@ data LinkRow {
 LinkRow is Json
 LinkRow is Row
 
-fn LinkRow.carries_labels(self) -> Bool { lineage.passes(:labels, @kind, @approved_by is not none) }
+fn LinkRow.carries_labels(self) -> Bool {
+  claim result == (@kind is :copied | :summarized or (@kind == :masked and @approved_by is none))
+
+  lineage.passes(:labels, @kind, @approved_by is not none)
+}
 
 // Fails with 404 if there's no such link, or it was removed.
 fn find(edit tx: Tx, id: Int) -> LinkRow { error.found(tx.find<LinkRow>(access.links(), id)) }
