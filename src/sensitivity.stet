@@ -241,7 +241,6 @@ pub proof fn no_labels_change(
   prove every id in source_ids {
     if flows(rest, id, node) { flows(links, id, node) }
   } by {
-    prove leaks(links, id, AnyPath { links: [] }.links, :column(id))
     flows_on(links, rest, id, id, node)  // A path without the link was one before.
   }
 }
