@@ -3,11 +3,10 @@
 ## Open questions
 SPEC.md is a short brief. These are the readings that were chosen, for the owner to confirm.
 
-1. **Is a report asked again if it was archived when the new proposal was made, and comes back while
-   that's open?** Yes, if an earlier proposal for the column listed it. The ticket only lists reports that
-   are live when the proposal is made, but rule 9 would otherwise be broken for this one's owner.
-2. **Does a proposal that was already open at the upgrade get the earlier ones' reports?** No, the ticket
-   only speaks of new proposals. Withdrawing it and proposing again brings them in.
+1. **Does a removed link "bring" a label that only gets to its source round a cycle, through its own
+   target?** Yes. A link that carries labels brings each one that its source had, however it came by it.
+2. **Which 409 does a definition get if it's both over a quota and on a retired column?** `quota`. Any
+   400 about its columns or sources comes before either.
 
 ## Rules that must always hold
 1. If my report depends on a column, however indirectly, that column's impact lists it, and says
@@ -15,13 +14,17 @@ SPEC.md is a short brief. These are the readings that were chosen, for the owner
 2. Each affected report is listed once, with a path that's made of registered links.
 3. A sensitive label follows copied values to any depth, and stops only at an approved mask.
 4. Only a steward labels a column or approves a mask, and nobody approves their own mask. The one
-   exception is a label that's kept under rule 8, which comes to no place that it didn't reach.
+   exception is a label that's kept under rule 8 or 12, which is only put on a column that it reached.
 5. No live report ever depends on a retired column, whichever of them changed last.
 6. A column isn't retired until every affected owner has signed off, and nobody signs for me.
 7. While a removal is open, the present owner of each live report that depends on its column is asked to sign.
 8. Removing a link between columns never changes which labels any column or report has, counting those
    that reach it, even when requests overlap.
 9. Withdrawing and proposing again never spares a live report's owner from signing.
+10. A table's definition takes effect wholly or not at all, and no answer shows part of one, even when
+    requests overlap.
+11. Sending the same definition again changes nothing.
+12. A definition never takes a label from any column or report, counting those that reach it.
 
 ## Other rules
 - A report breaks if the column's values reach it. It changes silently if every path to it has a filter or a join, even if the report itself filters on that very column. Both count as depending on the column.
@@ -36,11 +39,18 @@ SPEC.md is a short brief. These are the readings that were chosen, for the owner
 - A column that already has a format character in its names can still be read, linked and retired, and is found by a search that has that character.
 - Columns, reports and links can't be renamed or edited. A link that's removed and added again needs a new approval.
 - Links may form cycles, and two columns may have one link of each kind.
+- A definition's new column is registered as the request spells it and its table, even if the table's other columns spell that differently.
+- A definition may list an old column that has a format character, or use it as a source.
+- A listed column may be its own source, and a row source that's listed is linked to itself too.
+- In a definition, a `note` that's null isn't given, and an empty one is.
+- A dry run doesn't use up its `Idempotency-Key`. It may leave gaps in the ids of later columns and links, as a refused request may.
 - A link that was removed before labels were kept has left none behind.
 - Retirement is final. A retired column can't get new links, but keeps its old ones, so its labels still flow and those links are still dependencies.
-- Adding a link, or making a report live, gets 409 `column_retired` if a live report would then depend on a retired column. Remove the old link first.
+- Adding a link, sending a definition or making a report live gets 409 `column_retired` if a live report would then depend on a retired column. Remove the old link first.
 - An archived report is in no impact or list of exposures, but its own sensitivity can be asked for.
 - A column has one open removal at a time. A withdrawn one's sign-offs don't count toward the next.
+- A report that's archived when a proposal is made, and comes back while that's open, is asked if an earlier proposal for the column listed it.
+- A proposal that was already open when proposals began to list the earlier ones' reports doesn't get those. Withdrawing it and proposing again brings them in.
 - A sign-off covers the owner's reports that the removal lists at that time. They're asked again for a later one.
 - A report that's handed over during an open removal needs its new owner's sign-off.
 - An admin can issue any account's token, and so has to be trusted not to sign as someone else.
