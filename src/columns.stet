@@ -66,6 +66,40 @@ fn named(table_name: Str?, name: Str?) -> sql.Rows<Columns> {
   rows
 }
 
+// Two names of one table's columns are the same if their `key` is. There's more than one id only
+// if the first release let in two spellings.
+pub data Namesakes is Row { key: Text, ids: List<Int> }
+
+// For each table's name and column's name, the columns that have them and aren't retired.
+pub fn look_up(edit tx: Tx, full_names: [(Text, Text)]) -> List<Namesakes> {
+  (table_names, names) = (full_names.map(pair => pair.0), full_names.map(pair => pair.1))
+  tx.all<Namesakes>("""
+    select key, array(
+      select id from {access.columns()}
+      where name_key(table_name) = wanted.table_key and name_key(name) = wanted.key
+        and retired_at is null
+    ) as ids
+    from (
+      select name_key(table_name) as table_key, name_key(name) as key, place
+      from unnest({table_names}::text[], {names}::text[]) with ordinality given (table_name, name, place)
+      offset 0
+    ) wanted
+    order by place
+    """)
+}
+
+// The names of the table's columns that aren't retired, apart from these.
+pub fn others_in(edit tx: Tx, table_name: Str, ids: [Int]) -> List<Text> {
+  tx.all<Text>("""
+    select name from {named(table_name, none)} where retired_at is null and id <> all({ids})
+    order by id
+    """)
+}
+
+fn name_taken() -> error.Error {
+  error.conflict("that column is already registered", code: "name_taken")
+}
+
 data NewColumn is Json { table_name: ColumnName, name: ColumnName }
 
 fn add_column(engineer: Engineer, edit tx: Tx, new: NewColumn) -> Created<Column> {
@@ -75,7 +109,26 @@ fn add_column(engineer: Engineer, edit tx: Tx, new: NewColumn) -> Created<Column
     select {new.table_name}::text, {new.name}::text where not exists (select 1 from {namesakes})
     on conflict do nothing returning *
     """)
-  Created(added else fail error.conflict("that column is already registered", code: "name_taken"))
+  Created(added else fail name_taken())
+}
+
+// Registers columns that `look_up` didn't find, and returns their ids in the same order.
+pub fn add_all(
+  engineer: Engineer,
+  edit tx: Tx,
+  table_name: ColumnName,
+  names: [ColumnName],
+) -> List<Int> {
+  ids = tx.execute_all<Int>("""
+    insert into {access.columns_for_engineer(engineer)} (table_name, name)
+    select {table_name}::text, name from unnest({names}::text[]) with ordinality given (name, place)
+    order by place
+    on conflict do nothing returning id
+    """)
+
+  // The index column_name doesn't go by name_key, and refuses a few names that differ by that.
+  if ids.size < names.size { fail name_taken() }
+  ids.sorted()
 }
 
 data Filter is http.Query { table_name: Name? = none, name: Name? = none }

@@ -13,6 +13,7 @@ import ./access { Role }
 import ./accounts
 import ./columns
 import ./database
+import ./definitions
 import ./fair_share
 import ./links
 import ./questions
@@ -40,6 +41,7 @@ claim never uses Db.write except [
   accounts.revoke_token,
   columns.add_column,
   columns.set_labels,
+  definitions.define_table,
   links.approve_mask,
   links.revoke_approval,
   removals.set_signed,
@@ -57,6 +59,7 @@ fn add_routes(edit router: http.Router<Text>) {
     links.add_routes(edit group)
     questions.add_routes(edit group)
     removals.add_routes(edit group)
+    definitions.add_routes(edit group)
   })
 
   router.health("/healthz", () => true)

@@ -76,6 +76,12 @@ pub fn link_report(client: TestClient, from: Int, kind: Kind, report: Int) -> Re
   post_link(client, from, kind, "to_report", report)
 }
 
+// The column of that name that isn't retired, or else the latest that was.
+pub fn column_id(table_name: Str, name: Str) -> Int {
+  found = admin().get("/columns?table_name={table_name.percent_encode()}&name={name.percent_encode()}")
+  found.int_at("items.{found.int_at("items.size") - 1}.id")
+}
+
 pub fn set_labels(client: TestClient, column: Int, labels: [Str]) -> Reply {
   client.put("/columns/{column}/labels", json.object().put("labels", labels).finish())
 }
