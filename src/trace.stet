@@ -63,7 +63,7 @@ pub type Trace { pub readonly search: Search, arrivals: Map<Node, Arrival> }
   claim every node, arrival in @arrivals { @search.explains(@arrivals, node, arrival) }
 
 // The links that the search may take, by the node at which it enters them.
-fn Search.links_by_entry(self) -> Map<Node, List<Link>> {
+pub fn Search.links_by_entry(self) -> Map<Node, List<Link>> {
   claim every link in @links {
     if link.carries(@cargo) {
       result.get(@direction.entry(link)) is some(onward) and onward.has(link)
