@@ -67,6 +67,8 @@ pub Engineer is verbs.Caller<Text> {
   }
 }
 
+pub fn Engineer.as_member(self) -> Member { Member { id: @id, role: :engineer } }
+
 pub check Steward { pub readonly id: Int }
 
 pub Steward is verbs.Caller<Text> {

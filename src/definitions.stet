@@ -1,4 +1,5 @@
 // A table's definition, which registers its columns and the links into them in one step.
+import bitset { BitSet }
 import error
 import json { Json }
 import server/db { Tx }
@@ -7,9 +8,17 @@ import server/row_ids
 import server/verbs { Verbs }
 import ./access { Engineer }
 import ./columns { Namesakes }
-import ./names { ColumnName, Name }
+import ./dependencies
+import ./impact
+import ./kept_labels { Labels }
+import ./lineage { Kind }
+import ./links { Ends }
+import ./names { ColumnName, Name, Note }
+import ./rewiring { Rewiring }
+import ./walks
 
 const max_columns = 1_000
+const max_links = 20_000
 
 pub fn add_routes(edit router: http.Router<Text>) {
   router.with(http.Options { max_body: 2 << 20 }, group => {
@@ -20,11 +29,17 @@ pub fn add_routes(edit router: http.Router<Text>) {
 // ## The request
 
 // Any Name may match an old column. Only a new column needs a ColumnName.
-data Listed is Json { name: Name }
+data Source is Json { table_name: Name, name: Name, kind: Kind, note: Note? = none }
+data Listed is Json { name: Name, sources: List<Source> = [] }
 
 type Listing = List<Listed> where 1 <= it.size <= max_columns
 
-data Definition is Json { table_name: Name, dry_run: Bool = false, columns: Listing }
+data Definition is Json {
+  table_name: Name,
+  dry_run: Bool = false,
+  columns: Listing,
+  row_sources: List<Source> = [],
+}
 
 // ## Its columns
 
@@ -72,20 +87,100 @@ fn register_columns(engineer: Engineer, edit tx: Tx, definition: Definition) -> 
   Registered { ids, added }
 }
 
-// ## The route
+// ## Its links
 
-data Outcome is Json { added_columns: List<ColumnName>, not_listed: List<Text> }
+fn source_id(field: Str, found: Namesakes) -> Int {
+  only_match(field, found) else fail bad_field(field, "isn't registered or listed, or is retired")
+}
+
+fn add_wanted(edit wanted: Map<Ends, Note?>, from_column: Int, source: Source, to_column: Int) {
+  _ = wanted.get_or_insert(Ends { from_column, to_column, kind: source.kind }, source.note)
+  if wanted.size > max_links {
+    fail bad_field("columns", "may have up to {max_links} links")
+  }
+}
+
+// Each distinct link, with the note that it was first given. The listed columns are `column_ids`.
+fn wanted_links(edit tx: Tx, definition: Definition, column_ids: [Int]) -> Map<Ends, Note?> {
+  sources = definition.columns.flat_map(column => column.sources) + definition.row_sources
+  found = columns.look_up(edit tx, sources.map(source => (source.table_name, source.name)))
+  var wanted = Map<Ends, Note?>(), done = 0
+  for at, column in definition.columns {
+    for place, source in column.sources {
+      id = source_id("columns[{at}].sources[{place}]", found[done + place])
+      add_wanted(edit wanted, id, source, column_ids[at])
+    }
+
+    done += column.sources.size
+  }
+
+  var seen = Set<(Int, Kind)>()
+  for place, source in definition.row_sources {
+    if source.kind is not :filters | :joins {
+      fail bad_field("row_sources[{place}].kind", "must be filters or joins")
+    }
+
+    id = source_id("row_sources[{place}]", found[done + place])
+
+    // Repeats don't count toward the limit, so each would otherwise cost a pass over the columns.
+    if not seen.add((id, source.kind)) { continue }
+    for to_column in column_ids { add_wanted(edit wanted, id, source, to_column) }
+  }
+
+  wanted
+}
+
+// ## The reply
+
+data LinkCounts is Json { added: Int, removed: Int, unchanged: Int }
+data Kept is Json { name: Text, labels: List<Text> }
+
+data Outcome is Json {
+  added_columns: List<ColumnName>,
+  not_listed: List<Text>,
+  links: LinkCounts,
+  kept_labels: List<Kept>,
+}
 
 // No column is ever deleted, so a repeat may show any name.
-Outcome is row_ids.Searchable { skip added_columns, not_listed }
+Outcome is row_ids.Searchable { skip added_columns, not_listed, kept_labels }
+
+fn show_kept(edit tx: Tx, column_ids: [Int], labels: Labels, kept: Map<Int, BitSet>) -> List<Kept> {
+  keepers = column_ids.filter(id => kept.get(id) is some(numbers) and not numbers.is_empty())
+  found = columns.by_id(edit tx, keepers)
+  keepers.map(id => Kept { name: found[id].name, labels: labels.names_of(kept[id]) })
+}
+
+// ## The route
 
 fn define_table(engineer: Engineer, edit tx: Tx, definition: Definition) -> Outcome {
   // A dry run does all that the real request does, so the two can't come to differ.
   if definition.dry_run { tx.rollback() }
 
+  caller = engineer.as_member()
   listed = register_columns(engineer, edit tx, definition)
+  wanted = wanted_links(edit tx, definition, listed.ids)
+  replaced = links.replace_into(caller, edit tx, listed.ids, wanted)
+
+  onward = walks.downstream(edit tx, replaced.changed)
+  report_ids = impact.from_columns(onward, replaced.changed).run().reports()
+
+  // Starting from the removed links too finds all that led to those reports before.
+  loose_ends = replaced.removed.flat_map(link => link.column_ids())
+  behind = walks.upstream_of_all(edit tx, loose_ends, report_ids)
+  rewiring = Rewiring(behind, replaced.added_ids, replaced.removed)
+  labels = Labels.load(edit tx, rewiring)
+  kept = kept_labels.after_rewiring(caller, edit tx, rewiring, labels)
+  dependencies.after_rewiring(edit tx, rewiring, report_ids)
+
   Outcome {
-    not_listed: columns.others_in(edit tx, definition.table_name, listed.ids),
     added_columns: listed.added,
+    not_listed: columns.others_in(edit tx, definition.table_name, listed.ids),
+    links: LinkCounts {
+      added: replaced.added_ids.size,
+      removed: replaced.removed.size,
+      unchanged: replaced.unchanged,
+    },
+    kept_labels: show_kept(edit tx, listed.ids, labels, kept),
   }
 }

@@ -2,30 +2,22 @@ import json
 import keys
 import sql
 import server/scenarios { Reply, TestClient }
-import ./scenes { admin, column_id, hire, listed, post_column, with_server }
+import ./lineage { Kind }
+import ./scenes {
+  Table, Field, From, admin, column_id, define, hire, listed, post_column, with_server,
+}
 
 with scenarios, keys.Keys, keys.KeyChecks = scenes.server_keys()
 
-// A definition whose columns have no sources.
-fn bare(table_name: Str, names: [Text]) -> Text {
-  columns = names.map(name => json.object().put("name", name).finish()).join(",")
-  "\{\"table_name\":{json.quote(table_name)},\"columns\":[{columns}]}"
+fn bare(table_name: Str, names: [Text]) -> Table {
+  Table { table_name, columns: names.map(name => Field { name }) }
 }
-
-fn dry(definition: Str) -> Text { `{"dry_run":true,` + definition[1..] }
 
 fn names_in(table_name: Str) -> List<Text> {
   listed(admin().get("/columns?table_name={table_name.percent_encode()}"), "name")
 }
 
-// Sends a dry run and then the real request, which have to get the same answer.
-fn define(client: TestClient, definition: Str) -> Reply {
-  (tried, reply) = (client.put("/lineage", dry(definition)), client.put("/lineage", definition))
-  expect tried.status() == reply.status() and tried.body == reply.body
-  reply
-}
-
-fn expect_bad_field(client: TestClient, definition: Str, field: Str) {
+fn expect_bad_field(client: TestClient, definition: Table, field: Str) {
   refused = define(client, definition)
   expect refused.status() == 400 and refused.text_at("field") == field
 }
@@ -55,10 +47,10 @@ test "a dry run saves nothing, not even its idempotency key" {
   with_server(() => {
     eve = hire("eve", :engineer).with_header("idempotency-key", "k")
     definition = bare("mart", ["a"])
-    tried = eve.put("/lineage", dry(definition))
+    tried = scenes.try_out(eve, definition)
     expect tried.json_at("added_columns") == `["a"]` and names_in("mart").is_empty()
 
-    for _ in 0..2 { expect eve.put("/lineage", definition).body == tried.body }
+    for _ in 0..2 { expect scenes.deploy(eve, definition).body == tried.body }
 
     expect names_in("mart") == ["a"]
   })
@@ -102,10 +94,225 @@ test "an old name with a format character matches, and one with two spellings do
 
 test "only this route takes a body of 2 MiB" {
   with_server(() => {
-    (eve, definition) = (hire("eve", :engineer), bare("mart", ["a"]))
+    (eve, definition) = (hire("eve", :engineer), json.encode(bare("mart", ["a"])))
     largest = definition + " ".repeat((2 << 20) - definition.size)
     expect eve.put("/lineage", largest).status() == 200
     expect eve.put("/lineage", largest + " ").status() == 413
     expect eve.post("/links", " ".repeat(65_537)).status() == 413
+  })
+}
+
+// ## Links
+
+fn raw(name: Str, kind: Kind = :copied) -> From { From { table_name: "raw", name, kind } }
+
+fn from_m(name: Str) -> From { From { table_name: "m", name, kind: :copied } }
+
+fn field(name: Str, sources: [From]) -> Field { Field { name, sources } }
+
+fn m(columns: [Field]) -> Table { Table { table_name: "m", columns } }
+
+// The ticket's definition D.
+fn mart() -> Table {
+  Table {
+    table_name: "mart",
+    columns: [
+      field("hash", [From { ..raw("email", :masked), note: "sha256" }]),
+      field("total", [raw("price", :summarized)]),
+    ],
+    row_sources: [raw("active", :filters)],
+  }
+}
+
+data Team { eve: TestClient, sam: TestClient, ann: TestClient }
+
+// Starts with raw.email, which is labeled pii, raw.price and raw.active.
+fn with_raw(scene: fn(Team)) {
+  with_server(() => {
+    team = Team {
+      eve: hire("eve", :engineer),
+      sam: hire("sam", :steward),
+      ann: hire("ann", :analyst),
+    }
+
+    for name in ["email", "price", "active"] { _ = post_column(team.eve, "raw", name) }
+
+    _ = scenes.set_labels(team.sam, column_id("raw", "email"), ["pii"])
+    scene(team)
+  })
+}
+
+fn mask() -> Reply { admin().get("/links?kind=masked") }
+
+// Sends D, approves its mask, and has Ann's R1 copy mart.total and her R2 copy mart.hash.
+fn Team.deploy_mart(self) {
+  expect define(@eve, mart()).status() == 200
+  expect scenes.approve(@sam, mask().int_at("items.0.id")).status() == 200
+  _ = scenes.report_on(@ann, "R1", column_id("mart", "total"), :copied)
+  _ = scenes.report_on(@ann, "R2", column_id("mart", "hash"), :copied)
+}
+
+// Added, removed and unchanged.
+fn counts(reply: Reply) -> Text {
+  ["added", "removed", "unchanged"].map(name => reply.text_at("links.{name}")).join("/")
+}
+
+fn own_labels(table_name: Str, name: Str) -> Text {
+  admin().get("/columns/{column_id(table_name, name)}").json_at("labels")
+}
+
+test "a table is defined once, however often it's sent" {
+  with_raw(team => {
+    tried = scenes.try_out(team.eve, mart())
+    expect tried.body
+      == `{"added_columns":["hash","total"],"not_listed":[],`
+        + `"links":{"added":4,"removed":0,"unchanged":0},"kept_labels":[]}`
+    expect names_in("mart").is_empty() and admin().get("/links").int_at("items.size") == 0
+
+    expect scenes.deploy(team.eve, mart()).body == tried.body
+    sensitivity = admin().get("/columns/{column_id("mart", "hash")}/sensitivity")
+    expect sensitivity.json_at("labels") == `["pii"]`
+
+    before = admin().get("/links").body
+    again = define(team.eve, mart())
+    expect again.json_at("added_columns") == "[]" and counts(again) == "0/0/4"
+    expect admin().get("/links").body == before
+  })
+}
+
+test "a link that's given again stays as it is, and so do those of an unlisted column" {
+  with_raw(team => {
+    team.deploy_mart()
+    before = mask().body
+    var respelled = Table { ..mart(), table_name: "MART" }
+    respelled.columns[0] = field("HASH", [raw("email", :masked)])
+    respelled.columns[1].sources.push(raw("active", :filters))
+    expect counts(define(team.eve, respelled)) == "0/0/4"
+    expect mask().body == before and mask().text_at("items.0.note") == "sha256"
+    expect mask().int_at("items.0.approved_by") == scenes.id_of(team.sam)
+
+    reply = define(team.eve, Table { ..mart(), columns: mart().columns[..1] })
+    expect reply.json_at("not_listed") == `["total"]` and counts(reply) == "0/0/2"
+    expect listed(admin().get("/columns/{column_id("raw", "price")}/impact"), "report.name")
+      == ["R1"]
+  })
+}
+
+test "a link that's given twice counts as first given" {
+  with_raw(team => {
+    noted =
+      ["first", "second", "third", "fourth"].map(note => From { ..raw("active", :joins), note })
+    twice = Table { ..m([field("a", noted[..2]), field("b", [])]), row_sources: noted[2..] }
+    expect counts(define(team.eve, twice)) == "2/0/0"
+    expect listed(admin().get("/links"), "note") == ["first", "third"]
+
+    expect counts(define(team.eve, m([field("a", [raw("ACTIVE", :joins), noted[1]])]))) == "0/0/1"
+    expect counts(define(team.eve, m([field("a", [From { ..noted[0], note: "" }])]))) == "1/1/0"
+  })
+}
+
+test "a listed column may be a source before it's registered, even its own" {
+  with_raw(team => {
+    key = From { ..from_m("B"), kind: :joins }
+    reply = define(team.eve, Table {
+      ..m([field("a", [from_m("b")]), field("b", [])]),
+      row_sources: [key],
+    })
+
+    expect counts(reply) == "3/0/0"
+    expect listed(admin().get("/links?from_column={column_id("m", "b")}"), "to_column")
+      == ["a", "a", "b"].map(name => "{column_id("m", name)}")
+  })
+}
+
+test "a source that can't be linked gets a 400 that names the field, and nothing is saved" {
+  with_raw(team => {
+    retire(team.eve, post_column(team.eve, "raw", "old").int_at("id"))
+    for name in ["unknown", "old"] {
+      var changed = mart()
+      changed.columns[1].sources = [raw(name)]
+      expect_bad_field(team.eve, changed, "columns[1].sources[0]")
+      changed = Table { ..mart(), row_sources: [raw("price", :joins), raw(name, :joins)] }
+      expect_bad_field(team.eve, changed, "row_sources[1]")
+    }
+
+    for kind in [Kind.copied, Kind.summarized, Kind.masked] {
+      expect_bad_field(
+        team.eve,
+        Table { ..mart(), row_sources: [raw("active", kind)] },
+        "row_sources[0].kind",
+      )
+    }
+
+    with_nul = m([field("a", [From { ..raw("price"), note: "a\u{0}" }])])
+    expect_bad_field(team.eve, with_nul, "columns[0].sources[0].note")
+    expect names_in("mart").is_empty() and admin().get("/links").int_at("items.size") == 0
+  })
+}
+
+test "a source may have a format character, but not two spellings" {
+  scenes.with_old_rows([old_names], () => {
+    eve = hire("eve", :engineer)
+    marked = From { table_name: "\u{feff}t", name: "\u{feff}email", kind: :copied }
+    twin = From { table_name: "staff", name: "μισθος", kind: :joins }
+    expect_bad_field(eve, m([field("a", [marked, twin])]), "columns[0].sources[1]")
+    expect_bad_field(eve, Table { ..bare("m", ["a"]), row_sources: [twin] }, "row_sources[0]")
+    expect counts(define(eve, m([field("a", [marked])]))) == "1/0/0"
+  })
+}
+
+// ## Labels and dependencies
+
+test "a column keeps a label only if the resulting links don't bring it" {
+  with_raw(team => {
+    _ = define(team.eve, m([field("a", [raw("email")]), field("b", [from_m("a")])]))
+    swapped = define(team.eve, m([field("b", [raw("email")]), field("a", [from_m("b")])]))
+    expect counts(swapped) == "2/2/0" and swapped.json_at("kept_labels") == "[]"
+
+    cut = define(team.eve, m([field("B", []), field("a", [from_m("b")])]))
+    expect counts(cut) == "0/1/1"
+      and cut.json_at("kept_labels") == `[{"name":"b","labels":["pii"]}]`
+    expect own_labels("m", "b") == `["pii"]` and own_labels("m", "a") == "[]"
+  })
+}
+
+test "labels are judged before any are kept, and if they don't fit nothing is saved" {
+  is_full = each(false, true)
+  with_raw(team => {
+    _ = define(team.eve, m([field("a", [raw("email")]), field("b", [raw("email"), from_m("a")])]))
+    others = List.filled_by(if is_full { 20 } else { 19 }, at => "tag-{at}")
+    _ = scenes.set_labels(team.sam, column_id("m", "b"), others.map(label => label[..]))
+
+    reply = define(team.eve, m([field("a", []), field("b", [from_m("a")]), field("c", [])]))
+    if is_full {
+      expect reply.status() == 409 and reply.text_at("code") == "quota"
+      expect names_in("m") == ["a", "b"] and own_labels("m", "a") == "[]"
+      expect admin().get("/links").int_at("items.size") == 3
+    } else {
+      expect reply.json_at("kept_labels")
+        == `[{"name":"a","labels":["pii"]},{"name":"b","labels":["pii"]}]`
+      expect own_labels("m", "b") == json.encode((others + ["pii"]).sorted())
+    }
+  })
+}
+
+test "only the result may not rest on a retired column, and an open removal asks new dependents" {
+  with_raw(team => {
+    old_x = post_column(team.eve, "old", "x").int_at("id")
+    _ = define(team.eve, bare("m", ["a", "b"]))
+    _ = scenes.link_columns(team.eve, old_x, :copied, column_id("m", "a"))
+    retire(team.eve, old_x)
+    _ = scenes.report_on(team.ann, "R", column_id("m", "b"), :copied)
+    refused = define(team.eve, m([field("b", [from_m("a")])]))
+    expect refused.status() == 409 and refused.text_at("code") == "column_retired"
+
+    removal = "/removals/{scenes.propose(team.eve, column_id("raw", "price")).int_at("id")}"
+    mended = m([field("b", [from_m("a")]), field("a", [raw("price")])])
+    expect counts(scenes.try_out(team.eve, mended)) == "2/1/0"
+    expect admin().get(removal).json_at("owners") == "[]"
+
+    expect counts(scenes.deploy(team.eve, mended)) == "2/1/0"
+    expect admin().get(removal).json_at("owners")
+      == `[{"id":4,"name":"ann","reports":1,"has_signed":false}]`
   })
 }

@@ -1,11 +1,14 @@
-// A live report comes to depend on more columns in two ways: a link is added, or the report is
-// brought back. Both end here, in the same transaction.
+// A live report comes to depend on more columns in three ways: a link is added, a table is defined,
+// or the report is brought back. Each ends here, in the same transaction.
 import error
+import sql { Row }
 import server/db { Tx }
 import ./access
 import ./impact
 import ./lineage { Link, Node, leads }
 import ./reports
+import ./rewiring { Rewiring }
+import ./trace { Search }
 import ./walks
 
 // Whether the report has been checked against the columns behind `node`, and passed.
@@ -62,9 +65,39 @@ fn ask_again(edit tx: Tx, report_id: Int) {
   }
 }
 
-// These live reports now depend on every column that `node` does.
-fn now_depend_on(edit tx: Tx, report_ids: [Int], node: Node) {
-  column_ids = walks.columns_behind(node, walks.upstream(edit tx, node))
+data OpenRemoval is Row { id: Int, column_id: Int }
+
+// `report_ids` are the live reports that depend on a changed column, and the rewiring has every
+// link that leads to them.
+pub fn after_rewiring(edit tx: Tx, rewiring: Rewiring, report_ids: [Int]) {
+  if report_ids.is_empty() { return }
+
+  starts = report_ids.map(id => Node.report(id))
+  behind = Search { links: rewiring.after, starts, direction: :upstream, cargo: :influence }.run()
+  column_ids = behind.columns()
+  refuse_retired(edit tx, column_ids)
+
+  // A report that already depended on a removal's column has been asked.
+  removals = tx.all<OpenRemoval>("""
+    select id, column_id from {access.removals()}
+    where status = 'open' and column_id = any({column_ids}) order by id
+    """)
+  sources: List<List<Int>> = removals.map(removal => [removal.column_id])
+  gains = rewiring.gains(:influence, sources, sources, report_ids)
+  for mark, removal in removals {
+    var asked = List<Int>()
+    for at, id in report_ids {
+      if gains[at].has(mark) { asked.push(id) }
+    }
+
+    if not asked.is_empty() {
+      _ = tx.execute_and_count(access.ask_for_sign_offs([removal.id], asked))
+    }
+  }
+}
+
+// Fails with 409 if one of these, which a live report depends on, is retired.
+fn refuse_retired(edit tx: Tx, column_ids: [Int]) {
   retired = tx.one<Int>("""
     select id from {access.columns()} where retired_at is not null and id = any({column_ids})
     order by id limit 1
@@ -75,7 +108,12 @@ fn now_depend_on(edit tx: Tx, report_ids: [Int], node: Node) {
       code: "column_retired",
     )
   }
+}
 
+// These live reports now depend on every column that `node` does.
+fn now_depend_on(edit tx: Tx, report_ids: [Int], node: Node) {
+  column_ids = walks.columns_behind(node, walks.upstream(edit tx, node))
+  refuse_retired(edit tx, column_ids)
   removal_ids = tx.all<Int>(
     "select id from {access.removals()} where status = 'open' and column_id = any({column_ids})"
   )

@@ -1,6 +1,6 @@
 // What a change to one column would do to the reports that depend on it.
 import json { Json }
-import ./lineage { Cargo, Link, leads }
+import ./lineage { Cargo, Link, Node, leads }
 import ./paging { Wanted, is_ascending }
 import ./trace { AnyPath, Search, Trace }
 
@@ -57,6 +57,12 @@ pub fn dependents(links: [Link], column_id: Int) -> List<Int> {
   }
 
   from_column(links, column_id, :influence).run().reports()
+}
+
+// A search along every link, from all of these columns at once.
+pub fn from_columns(links: [Link], column_ids: [Int]) -> Search {
+  starts = column_ids.map(id => Node.column(id))
+  Search { links, starts, direction: :downstream, cargo: :influence }
 }
 
 // Whether `ids` has each report that the cargo gets to from the column, once, and no other.

@@ -1,9 +1,11 @@
 // Values that were copied stay where they are. So when a link between two columns is removed, each
 // label that its target would lose becomes one of the target's own.
+import bitset { BitSet }
 import sql { Row }
 import server/db { Tx }
 import ./access { Member }
 import ./columns
+import ./rewiring { Rewiring }
 import ./sensitivity
 import ./walks
 
@@ -25,6 +27,37 @@ pub fn before_removal(caller: Member, edit tx: Tx, link_id: Int, target_id: Int)
   labels = labels_on(edit tx, walks.columns_behind(removed.to, links))
   lost = sensitivity.lost_labels(links, removed, labels)
   if not lost.is_empty() { columns.keep_labels(caller, edit tx, target_id, lost) }
+}
+
+// The labels that matter to a rewiring, in order. The columns in `sources[n]` have `names[n]`.
+pub data Labels { names: List<Text>, sources: List<List<Int>> }
+
+pub fn Labels.load(edit tx: Tx, rewiring: Rewiring) -> Labels {
+  var column_ids = Set.of(rewiring.after.map(link => link.from_column))
+  column_ids.extend(rewiring.removed.flat_map(link => link.column_ids()))
+  found = labels_on(edit tx, column_ids.keys())
+  names = found.keys().sorted()
+  Labels { sources: names.map(name => found[name]), names }
+}
+
+pub fn Labels.names_of(self, numbers: BitSet) -> List<Text> { numbers.list().map(n => @names[n]) }
+
+// Has each removed link's target keep its labels, and returns them by column. Fails with 409 if
+// they don't fit.
+pub fn after_rewiring(
+  caller: Member,
+  edit tx: Tx,
+  rewiring: Rewiring,
+  labels: Labels,
+) -> Map<Int, BitSet> {
+  kept = rewiring.labels_to_keep(labels.sources)
+  for id, numbers in kept {
+    if not numbers.is_empty() {
+      columns.keep_labels(caller, edit tx, id, labels.names_of(numbers))
+    }
+  }
+
+  kept
 }
 
 data LabelRow is Row { label: Text, column_ids: List<Int> }

@@ -11,6 +11,11 @@ pub Kind is Row
 
 pub data Link { id: Int, from_column: Int, to: Node, kind: Kind, is_approved: Bool }
 
+// The columns at its ends.
+pub fn Link.column_ids(self) -> List<Int> {
+  if @to is :column(id) { [@from_column, id] } else { [@from_column] }
+}
+
 // What may pass along a link.
 pub type Cargo =
   | influence  // any effect at all, if only on which rows there are

@@ -12,9 +12,10 @@ import ./access { Links, Member, Steward }
 import ./columns
 import ./dependencies
 import ./kept_labels
-import ./lineage { Kind, Node }
+import ./lineage { Kind, Link, Node }
 import ./names { Note }
 import ./reports { Report }
+import ./walks { StoredLink }
 
 const max_links_per_report = 2_000
 
@@ -183,4 +184,63 @@ fn revoke_approval(steward: Steward, edit tx: Tx, id: Int) {
   tx.must_change(
     "update {access.links_for_steward(steward)} set approved_by = null where id = {id}"
   )
+}
+
+// ## Replacing all of the links into some columns
+
+// No two links between columns have the same.
+pub data Ends { from_column: Int, to_column: Int, kind: Kind }
+
+// `changed` has the columns that gained or lost a link, in order of id.
+pub data Replaced { added_ids: Set<Int>, removed: List<Link>, unchanged: Int, changed: List<Int> }
+
+data NotedLink is Row { stored: StoredLink, note: Text }
+
+// `wanted` has each link's note, or none if any will do. The caller has to see to the labels and
+// the dependencies, as definitions.stet does.
+pub fn replace_into(
+  caller: Member,
+  edit tx: Tx,
+  column_ids: [Int],
+  wanted: Map<Ends, Note?>,
+) -> Replaced {
+  present = tx.all<NotedLink>("""
+    select id, from_column, to_column, to_report, kind, approved_by, note from {access.links()}
+    where to_column = any({column_ids}) order by id
+    """)
+  var staying = Set<Ends>(), removed = List<Link>(), changed = Set<Int>()
+  for NotedLink { stored, note } in present {
+    to_column = stored.to_column else panic("only links into columns were loaded")
+    ends = Ends { from_column: stored.from_column, to_column, kind: stored.kind }
+    if wanted.get(ends) is some(given) and (given is none or given == some(note)) {
+      staying.add(ends)
+    } else {
+      removed.push(stored.link())
+      changed.add(to_column)
+    }
+  }
+
+  tx.execute("""
+    update {access.links_to_remove(caller, none)} set removed_by = {caller.id}, removed_at = now()
+    where id = any({removed.map(link => link.id)})
+    """)
+
+  new = wanted.keys().filter(ends => not staying.has(ends))
+  added_ids = tx.execute_all<Int>("""
+    insert into {access.links_to_add(caller, none)} (from_column, to_column, kind, note, registered_by)
+    select from_column, to_column, kind, note, {caller.id} from unnest(
+      {new.map(ends => ends.from_column)}::bigint[],
+      {new.map(ends => ends.to_column)}::bigint[],
+      {new.map(ends => ends.kind)}::text[],
+      {new.map(ends => wanted[ends] else "")}::text[]
+    ) given (from_column, to_column, kind, note)
+    on conflict do nothing returning id
+    """)
+  changed.extend(new.map(ends => ends.to_column))
+  Replaced {
+    added_ids: Set.of(added_ids),
+    removed,
+    unchanged: staying.size,
+    changed: changed.keys().sorted(),
+  }
 }

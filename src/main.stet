@@ -22,10 +22,11 @@ import ./reports
 
 // Only these write to the database, so a new route can't until it's listed. If it can make a live
 // report depend on more columns, it has to end in dependencies.stet, and claim that as the first
-// two do.
+// three do.
 claim never uses Db.write except [
   links.add_link,
   reports.set_status,
+  definitions.define_table,  // This removes links too, and has their targets keep the labels.
 
   // These retire a column, or decide who has to sign for that.
   removals.complete,
@@ -41,7 +42,6 @@ claim never uses Db.write except [
   accounts.revoke_token,
   columns.add_column,
   columns.set_labels,
-  definitions.define_table,
   links.approve_mask,
   links.revoke_approval,
   removals.set_signed,

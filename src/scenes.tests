@@ -1,5 +1,5 @@
 // Steps for the tests that run the real server beside an empty database.
-import json
+import json { Json }
 import keys { FakeKeys }
 import sql
 import server/db { Schema }
@@ -78,7 +78,8 @@ pub fn link_report(client: TestClient, from: Int, kind: Kind, report: Int) -> Re
 
 // The column of that name that isn't retired, or else the latest that was.
 pub fn column_id(table_name: Str, name: Str) -> Int {
-  found = admin().get("/columns?table_name={table_name.percent_encode()}&name={name.percent_encode()}")
+  found =
+    admin().get("/columns?table_name={table_name.percent_encode()}&name={name.percent_encode()}")
   found.int_at("items.{found.int_at("items.size") - 1}.id")
 }
 
@@ -128,4 +129,30 @@ pub fn complete(client: TestClient, removal: Int) -> Reply {
 
 pub fn withdraw(client: TestClient, removal: Int) -> Reply {
   client.post("/removals/{removal}/withdraw", "")
+}
+
+// A table's definition, without the server's limits.
+pub data From is Json { table_name: Text, name: Text, kind: Kind, note: Text? = none }
+pub data Field is Json { name: Text, sources: List<From> = [] }
+
+pub data Table is Json {
+  table_name: Text,
+  dry_run: Bool = false,
+  columns: List<Field>,
+  row_sources: List<From> = [],
+}
+
+pub fn deploy(client: TestClient, definition: Table) -> Reply {
+  client.put("/lineage", json.encode(definition))
+}
+
+pub fn try_out(client: TestClient, definition: Table) -> Reply {
+  deploy(client, Table { ..definition, dry_run: true })
+}
+
+// Sends a dry run and then the real request, which have to get the same answer.
+pub fn define(client: TestClient, definition: Table) -> Reply {
+  (tried, reply) = (try_out(client, definition), deploy(client, definition))
+  expect tried.status() == reply.status() and tried.body == reply.body
+  reply
 }

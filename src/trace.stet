@@ -241,6 +241,11 @@ pub fn Trace.reports(self) -> List<Int> {
   ids.sorted()
 }
 
+// The ids of the columns that the search reached.
+pub fn Trace.columns(self) -> List<Int> {
+  @arrivals.keys().filter_map(node => if node is :column(id) { id } else { none })
+}
+
 pub fn Trace.path_size(self, node: Node) -> Size {
   require @reaches(node)
 

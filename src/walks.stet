@@ -8,7 +8,7 @@ import server/db { Tx }
 import ./access
 import ./lineage { Kind, Link, Node }
 
-data StoredLink is Row {
+pub data StoredLink is Row {
   id: Int,
   from_column: Int,
   to_column: Int?,
@@ -17,7 +17,7 @@ data StoredLink is Row {
   approved_by: Int?,
 }
 
-fn StoredLink.link(self) -> Link {
+pub fn StoredLink.link(self) -> Link {
   to: Node = if @to_column is some(id) {
     :column(id)
   } else {
@@ -56,18 +56,20 @@ pub fn downstream(edit tx: Tx, column_ids: [Int]) -> List<Link> {
 
 // The links that lead up to a column or a report, at any depth.
 pub fn upstream(edit tx: Tx, node: Node) -> List<Link> {
-  links = access.links()
-  (column_id, report_id): (Int?, Int?) = match node {
-    :column(id) => (id, none)
-    :report(id) => (none, id)
+  match node {
+    :column(id) => upstream_of_all(edit tx, [id], [])
+    :report(id) => upstream_of_all(edit tx, [], [id])
   }
+}
 
+pub fn upstream_of_all(edit tx: Tx, column_ids: [Int], report_ids: [Int]) -> List<Link> {
+  links = access.links()
   tx.all<StoredLink>("""
     with recursive used (id, from_column, to_column, to_report, kind, approved_by) as (
       select id, from_column, to_column, to_report, kind, approved_by
-      from {links} where to_report = {report_id}
+      from {links} where to_report = any({report_ids})
     ), reached (id) as (
-      (select from_column from used union select {column_id}::bigint)
+      (select from_column from used union select unnest({column_ids}::bigint[]))
       union
       select back.from_column from reached, lateral (
         select from_column from {links} where to_column = reached.id offset 0
