@@ -14,7 +14,9 @@ import ./kept_labels { Labels }
 import ./lineage { Kind }
 import ./links { Ends }
 import ./names { ColumnName, Name, Note }
+import ./path_views { Directory, ReportView, Step }
 import ./rewiring { Rewiring }
+import ./trace { Trace }
 import ./walks
 
 const max_columns = 1_000
@@ -134,21 +136,42 @@ fn wanted_links(edit tx: Tx, definition: Definition, column_ids: [Int]) -> Map<E
 
 data LinkCounts is Json { added: Int, removed: Int, unchanged: Int }
 data Kept is Json { name: Text, labels: List<Text> }
+data AffectedReport is Json { report: ReportView, path: List<Step>, newly_exposes: List<Text> }
+data Totals is Json { affected: Int, newly_exposed: Int }
 
 data Outcome is Json {
   added_columns: List<ColumnName>,
   not_listed: List<Text>,
   links: LinkCounts,
   kept_labels: List<Kept>,
+  reports: List<AffectedReport>,
+  totals: Totals,
 }
 
-// No column is ever deleted, so a repeat may show any name.
-Outcome is row_ids.Searchable { skip added_columns, not_listed, kept_labels }
+// No column or report is ever deleted, so a repeat may show any name.
+Outcome is row_ids.Searchable { skip added_columns, not_listed, kept_labels, reports }
 
 fn show_kept(edit tx: Tx, column_ids: [Int], labels: Labels, kept: Map<Int, BitSet>) -> List<Kept> {
-  keepers = column_ids.filter(id => kept.get(id) is some(numbers) and not numbers.is_empty())
+  keepers = column_ids.filter(id => kept.has(id))
   found = columns.by_id(edit tx, keepers)
   keepers.map(id => Kept { name: found[id].name, labels: labels.names_of(kept[id]) })
+}
+
+// A shortest path passes no second changed column, so it has no new link. A dry run thus shows no
+// id that the real request wouldn't.
+fn show_reports(
+  edit tx: Tx,
+  onward: Trace,
+  labels: Labels,
+  exposed: Map<Int, BitSet>,
+) -> List<AffectedReport> {
+  page = impact.first_reached(onward, Set.of(exposed.keys()))
+  directory = Directory.load(edit tx, page.flat_map(item => item.path))
+  page.map(item => AffectedReport {
+    report: directory.report(item.report_id),
+    path: directory.steps(item.path),
+    newly_exposes: labels.names_of(exposed.get(item.report_id) else BitSet.new()),
+  })
 }
 
 // ## The route
@@ -162,8 +185,10 @@ fn define_table(engineer: Engineer, edit tx: Tx, definition: Definition) -> Outc
   wanted = wanted_links(edit tx, definition, listed.ids)
   replaced = links.replace_into(caller, edit tx, listed.ids, wanted)
 
-  onward = walks.downstream(edit tx, replaced.changed)
-  report_ids = impact.from_columns(onward, replaced.changed).run().reports()
+  ahead = walks.downstream(edit tx, replaced.changed)
+  search = impact.from_columns(ahead, replaced.changed)
+  onward = search.run()
+  report_ids = onward.reports()
 
   // Starting from the removed links too finds all that led to those reports before.
   loose_ends = replaced.removed.flat_map(link => link.column_ids())
@@ -173,6 +198,7 @@ fn define_table(engineer: Engineer, edit tx: Tx, definition: Definition) -> Outc
   kept = kept_labels.after_rewiring(caller, edit tx, rewiring, labels)
   dependencies.after_rewiring(edit tx, rewiring, report_ids)
 
+  exposed = labels.newly_exposed(rewiring, kept, report_ids)
   Outcome {
     added_columns: listed.added,
     not_listed: columns.others_in(edit tx, definition.table_name, listed.ids),
@@ -182,5 +208,7 @@ fn define_table(engineer: Engineer, edit tx: Tx, definition: Definition) -> Outc
       unchanged: replaced.unchanged,
     },
     kept_labels: show_kept(edit tx, listed.ids, labels, kept),
+    reports: show_reports(edit tx, onward, labels, exposed),
+    totals: Totals { affected: report_ids.size, newly_exposed: exposed.size },
   }
 }

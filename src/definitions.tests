@@ -166,7 +166,8 @@ test "a table is defined once, however often it's sent" {
     tried = scenes.try_out(team.eve, mart())
     expect tried.body
       == `{"added_columns":["hash","total"],"not_listed":[],`
-        + `"links":{"added":4,"removed":0,"unchanged":0},"kept_labels":[]}`
+        + `"links":{"added":4,"removed":0,"unchanged":0},"kept_labels":[],`
+        + `"reports":[],"totals":{"affected":0,"newly_exposed":0}}`
     expect names_in("mart").is_empty() and admin().get("/links").int_at("items.size") == 0
 
     expect scenes.deploy(team.eve, mart()).body == tried.body
@@ -187,7 +188,8 @@ test "a link that's given again stays as it is, and so do those of an unlisted c
     var respelled = Table { ..mart(), table_name: "MART" }
     respelled.columns[0] = field("HASH", [raw("email", :masked)])
     respelled.columns[1].sources.push(raw("active", :filters))
-    expect counts(define(team.eve, respelled)) == "0/0/4"
+    same = define(team.eve, respelled)
+    expect counts(same) == "0/0/4" and same.json_at("reports") == "[]"
     expect mask().body == before and mask().text_at("items.0.note") == "sha256"
     expect mask().int_at("items.0.approved_by") == scenes.id_of(team.sam)
 
@@ -314,5 +316,83 @@ test "only the result may not rest on a retired column, and an open removal asks
     expect counts(scenes.deploy(team.eve, mended)) == "2/1/0"
     expect admin().get(removal).json_at("owners")
       == `[{"id":4,"name":"ann","reports":1,"has_signed":false}]`
+  })
+}
+
+// ## The reports that it affects
+
+fn of_reports(reply: Reply, path: Str) -> List<Text> {
+  List.filled_by(reply.int_at("reports.size"), at => reply.json_at("reports.{at}.{path}"))
+}
+
+test "a mask with another note needs a new approval, and the reply says whom that exposes" {
+  with_raw(team => {
+    team.deploy_mart()
+    var changed = Table { ..mart(), row_sources: [] }
+    changed.columns[0].sources[0].note = "first five letters"
+    tried = scenes.try_out(team.eve, changed)
+    expect counts(tried) == "1/3/1" and tried.json_at("kept_labels") == "[]"
+    expect tried.json_at("totals") == `{"affected":2,"newly_exposed":1}`
+    expect of_reports(tried, "report.name") == [`"R2"`, `"R1"`]
+    expect of_reports(tried, "newly_exposes") == [`["pii"]`, "[]"]
+    for at, name in ["hash", "total"] {
+      shown = admin().get("/columns/{column_id("mart", name)}/impact")
+      expect tried.json_at("reports.{at}.report") == shown.json_at("items.0.report")
+      expect tried.json_at("reports.{at}.path") == shown.json_at("items.0.path")
+      expect tried.int_at("reports.{at}.path.size") == 1
+    }
+
+    expect admin().get("/exposures").int_at("items.size") == 0
+
+    expect scenes.deploy(team.eve, changed).body == tried.body
+    expect listed(admin().get("/exposures"), "report.name") == ["R2"]
+    _ = scenes.approve(team.sam, mask().int_at("items.0.id"))
+    expect admin().get("/exposures").int_at("items.size") == 0
+    expect listed(admin().get("/links?removed=true"), "removed_by") == ["2", "2", "2"]
+  })
+}
+
+test "a kept label is newly exposed where a new link takes it, and only there" {
+  with_raw(team => {
+    _ = define(team.eve, m([field("a", [raw("email")]), field("b", [])]))
+    for name in ["a", "b"] {
+      _ = scenes.report_on(team.ann, name, column_id("m", name), :copied)
+    }
+
+    archived = scenes.report_on(team.ann, "old", column_id("m", "b"), :copied)
+    _ = scenes.set_status(team.ann, archived, "archived")
+    reply = define(team.eve, m([field("a", []), field("b", [from_m("a")])]))
+    expect of_reports(reply, "report.name") == [`"b"`, `"a"`]
+    expect of_reports(reply, "newly_exposes") == [`["pii"]`, "[]"]
+  })
+}
+
+test "a label that already got to a report another way isn't newly exposed" {
+  with_raw(team => {
+    _ = define(team.eve, bare("m", ["a"]))
+    report = scenes.report_on(team.ann, "R", column_id("m", "a"), :copied)
+    _ = scenes.link_report(team.ann, column_id("raw", "email"), :summarized, report)
+    _ = scenes.set_labels(team.sam, column_id("raw", "price"), ["pii", "pay", "gdpr"])
+    reply = define(team.eve, m([field("a", [raw("price")])]))
+    expect of_reports(reply, "newly_exposes") == [`["gdpr","pay"]`]
+  })
+}
+
+// Column 1 leads to column 5,000 by a chain of links, and three reports copy that.
+const long_chain: Sql = """
+  insert into warehouse_column (table_name, name) select 'm', 'c' || n from generate_series(1, 5000) n;
+  insert into report (name, owner_id, status) select 'R' || n, 1, 'live' from generate_series(1, 3) n;
+  insert into link (from_column, to_column, to_report, kind, note, registered_by)
+    select n, n + 1, null, 'copied', '', 1 from generate_series(1, 4999) n
+    union all select 5000, null, n, 'copied', '', 1 from generate_series(1, 3) n
+  """
+
+test "the list of reports ends early once its paths have 10,000 links" {
+  set_time_limit(120s)
+  scenes.with_rows([long_chain], () => {
+    looped = m([field("c1", [From { ..from_m("c1"), kind: :filters }])])
+    reply = scenes.deploy(hire("eve", :engineer), looped)
+    expect reply.int_at("reports.size") == 2 and reply.int_at("reports.1.path.size") == 5_000
+    expect reply.int_at("totals.affected") == 3 and not reply.contains(`"next"`)
   })
 }

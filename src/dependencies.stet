@@ -85,11 +85,7 @@ pub fn after_rewiring(edit tx: Tx, rewiring: Rewiring, report_ids: [Int]) {
   sources: List<List<Int>> = removals.map(removal => [removal.column_id])
   gains = rewiring.gains(:influence, sources, sources, report_ids)
   for mark, removal in removals {
-    var asked = List<Int>()
-    for at, id in report_ids {
-      if gains[at].has(mark) { asked.push(id) }
-    }
-
+    asked = gains.filter_map((id, marks) => if marks.has(mark) { id } else { none })
     if not asked.is_empty() {
       _ = tx.execute_and_count(access.ask_for_sign_offs([removal.id], asked))
     }

@@ -59,12 +59,6 @@ pub fn dependents(links: [Link], column_id: Int) -> List<Int> {
   from_column(links, column_id, :influence).run().reports()
 }
 
-// A search along every link, from all of these columns at once.
-pub fn from_columns(links: [Link], column_ids: [Int]) -> Search {
-  starts = column_ids.map(id => Node.column(id))
-  Search { links, starts, direction: :downstream, cargo: :influence }
-}
-
 // Whether `ids` has each report that the cargo gets to from the column, once, and no other.
 spec fn are_reached(links: [Link], column_id: Int, cargo: Cargo, ids: [Int]) -> Bool {
   is_ascending(ids)
@@ -161,4 +155,22 @@ pub fn assess(links: [Link], column_id: Int, wanted: Wanted) -> Impact {
     broken_count: count_reports(traces.values, links, column_id, :values),
     unmasked_count: count_reports(traces.labels, links, column_id, :labels),
   }
+}
+
+// ## The reports that depend on any of several columns
+
+// A search along every link, from all of these columns at once.
+pub fn from_columns(links: [Link], column_ids: [Int]) -> Search {
+  starts = column_ids.map(id => Node.column(id))
+  Search { links, starts, direction: :downstream, cargo: :influence }
+}
+
+pub data Reached { report_id: Int, path: List<Link> }
+
+// The first page of the reports that the trace reached, with the `urgent` ones before the rest.
+pub fn first_reached(trace: Trace, urgent: Set<Int>) -> List<Reached> {
+  all = trace.reports()
+  ids = all.filter(id => urgent.has(id)) + all.filter(id => not urgent.has(id))
+  count = paging.first_page_size(ids.map(id => trace.path_size(:report(id))))
+  ids[..count].map(report_id => Reached { report_id, path: trace.path_to(:report(report_id)) })
 }

@@ -42,6 +42,22 @@ pub fn Labels.load(edit tx: Tx, rewiring: Rewiring) -> Labels {
 
 pub fn Labels.names_of(self, numbers: BitSet) -> List<Text> { numbers.list().map(n => @names[n]) }
 
+// The labels that reach each of these reports and didn't before, if there are any.
+pub fn Labels.newly_exposed(
+  self,
+  rewiring: Rewiring,
+  kept: Map<Int, BitSet>,
+  report_ids: [Int],
+) -> Map<Int, BitSet> {
+  // A new link may pass on a label that was kept.
+  var sources = copy @sources
+  for id, numbers in kept {
+    for number in numbers.list() { sources[number].push(id) }
+  }
+
+  rewiring.gains(:labels, @sources, sources, report_ids)
+}
+
 // Has each removed link's target keep its labels, and returns them by column. Fails with 409 if
 // they don't fit.
 pub fn after_rewiring(
@@ -52,9 +68,7 @@ pub fn after_rewiring(
 ) -> Map<Int, BitSet> {
   kept = rewiring.labels_to_keep(labels.sources)
   for id, numbers in kept {
-    if not numbers.is_empty() {
-      columns.keep_labels(caller, edit tx, id, labels.names_of(numbers))
-    }
+    columns.keep_labels(caller, edit tx, id, labels.names_of(numbers))
   }
 
   kept

@@ -56,6 +56,14 @@ pub fn Wanted.window(self, ids: [Int], path_size: pure fn(Int) -> Size) -> Windo
   Window { ids: chosen, next: none }
 }
 
+// How many items are on the first page of a list that doesn't go by id.
+pub fn first_page_size(path_sizes: [Size]) -> Size {
+  places: List<Int> = List.filled_by(path_sizes.size, at => at + 1)
+  Wanted {}.window(places, place => path_sizes[place - 1]).ids.size
+}
+
+expect first_page_size(List.filled(101, 1)) == 100 and first_page_size([9_999, 1, 1]) == 2
+
 test "a page ends at its limit, or after a long path" {
   ids = [2, 3, 5, 8]
   expect Wanted { limit: 2 }.window(ids, _ => 1) == Window { ids: [2, 3], next: 3 }

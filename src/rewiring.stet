@@ -29,24 +29,30 @@ pub fn Rewiring.labels_to_keep(self, sources: [List<Int>]) -> Map<Int, BitSet> {
     if link.to is :column(id) and link.carries(:labels) {
       var lost = before.at(:column(link.from_column))
       lost.remove_all(after.at(link.to))
-      kept.get_or_insert(id, BitSet.new()).add_all(lost)
+      if not lost.is_empty() { kept.get_or_insert(id, BitSet.new()).add_all(lost) }
     }
   }
 
   kept
 }
 
-// For each report, the marks that get to it now and didn't before. Mark n started from the columns
-// in `old_sources[n]`, and now starts from those in `new_sources[n]`.
+// For each report that has any, the marks that get to it now and didn't before. Mark n started from
+// the columns in `old_sources[n]`, and now starts from those in `new_sources[n]`.
 pub fn Rewiring.gains(
   self,
   cargo: Cargo,
   old_sources: [List<Int>],
   new_sources: [List<Int>],
   report_ids: [Int],
-) -> List<BitSet> {
-  if report_ids.is_empty() { return [] }
+) -> Map<Int, BitSet> {
+  var gains = Map<Int, BitSet>()
+  if report_ids.is_empty() { return gains }
 
   (before, after) = (Spread(@before, cargo, old_sources), Spread(@after, cargo, new_sources))
-  report_ids.map(id => after.gained(before, :report(id)))
+  for id in report_ids {
+    gained = after.gained(before, :report(id))
+    if not gained.is_empty() { gains[id] = gained }
+  }
+
+  gains
 }

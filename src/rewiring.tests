@@ -7,10 +7,12 @@ fn link(id: Int, from_column: Int, to: Node, kind: Kind = :copied) -> Link {
 // Column 1 has label 0, and column 2 has label 1.
 const sources: List<List<Int>> = [[1], [2]]
 
+fn listed(marks: Map<Int, BitSet>) -> List<(Int, List<Size>)> {
+  marks.map((id, numbers) => (id, numbers.list()))
+}
+
 fn kept_by(rewiring: Rewiring) -> List<(Int, List<Size>)> {
-  rewiring.labels_to_keep(sources).filter_map((id, labels) => {
-    if labels.is_empty() { none } else { (id, labels.list()) }
-  })
+  listed(rewiring.labels_to_keep(sources))
 }
 
 test "a column keeps nothing that a new link brings it" {
@@ -33,6 +35,6 @@ test "a column keeps no label that the removed link didn't bring" {
 test "a report gains only what didn't get to it before" {
   after = [link(1, 3, :report(1)), link(2, 1, :column(3)), link(3, 2, :column(3), :joins)]
   rewiring = Rewiring(after, Set.of([2, 3]), [link(4, 1, :column(3), :filters)])
-  expect rewiring.gains(:labels, sources, sources, [1, 2]).map(marks => marks.list()) == [[0], []]
-  expect rewiring.gains(:influence, sources, sources, [1]).map(marks => marks.list()) == [[1]]
+  expect listed(rewiring.gains(:labels, sources, sources, [1, 2])) == [(1, [0])]
+  expect listed(rewiring.gains(:influence, sources, sources, [1, 2])) == [(1, [1])]
 }
