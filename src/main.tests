@@ -5,7 +5,7 @@ import keys
 import random
 import server/scenarios { Reply, TestClient }
 import ./lineage { Kind }
-import ./scenes { hire, listed, pages, with_server }
+import ./scenes { Field, From, Table, hire, listed, pages, with_server }
 
 with scenarios, keys.Keys, keys.KeyChecks = scenes.server_keys()
 
@@ -13,16 +13,23 @@ with scenarios, keys.Keys, keys.KeyChecks = scenes.server_keys()
 // diamonds.
 const column_count = 5
 const node_count = 8
-const all_labels: List<Str> = ["health", "pay", "pii"]
+const all_labels: List<Text> = ["health", "pay", "pii"]
 
-data ModelLink { id: Int, from: Int, to: Int, kind: Kind, is_approved: Bool = false }
+data ModelLink {
+  id: Int,
+  from: Int,
+  to: Int,
+  kind: Kind,
+  is_approved: Bool = false,
+  note: Text = "",
+}
 
 // `is_signed` has an entry for each report that the removal has affected.
 data ModelRemoval { id: Int, column: Int, is_signed: Map<Int, Bool> = Map() }
 
 data Model {
   links: List<ModelLink> = [],
-  labels: List<List<Str>> = List.filled(column_count, []),
+  labels: List<List<Text>> = List.filled(column_count, []),
   retired: Set<Int> = Set(),
   archived: Set<Int> = Set(),
   owned_by_bo: Set<Int> = Set(),
@@ -65,15 +72,15 @@ fn Model.sources_of(self, label: Str, node: Int) -> List<Int> {
   @label_sources(node).filter(source => label.is_empty() or @labels[source].has(label))
 }
 
-fn Model.labels_at(self, node: Int) -> List<Str> {
+fn Model.labels_at(self, node: Int) -> List<Text> {
   all_labels.filter(label => @label_sources(node).any(source => @labels[source].has(label)))
 }
 
-// The fewest links by which a label gets from any of the sources to the node.
-fn Model.distance(self, sources: [Int], node: Int) -> Int {
+// The fewest of those links that lead from any of the sources to the node.
+fn Model.distance(self, sources: [Int], node: Int, follows: fn(ModelLink) -> Bool) -> Int {
   var reached = Set.of(sources), steps = 0
   while not reached.has(node) {
-    onward = @links.filter(link => reached.has(link.from) and link.keeps_label())
+    onward = @links.filter(link => reached.has(link.from) and follows(link))
     reached.extend(onward.map(link => link.to))
     steps += 1
   }
@@ -90,6 +97,37 @@ fn Model.remove_link(edit self, at: Int) {
 
   lost = had.filter(label => not @labels_at(target).has(label))
   @labels[target] = (@labels[target] + lost).sorted()
+}
+
+// A link in a definition.
+data Given { from: Int, to: Int, kind: Kind, note: Text? }
+
+fn Given.is_of(self, link: ModelLink) -> Bool {
+  (@from, @to, @kind) == (link.from, link.to, link.kind)
+}
+
+// The register once the links into `columns` are those given. A new link's id is 0.
+fn Model.defined(self, columns: [Int], given: [Given]) -> Model {
+  var links = @links.filter(link => not columns.has(link.to))
+  for one in given {
+    if links.any(link => one.is_of(link)) { continue }
+
+    same = @links.first_where(link => one.is_of(link) and link.note == (one.note else link.note))
+    links.push(same
+      else ModelLink { id: 0, from: one.from, to: one.to, kind: one.kind, note: one.note else "" })
+  }
+
+  relinked = Model { ..self, links }
+  var labels = copy @labels
+  for link in @links.filter(link => not relinked.links.has(link) and link.keeps_label()) {
+    for label in @labels_at(link.from) {
+      if not relinked.labels_at(link.to).has(label) { labels[link.to].push_unique(label) }
+    }
+
+    labels[link.to].sort()
+  }
+
+  Model { ..relinked, labels }
 }
 
 fn Model.uses_retired_column(self) -> Bool {
@@ -158,7 +196,8 @@ fn World.change_link(self, edit model: Model, at: Int, should_remove: Bool) {
 
 fn World.relabel(self, edit model: Model, column: Int, edit rng: random.Rng) {
   model.labels[column] = all_labels.filter(_ => rng.below(2) == 0)
-  expect scenes.set_labels(@sam, @ids[column], model.labels[column]).status() == 200
+  labels = model.labels[column].map(label => label[..])
+  expect scenes.set_labels(@sam, @ids[column], labels).status() == 200
 }
 
 fn World.switch_status(self, edit model: Model, report: Int) {
@@ -215,11 +254,75 @@ fn World.complete(self, edit model: Model, at: Int) {
   }
 }
 
+fn Given.source(self) -> From {
+  From { table_name: "sales", name: "{@from}", kind: @kind, note: @note }
+}
+
+fn any_note(edit rng: random.Rng) -> Text? {
+  if rng.below(3) == 0 { "x".repeat(rng.below(2)) } else { none }
+}
+
+// Lists some columns in any order, with most of the links that they have and a few more.
+fn World.define(self, edit model: Model, edit rng: random.Rng) {
+  var usable = List.filled_by(column_count, at => Int(at)).filter(at => not model.retired.has(at))
+  if usable.is_empty() { return }
+
+  rng.shuffle(edit usable)
+  columns = usable[..1 + rng.below(usable.size)]
+  var given = List<Given>(), definition = Table { table_name: "Sales", columns: [] }
+  for to in columns {
+    var ends = model.links
+      .filter(link => link.to == to and usable.has(link.from) and rng.below(3) > 0)
+      .map(link => (link.from, link.kind))
+    for _ in 0..rng.below(3) {
+      ends.push((usable[rng.below(usable.size)], Kind.all[rng.below(5)]))
+    }
+
+    own = ends.map(((from, kind)) => Given { from, to, kind, note: any_note(edit rng) })
+    definition.columns.push(Field { name: "{to}", sources: own.map(one => one.source()) })
+    given.extend(own)
+  }
+
+  if rng.below(4) == 0 {
+    key = Given {
+      from: usable[rng.below(usable.size)],
+      to: 0,
+      kind: :joins,
+      note: any_note(edit rng),
+    }
+
+    definition.row_sources.push(key.source())
+    given.extend(columns.map(to => Given { ..key, to }))
+  }
+
+  (reply, after) = (scenes.define(@eve, definition), model.defined(columns, given))
+  expect reply.status() == if after.uses_retired_column() { 409 } else { 200 }
+  if after.uses_retired_column() { return }
+
+  model.expect_outcome(after, columns, reply)
+  expect all_labels.all(label => {
+    List.filled_by(node_count, node => node).all(node => {
+      after.labels_at(node).has(label) or not model.labels_at(node).has(label)
+    })
+  })
+
+  model = after
+  for edit link in model.links {
+    if link.id != 0 { continue }
+
+    query = "from_column={@ids[link.from]}&to_column={@ids[link.to]}&kind={link.kind.name}"
+    link.id = @eve.get("/links?{query}").int_at("items.0.id")
+  }
+
+  // Sending it again changes nothing.
+  model.expect_outcome(model, columns, scenes.deploy(@eve, definition))
+}
+
 // Links come most often, so that paths grow long.
 fn World.act(self, edit model: Model, edit rng: random.Rng) {
   (column, report) = (rng.below(column_count), column_count + rng.below(node_count - column_count))
   (link_count, removal_count) = (model.links.size, model.removals.size)
-  match rng.below(23) {
+  match rng.below(25) {
     0..=3 if link_count > 0 => @change_link(edit model, rng.below(link_count), rng.below(3) == 0)
     4..=5 => @relabel(edit model, column, edit rng)
     6..=7 => @switch_status(edit model, report)
@@ -229,6 +332,7 @@ fn World.act(self, edit model: Model, edit rng: random.Rng) {
       @set_signed(edit model, rng.below(removal_count), rng.below(2) == 0, rng.below(4) > 0)
     13 if removal_count > 1 => @withdraw(edit model, rng.below(removal_count))
     14..=15 if removal_count > 0 => @complete(edit model, rng.below(removal_count))
+    16..=17 => @define(edit model, edit rng)
     else => @add_link(edit model, column, Kind.all[rng.below(5)], rng.below(node_count))
   }
 
@@ -238,15 +342,15 @@ fn World.act(self, edit model: Model, edit rng: random.Rng) {
 // ## Comparing what they say
 
 // One of a list's items, on whichever page it came.
-data Item { page: Reply, at: Int }
+data Item { page: Reply, at: Int, list: Str = "items" }
 
-fn Item.text(self, field: Str) -> Text { @page.text_at("items.{@at}.{field}") }
+fn Item.text(self, field: Str) -> Text { @page.text_at("{@list}.{@at}.{field}") }
 
-fn Item.int(self, field: Str) -> Int { @page.int_at("items.{@at}.{field}") }
+fn Item.int(self, field: Str) -> Int { @page.int_at("{@list}.{@at}.{field}") }
 
-fn Item.json(self, field: Str) -> Text { @page.json_at("items.{@at}.{field}") }
+fn Item.json(self, field: Str) -> Text { @page.json_at("{@list}.{@at}.{field}") }
 
-fn Item.has(self, field: Str) -> Bool { @page.json_at("items.{@at}").contains("\"{field}\":") }
+fn Item.has(self, field: Str) -> Bool { @page.json_at("{@list}.{@at}").contains("\"{field}\":") }
 
 fn items_in(found: [Reply], limit: Int) -> List<Item> {
   expect found.all(page => page.int_at("items.size") <= limit)
@@ -283,6 +387,47 @@ fn Model.expect_path(self, item: Item, from: Int, to: Int, follows: fn(ModelLink
   expect at == to
 }
 
+// Checks the reply to a definition of `columns`, which made this register into `after`.
+fn Model.expect_outcome(self, after: Model, columns: [Int], reply: Reply) {
+  added = after.links.filter(link => link.id == 0)
+  removed = @links.filter(link => not after.links.has(link))
+  expect reply.int_at("links.added") == added.size and reply.int_at("links.removed") == removed.size
+  expect reply.int_at("links.unchanged")
+    == after.links.count(link => columns.has(link.to)) - added.size
+
+  others = List
+    .filled_by(column_count, at => at)
+    .filter(at => { not columns.has(at) and not @retired.has(at) })
+  expect reply.json_at("not_listed") == json.encode(others.map(at => "{at}"))
+
+  keepers = columns.filter(column => after.labels[column] != @labels[column])
+  expect reply.int_at("kept_labels.size") == keepers.size
+  for at, column in keepers {
+    kept = after.labels[column].filter(label => not @labels[column].has(label))
+    expect reply.json_at("kept_labels.{at}")
+      == json.object().put("name", "{column}").put("labels", kept).finish()
+  }
+
+  changed = (added + removed).map(link => link.to)
+  affected =
+    @live_reports().filter(report => changed.any(column => after.dependents(column).has(report)))
+  exposed = affected.filter(report => after.labels_at(report) != @labels_at(report))
+  expect reply.int_at("totals.affected") == affected.size
+  expect reply.int_at("totals.newly_exposed") == exposed.size
+
+  items =
+    List.filled_by(reply.int_at("reports.size"), at => Item { page: reply, at, list: "reports" })
+  expect nodes_in(items, "report.name") == exposed + affected.filter(id => not exposed.has(id))
+  for at, report in nodes_in(items, "report.name") {
+    gained = after.labels_at(report).filter(label => not @labels_at(report).has(label))
+    expect items[at].json("newly_exposes") == json.encode(gained)
+    expect items[at].int("path.size") == after.distance(changed, report, _ => true)
+    start = changed.first_where(column => full_name(column) == items[at].text("path.0.from"))
+      else panic("a path should start from a changed column")
+    after.expect_path(items[at], start, report, _ => true)
+  }
+}
+
 fn World.compare_impact(self, model: Model, column: Int, limit: Int) {
   found = pages(@eve, "/columns/{@ids[column]}/impact?limit={limit}")
   items = items_in(found, limit)
@@ -291,7 +436,7 @@ fn World.compare_impact(self, model: Model, column: Int, limit: Int) {
   for at, report in model.dependents(column) {
     breaks = model.spread(column, link => link.copies_values()).has(report)
     is_unmasked = model.spread(column, link => link.keeps_label()).has(report)
-    exposes: List<Str> = if is_unmasked { model.labels_at(column) } else { [] }
+    exposes: List<Text> = if is_unmasked { model.labels_at(column) } else { [] }
     expect items[at].text("report.owner_name") == model.owner_name(report)
     expect items[at].text("effect") == if breaks { "breaks" } else { "changes_silently" }
     expect items[at].json("exposes") == json.encode(exposes)
@@ -333,7 +478,8 @@ fn World.compare_exposures(self, model: Model, label: Str, limit: Int) {
     sources = model.sources_of(label, exposed[at])
     expect sources.has(source)
     expect items[at].text("report.owner_name") == model.owner_name(exposed[at])
-    expect items[at].int("path.size") == model.distance(sources, exposed[at])
+    expect items[at].int("path.size")
+      == model.distance(sources, exposed[at], link => link.keeps_label())
     model.expect_path(items[at], source, exposed[at], link => link.keeps_label())
   }
 }
@@ -417,7 +563,7 @@ test "the server agrees with a plain model" (seed: u32) {
     }
 
     for limit in [100, 1, 2] {
-      for _ in 0..30 { world.act(edit model, edit rng) }
+      for _ in 0..33 { world.act(edit model, edit rng) }
 
       world.compare(model, limit)
     }
