@@ -4,7 +4,7 @@ import server/request_search
 import server/scenarios { TestClient }
 import server/test_db
 import ./rules { with_checked_server }
-import ./scenes { add_column, admin, hire, id_of, with_server }
+import ./scenes { Field, From, Table, add_column, admin, hire, id_of, with_server }
 
 with scenarios, keys.Keys, keys.KeyChecks = scenes.server_keys()
 
@@ -29,6 +29,18 @@ fn propose_twice(name: Str, eve: TestClient, ann: TestClient) {
   _ = scenes.propose(eve, source)
 }
 
+// Defines a column that a report uses, and then again so that it keeps a label.
+fn define_twice(name: Str, eve: TestClient, ann: TestClient) {
+  email = From { table_name: "sales", name: "{name} email", kind: :copied, note: "as it is" }
+  key = From { table_name: "sales", name: "{name} contact", kind: :joins }
+  columns: List<Field> = [Field { name: "{name} copy", sources: [email] }]
+  expect scenes.deploy(eve, Table { table_name: "mart", columns, row_sources: [key] }).status()
+    == 200
+  _ = scenes.report_on(ann, "{name} copies", scenes.column_id("mart", "{name} copy"), :copied)
+  cut_off = Table { table_name: "mart", columns: [Field { name: "{name} copy" }] }
+  expect scenes.deploy(eve, cut_off).int_at("kept_labels.size") == 1
+}
+
 // Sends each route a request that works, and leaves three removals open, of which two are ready.
 fn set_up_team(name: Str) -> Customer {
   (eve, sam) = (hire("{name} engineer", :engineer), hire("{name} steward", :steward))
@@ -42,6 +54,7 @@ fn set_up_team(name: Str) -> Customer {
   _ = scenes.set_status(ann, report, "live")
   _ = scenes.hand_over(ann, report, id_of(ann))
   _ = scenes.report_on(ann, "{name} hashes", hash, :copied)
+  define_twice(name, eve, ann)
   removal = scenes.propose(eve, email).int_at("id")
   _ = scenes.sign(ann, removal)
   unsigned = scenes.report_on(ann, "{name} sign-ups", email, :filters)

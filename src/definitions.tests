@@ -1,6 +1,7 @@
 import json
 import keys
 import sql
+import tasks
 import server/scenarios { Reply, TestClient }
 import ./lineage { Kind }
 import ./scenes {
@@ -394,5 +395,91 @@ test "the list of reports ends early once its paths have 10,000 links" {
     reply = scenes.deploy(hire("eve", :engineer), looped)
     expect reply.int_at("reports.size") == 2 and reply.int_at("reports.1.path.size") == 5_000
     expect reply.int_at("totals.affected") == 3 and not reply.contains(`"next"`)
+  })
+}
+
+// ## Requests that overlap
+
+// The kinds of the links between columns, which tell these tests' definitions apart.
+fn kinds() -> List<Text> { listed(admin().get("/links"), "kind") }
+
+fn all_by(kind: Kind, table_name: Str) -> Table {
+  Table { table_name, columns: ["a", "b"].map(name => field(name, [raw("email", kind)])) }
+}
+
+test "of two definitions that are sent at once, one follows the other" {
+  is_new = each(false, true)
+  with_raw(team => {
+    if not is_new { _ = scenes.deploy(team.eve, all_by(:joins, "μισθος")) }
+
+    definitions = [all_by(:copied, "μισθος"), all_by(:summarized, "ΜΙΣΘΟΣ")]
+    replies = simulate(
+      only: [],
+      () => tasks.map_index(2, turn => scenes.deploy(team.eve, definitions[turn])),
+    )
+    expect replies.map(counts).sorted() == [if is_new { "2/0/0" } else { "2/2/0" }, "2/2/0"]
+    expect names_in("μισθος") == ["a", "b"]
+    expect kinds() == ["copied", "copied"] or kinds() == ["summarized", "summarized"]
+  })
+}
+
+test "no answer shows part of a definition, or any of a dry run" {
+  dry_run = each(false, true)
+  with_raw(team => {
+    _ = scenes.deploy(team.eve, all_by(:copied, "m"))
+    for name in ["a", "b"] {
+      _ = scenes.report_on(team.ann, name, column_id("m", name), :copied)
+    }
+
+    path = "/columns/{column_id("raw", "email")}/impact"
+    before = admin().get(path).body
+    replies = simulate(only: [], () => tasks.map_index(3, turn => {
+      if turn > 0 { return admin().get(path) }
+      scenes.deploy(team.eve, Table { ..all_by(:joins, "m"), dry_run })
+    }))
+
+    after = admin().get(path).body
+    expect counts(replies[0]) == "2/2/0" and (after == before) == dry_run
+    expect replies[1..].all(reply => reply.body == before or reply.body == after)
+  })
+}
+
+type Rival = retires | proposes | removes_link | adds_link
+
+test "a definition and another write each see all of the other or none" {
+  rival = each(Rival.all)
+  with_raw(team => {
+    _ = scenes.deploy(team.eve, m([
+      field("a", [raw("email")]),
+      field("b", [raw("email"), from_m("a")]),
+    ]))
+    (price, b) = (column_id("raw", "price"), column_id("m", "b"))
+    report = scenes.report_on(team.ann, "R", b, :copied)
+    into_a = admin().get("/links?to_column={column_id("m", "a")}").int_at("items.0.id")
+    if rival == :retires { _ = scenes.propose(team.eve, price) }
+
+    replies = simulate(only: [], () => tasks.map_index(2, turn => {
+      if turn == 0 {
+        return scenes.deploy(team.eve, m([field("b", [from_m("a"), raw("price")])]))
+      }
+
+      match rival {
+        :retires => scenes.complete(team.eve, 1)
+        :proposes => scenes.propose(team.eve, price)
+        :removes_link => team.eve.delete("/links/{into_a}")
+        :adds_link => scenes.link_columns(team.eve, price, :copied, b)
+      }
+    }))
+
+    statuses = replies.map(reply => reply.status())
+    match rival {
+      :retires => expect statuses == [200, 409] or statuses == [400, 200]
+      :proposes =>
+        expect listed(admin().get("/removals/{replies[1].int_at("id")}/reports"), "name") == ["R"]
+      :removes_link => expect statuses == [200, 204]
+      :adds_link => expect statuses == [200, if counts(replies[0]) == "1/1/1" { 409 } else { 201 }]
+    }
+
+    expect admin().get("/reports/{report}/sensitivity").json_at("labels") == `["pii"]`
   })
 }

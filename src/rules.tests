@@ -13,7 +13,7 @@ import server/scenarios
 import server/test_db
 import ./database
 import ./main as server
-import ./scenes { add_column, hire, link_columns, propose, report_on }
+import ./scenes { Field, From, Table, add_column, hire, link_columns, propose, report_on }
 
 with scenarios, keys.Keys, keys.KeyChecks = scenes.server_keys()
 
@@ -82,22 +82,25 @@ const rules: List<db.Step> = [
   ),
   db_rules.on_insert("link_starts_unapproved", "link", "new.approved_by is null"),
   db_rules.on_update("removed_link_is_final", "link", "old.removed_at is null"),
+
+  // This compares the links before the transaction with those after it. A row that the transaction
+  // has written has no age, so it was either removed by it or added.
   db_rules.on_update(
     "removed_link_sheds_no_label",
     "link",
     """
       new.removed_at is null or new.to_column is null or (
-        with recursive behind (id, is_linked) as (
-          select new.to_column, true
+        with recursive behind (id, is_after) as (
+          select new.to_column, is_after from unnest(array[false, true]) is_after
           union
-          select back.from_column, behind.is_linked and back.removed_at is null
+          select back.from_column, behind.is_after
           from behind join link back on back.to_column = behind.id
           where back.kind not in ('filters', 'joins') and back.approved_by is null
-            and (back.removed_at is null or back.id = new.id))
+            and (back.removed_at is null) = (behind.is_after or age(back.xmin) > 0))
         select not exists (
           select 1 from behind join warehouse_column source on source.id = behind.id,
             unnest(source.labels) own (label)
-          group by own.label having not bool_or(behind.is_linked)))
+          group by own.label having not bool_or(behind.is_after)))
       """,
   ),
 ]
@@ -178,5 +181,18 @@ test "each rule refuses a write that breaks it" {
       "proposing_again_spares_nobody",
       "insert into removal (column_id, reason, status, proposed_by) values ({price}, '', 'open', 2)",
     )
+  })
+}
+
+test "a link may go in the same step as its source gets a label, which it never brought" {
+  with_checked_server(() => {
+    eve = hire("eve", :engineer)
+    (email, a, b) = (add_column(eve, "email"), add_column(eve, "a"), add_column(eve, "b"))
+    _ = scenes.set_labels(hire("sam", :steward), email, ["pii"])
+    _ = link_columns(eve, a, :copied, b)
+
+    sources: List<From> = [From { table_name: "sales", name: "email", kind: :copied }]
+    columns: List<Field> = [Field { name: "a", sources }, Field { name: "b" }]
+    expect scenes.deploy(eve, Table { table_name: "sales", columns }).json_at("kept_labels") == "[]"
   })
 }
