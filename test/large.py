@@ -1,72 +1,9 @@
 #!/usr/bin/env python3
 """Runs the built server on a large register, and races its writers against each other."""
-import json, os, subprocess, time, urllib.error, urllib.request
 from concurrent.futures import ThreadPoolExecutor
 
-ADMIN = "the-admin-token-for-this-script"
-WIDTH, LAYERS, REPORTS, DEPTH = 5_000, 20, 10_000, 100_000
-MESH = WIDTH * LAYERS
-ROOT, CHAIN_START, CHAIN_END = MESH + 1, MESH + 2, MESH + 2 + DEPTH
-DEEP_REPORT = REPORTS + 1
-
-# A mesh of 100,000 columns and 340,000 links, in which every column and report depends on ROOT,
-# and beside it one chain of 100,000 copies.
-REGISTER = f"""
-insert into warehouse_column (table_name, name)
-  select 'warehouse.table_' || n / 50, 'column_' || n from generate_series(1, {CHAIN_END}) n;
-update warehouse_column set labels = '{{pii}}' where id in ({ROOT}, {CHAIN_START});
-insert into report (name, owner_id, status)
-  select 'Report ' || n, 3, 'live' from generate_series(1, {DEEP_REPORT}) n;
-insert into link (from_column, to_column, to_report, kind, note, registered_by)
-  select *, '', 2 from (
-    select {ROOT}, n, null::int, 'copied' from generate_series(1, {WIDTH}) n
-    union all
-    select (n / {WIDTH} - 1) * {WIDTH} + (n * stride) % {WIDTH} + 1, n + 1, null, kind
-    from generate_series({WIDTH}, {MESH - 1}) n,
-      (values (1, 'copied'), (7, 'summarized'), (13, 'joins')) ways (stride, kind)
-    union all
-    select {MESH} - (n * 5 + k) % {WIDTH}, null, n, case when n % 2 = 0 then 'copied' else 'filters' end
-    from generate_series(1, {REPORTS}) n, generate_series(1, 5) k
-    union all
-    select n, n + 1, null, 'copied' from generate_series({CHAIN_START}, {CHAIN_END - 1}) n
-    union all
-    select {CHAIN_END}, null, {DEEP_REPORT}, 'copied') links;
-analyze warehouse_column, report, link
-"""
-
-
-def call(token, method, path, body=None):
-    headers = {"authorization": f"Bearer {token}", "content-type": "application/json"}
-    data = None if body is None else json.dumps(body).encode()
-    request = urllib.request.Request(os.environ["URL"] + path, data, headers, method=method)
-    try:
-        reply = urllib.request.urlopen(request, timeout=120)
-    except urllib.error.HTTPError as refusal:
-        reply = refusal
-    return reply.status, json.loads(reply.read() or "null")
-
-
-def expect(status, token, method, path, body=None):
-    began = time.monotonic()
-    got, reply = call(token, method, path, body)
-    if (took := time.monotonic() - began) > 0.2:
-        print(f"{took:5.1f} s  {method} {path}", flush=True)
-    assert got == status, (method, path, got, reply)
-    return reply
-
-
-def hire(name, role):
-    account = expect(201, ADMIN, "POST", "/accounts", {"name": name, "role": role})
-    return expect(201, ADMIN, "POST", f"/accounts/{account['id']}/token")["token"]
-
-
-def wait_until_up():
-    for _ in range(600):
-        try:
-            return urllib.request.urlopen(os.environ["URL"] + "/healthz", timeout=5)
-        except OSError:
-            time.sleep(0.1)
-    raise TimeoutError("the server didn't start")
+from harness import CHAIN_END, CHAIN_START, DEEP_REPORT, DEPTH, MESH, REGISTER, REPORTS, ROOT
+from harness import call, expect, run_sql, serving
 
 
 def ask_questions(eve):
@@ -160,14 +97,8 @@ def race_retirement(eve, turn):
     assert statuses in [(200, 409), (409, 201)], (retired.result(), linked.result())
 
 
-settings = {**os.environ, "ADMIN_TOKEN": ADMIN}
-with open("server.log", "w") as log:
-    server = subprocess.Popen([os.environ["PROGRAM"]], env=settings, stdout=log, stderr=log)
-try:
-    wait_until_up()
-    eve, ann, sam = hire("eve", "engineer"), hire("ann", "analyst"), hire("sam", "steward")
-    psql = ["psql", "-q", "-v", "ON_ERROR_STOP=1", os.environ["DATABASE_URL"]]
-    subprocess.run(psql, input=REGISTER, text=True, check=True)
+with serving() as (eve, ann, sam):
+    run_sql(REGISTER)
     ask_questions(eve)
     propose_removals(eve, ann)
     remove_links(eve, ann)
@@ -175,9 +106,3 @@ try:
     with ThreadPoolExecutor(8) as pool:
         list(pool.map(lambda turn: race_retirement(eve, turn), range(100)))
         list(pool.map(lambda turn: race_link_removals(eve, sam, turn), range(100)))
-except BaseException:
-    print(*open("server.log").readlines()[-10:], sep="")
-    raise
-finally:
-    server.terminate()
-    server.wait()
