@@ -31,9 +31,10 @@ fn propose_twice(name: Str, eve: TestClient, ann: TestClient) {
 
 // Defines a column that a report uses, and then again so that it keeps a label.
 fn define_twice(name: Str, eve: TestClient, ann: TestClient) {
-  email = From { table_name: "sales", name: "{name} email", kind: :copied, note: "as it is" }
-  key = From { table_name: "sales", name: "{name} contact", kind: :joins }
-  columns: List<Field> = [Field { name: "{name} copy", sources: [email] }]
+  email = From { table_name: "sales", name: "{name} email", kind: :copied }
+  key = From { table_name: "sales", name: "{name} contact", kind: :joins, note: "by {name}" }
+  sources: List<From> = [email, From { ..key, kind: :masked }, From { ..key, kind: :summarized }]
+  columns: List<Field> = [Field { name: "{name} copy", sources }]
   expect scenes.deploy(eve, Table { table_name: "mart", columns, row_sources: [key] }).status()
     == 200
   _ = scenes.report_on(ann, "{name} copies", scenes.column_id("mart", "{name} copy"), :copied)
