@@ -187,5 +187,15 @@ pub Migrations is db.Schema {
       "index_removal_by_column",
       "create index concurrently if not exists removal_by_column on removal (column_id)",
     ),
+    // A definition can give nearly all links one source or one target. If Postgres knew that, it
+    // would scan every link for each column that a walk comes to.
+    db.step(
+      "expect_few_links_per_column",
+      """
+        alter table link
+          alter from_column set (n_distinct = -0.2),
+          alter to_column set (n_distinct = -0.2)
+        """,
+    ),
   ]
 }

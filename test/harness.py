@@ -87,3 +87,15 @@ def serving():
     finally:
         server.terminate()
         server.wait()
+
+
+def source(table_name, name, kind="copied", **more):
+    return {"table_name": table_name, "name": name, "kind": kind, **more}
+
+
+def define(eve, definition, counts):
+    """Sends a dry run and then the real request. `counts` is added/removed/unchanged."""
+    tried = expect(200, eve, "PUT", "/lineage", {**definition, "dry_run": True})
+    assert expect(200, eve, "PUT", "/lineage", definition) == tried
+    assert "{added}/{removed}/{unchanged}".format(**tried["links"]) == counts, tried["links"]
+    return tried
