@@ -5,7 +5,7 @@ import sql { Row }
 import server/db { Tx }
 import ./access { Member }
 import ./columns
-import ./rewiring { Rewiring }
+import ./rewiring { Rewiring, with_kept }
 import ./sensitivity
 import ./walks
 
@@ -50,12 +50,7 @@ pub fn Labels.newly_exposed(
   report_ids: [Int],
 ) -> Map<Int, BitSet> {
   // A new link may pass on a label that was kept.
-  var sources = copy @sources
-  for id, numbers in kept {
-    for number in numbers.list() { sources[number].push(id) }
-  }
-
-  rewiring.gains(:labels, @sources, sources, report_ids)
+  rewiring.gains(:labels, @sources, with_kept(@sources, kept), report_ids)
 }
 
 // Has each removed link's target keep its labels, and returns them by column. Fails with 409 if

@@ -188,7 +188,7 @@ fn pass_on(node: Node, onward: [Link], edit marks: Map<Node, BitSet>, edit waiti
   }
 }
 
-proof fn starts_at(links: [Link], cargo: Cargo, column_ids: [Int], node: Node) {
+pub proof fn starts_at(links: [Link], cargo: Cargo, column_ids: [Int], node: Node) {
   claim if node is :column(id) and column_ids.has(id) { gets_to(links, cargo, column_ids, node) }
 
   empty = AnyPath { links: [] }
