@@ -11,7 +11,7 @@ import ./columns { Namesakes }
 import ./dependencies
 import ./impact
 import ./kept_labels { Labels }
-import ./lineage { Kind }
+import ./lineage { Kind, Link, leads }
 import ./links { Ends }
 import ./names { ColumnName, Name, Note }
 import ./path_views { Directory, ReportView, Step }
@@ -177,6 +177,29 @@ fn show_reports(
 // ## The route
 
 fn define_table(engineer: Engineer, edit tx: Tx, definition: Definition) -> Outcome {
+  claim if succeeds and definition.dry_run { Tx.rollback called }
+
+  // No links are replaced without a look at the labels that their targets have to keep, and at
+  // every live report that depends on a changed column.
+  claim if succeeds {
+    any links.replace_into(_, _, _, _) returned made {
+      any kept_labels.after_rewiring(_, _, judged, _) returned _ { judged.removed == made.removed }
+        and any walks.downstream(_, starts) returned loaded {
+          starts == made.changed and any dependencies.after_rewiring(_, _, checked) returned _ {
+            every column_id in starts {
+              every report_id: Int {
+                every path: List<Link> {
+                  if leads(loaded, column_id, :influence, path, :report(report_id)) {
+                    checked.has(report_id)
+                  }
+                }
+              }
+            }
+          }
+        }
+    }
+  }
+
   // A dry run does all that the real request does, so the two can't come to differ.
   if definition.dry_run { tx.rollback() }
 

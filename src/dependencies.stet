@@ -8,7 +8,6 @@ import ./impact
 import ./lineage { Link, Node, leads }
 import ./reports
 import ./rewiring { Rewiring }
-import ./trace { Search }
 import ./walks
 
 // Whether the report has been checked against the columns behind `node`, and passed.
@@ -70,11 +69,24 @@ data OpenRemoval is Row { id: Int, column_id: Int }
 // `report_ids` are the live reports that depend on a changed column, and the rewiring has every
 // link that leads to them.
 pub fn after_rewiring(edit tx: Tx, rewiring: Rewiring, report_ids: [Int]) {
+  // Every column that they now depend on, at any depth, is checked.
+  claim if succeeds and not report_ids.is_empty() {
+    any refuse_retired(_, checked) returned _ {
+      every report_id in report_ids {
+        every column_id: Int {
+          every path: List<Link> {
+            if leads(rewiring.after, column_id, :influence, path, :report(report_id)) {
+              checked.has(column_id)
+            }
+          }
+        }
+      }
+    }
+  }
+
   if report_ids.is_empty() { return }
 
-  starts = report_ids.map(id => Node.report(id))
-  behind = Search { links: rewiring.after, starts, direction: :upstream, cargo: :influence }.run()
-  column_ids = behind.columns()
+  column_ids = impact.columns_behind(rewiring.after, report_ids)
   refuse_retired(edit tx, column_ids)
 
   // A report that already depended on a removal's column has been asked.

@@ -61,6 +61,23 @@ pub fn after_rewiring(
   rewiring: Rewiring,
   labels: Labels,
 ) -> Map<Int, BitSet> {
+  // Each column is given all that it has to keep.
+  claim if succeeds {
+    any Rewiring.labels_to_keep(judged, sources) returned found {
+      judged == rewiring and sources == labels.sources and identical(found, result)
+    }
+  }
+
+  claim if succeeds {
+    every id, numbers in result {
+      any columns.keep_labels(_, _, column_id, names) returned _ {
+        column_id == id and every n in 0..labels.names.size {
+          if numbers.has(n) { names.has(labels.names[n]) }
+        }
+      }
+    }
+  }
+
   kept = rewiring.labels_to_keep(labels.sources)
   for id, numbers in kept {
     columns.keep_labels(caller, edit tx, id, labels.names_of(numbers))

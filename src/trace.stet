@@ -243,6 +243,8 @@ pub fn Trace.reports(self) -> List<Int> {
 
 // The ids of the columns that the search reached.
 pub fn Trace.columns(self) -> List<Int> {
+  claim every id: Int { result.has(id) == @reaches(:column(id)) }
+
   @arrivals.keys().filter_map(node => if node is :column(id) { id } else { none })
 }
 
