@@ -2,7 +2,7 @@
 import json { Json }
 import ./lineage { Cargo, Link, Node, leads }
 import ./paging { Wanted, is_ascending }
-import ./trace { AnyPath, Search, Trace, reaches_end_of }
+import ./trace { AnyPath, Search, Trace }
 
 pub type Effect = breaks | changes_silently
 pub Effect is Json
@@ -229,7 +229,6 @@ pub fn columns_behind(links: [Link], report_ids: [Int]) -> List<Int> {
     }
   } by {
     prove search.is_path(path.reversed(), :column(column_id))
-    reaches_end_of(trace, path.reversed(), :column(column_id))
   }
 
   trace.columns()

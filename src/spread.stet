@@ -67,6 +67,7 @@ pub fn Spread.new(links: [Link], cargo: Cargo, sources: [List<Int>]) -> Spread {
     by_entry = search.links_by_entry()
 
     // The nodes whose marks may not have been passed on. Only a cycle calls for a second round.
+    // The starts come again so that the answer, unlike the speed, owes nothing to that order.
     var waiting = Set.of(upstream_first(by_entry, search.starts) + search.starts)
     while not waiting.is_empty() {
       invariant is_partway(links, cargo, sources, marks, waiting)
@@ -129,13 +130,6 @@ fn at_sources(sources: [List<Int>]) -> Map<Node, BitSet> {
 
   var marks = Map<Node, BitSet>()
   for n, column_ids in sources {
-    invariant every node: Node {
-      every mark: Int {
-        has_mark(marks, node, mark)
-          == (0 <= mark < n and node is :column(id) and sources[mark].has(id))
-      }
-    }
-
     for at, column_id in column_ids {
       invariant every node: Node {
         every mark: Int {
@@ -188,13 +182,12 @@ fn pass_on(node: Node, onward: [Link], edit marks: Map<Node, BitSet>, edit waiti
   }
 }
 
+// A path of no links.
 pub proof fn starts_at(links: [Link], cargo: Cargo, column_ids: [Int], node: Node) {
   claim if node is :column(id) and column_ids.has(id) { gets_to(links, cargo, column_ids, node) }
-
-  empty = AnyPath { links: [] }
-  prove if node is :column(id) { leads(links, id, cargo, empty.links, node) }
 }
 
+// Once every link has passed its marks on, they are at the end of every path.
 proof fn marks_end_of(
   links: [Link],
   cargo: Cargo,
@@ -224,6 +217,7 @@ proof fn marks_end_of(
   }
 }
 
+// A path can be made one link longer.
 pub proof fn goes_on(links: [Link], cargo: Cargo, column_ids: [Int], link: Link) {
   require links.has(link), link.carries(cargo)
   claim if gets_to(links, cargo, column_ids, :column(link.from_column)) {
