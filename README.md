@@ -55,6 +55,45 @@ that its target would lose becomes one of the target's own, even if either colum
 flows on from there, until a steward takes it off. If the target would have over 20 labels of its own,
 the request gets 409 `quota`, and the link stays. Removing a link into a report keeps nothing.
 
+## A table's definition
+`PUT /lineage` registers a table's columns, and all of the links into them, by name and in one step.
+With `dry_run` it saves nothing, and gets the status and reply that the real request would. To go on
+from the example above:
+
+    api $EVE POST /columns '{"table_name": "raw.orders", "name": "is_paid"}'
+    api $EVE PUT /lineage '{"table_name": "mart.daily", "dry_run": true,
+      "columns": [
+        {"name": "total", "sources": [{"table_name": "raw.orders", "name": "price", "kind": "summarized"}]},
+        {"name": "largest", "sources": [{"table_name": "raw.orders", "name": "price", "kind": "summarized", "note": "max"}]}],
+      "row_sources": [{"table_name": "raw.orders", "name": "is_paid", "kind": "filters"}]}'
+
+That answers:
+
+    {"added_columns": ["largest"], "not_listed": [],
+     "links": {"added": 3, "removed": 0, "unchanged": 1}, "kept_labels": [],
+     "reports": [{"report": {"id": 1, "name": "Revenue", "owner_id": 2, "owner_name": "Eve"},
+                  "path": [{"link_id": 2, "from": "mart.daily.total", "kind": "copied", "to": "Revenue"}],
+                  "newly_exposes": []}],
+     "totals": {"affected": 1, "newly_exposed": 0}}
+
+- **Names** match among columns that aren't retired, and an unknown listed column is registered. A
+  source has to be registered or listed. An unknown source, a column that's listed twice or a name that
+  matches two old spellings gets a 400 that names the field.
+- **The links** into the listed columns become exactly those given. A row source `filters` or `joins`,
+  and is linked to every listed column. A link that's given twice counts as first given, `sources` first.
+- **An existing link** keeps its id and approval, unless a different `note` is given. Then it's removed
+  and added anew, unapproved. Links into reports stay, and so do those into the table's other columns,
+  which `not_listed` names.
+- **Only the state before and the result count.** A removed link's target keeps each label that the
+  link brought it and the resulting links don't, judged before any are kept. `kept_labels` has each such
+  column's `name` and `labels`. Over 20 of its own is 409 `quota`, and a live report that would depend on
+  a retired column is 409 `column_retired`. Open removals ask the owners of new dependents.
+- **`reports`** has each live report that depends on a column that gained or lost a link, with a shortest
+  path from such a column and the labels that reach it now and didn't before. Those with any come first,
+  then by id. The list ends at 100, or once its paths have 10,000 links, and `totals` counts them all.
+- **A definition** has 1 to 1,000 columns and up to 20,000 distinct links, or gets 400 with the field
+  `columns`. Its body may have 2 MiB.
+
 ## Removals
 A proposal lists each live report that depends on its column. It also lists each live report that any
 earlier proposal for that column listed, whether or not that still depends on it. Each is listed once,
@@ -83,6 +122,7 @@ Every account may use each `GET`, and may own reports. Fields in brackets are op
 | `GET /links`, `/links/:id` | | Filters: `from_column`, `to_column`, `to_report`, `kind`, `removed=true` |
 | `DELETE /links/:id` | engineer; into a report, only its owner | A column keeps the labels that it brought |
 | `PUT`, `DELETE /links/:id/approval` | steward | Approves a mask, or takes that back |
+| `PUT /lineage` | engineer | `table_name`, `columns`, [`row_sources`], [`dry_run`] |
 | `GET /columns/:id/impact` | | Each live report that depends on it, with the worst path |
 | `GET /columns/:id/sensitivity`, `/reports/:id/sensitivity` | | The labels that reach it, with a path from each labeled column |
 | `GET /exposures` | | Each live report that a label reaches, with a path from the nearest source. Filter: `label` |
@@ -109,29 +149,38 @@ write that's repeated with the same `Idempotency-Key` header is done once, apart
   That holds of the reply's own `next`, ids, effects and links, before they're written as JSON.
 - The labels that are worked out for a removed link's target are just those that it would lose. If it
   keeps them, no column or report loses a label or gains one.
+- The labels that are worked out for a definition's columns to keep are just those that a removed link
+  brought and the resulting links don't. If they keep them, no column or report loses a label.
+- The labels, and the columns under an open removal, that a definition is worked out to bring to a report
+  are just those that get to it now and didn't before. The reports that are picked for its reply are each
+  there once, in order, with a shortest real path, and none is left out for one that comes after it.
 - The check before a retirement objects exactly when a report has a path from the column, or a listed
   sign-off is missing. No removal is completed if it objects.
 
 **Proved of the routes that write.** The compiler refuses a write from any function that src/main.stet
 doesn't list, so a new route can't write until someone has decided where it belongs there.
-- No link is added and no report is brought back, unless the live reports that it affects have passed
-  the check in src/dependencies.stet, which refuses a retired column and asks for sign-offs.
+- No link is added, no table is defined and no report is brought back, unless the live reports that it
+  affects have passed a check in src/dependencies.stet, which refuses a retired column and asks for
+  sign-offs.
 - A proposal asks about every report that depends on the column, and every one that was found on an
   earlier proposal. A handover asks the new owner.
 - No link that carries labels into a column is removed, unless the labels that the column would lose
   have been worked out and passed on to be saved.
+- A dry run asks for its transaction to be rolled back.
 
-Those three say which functions are called, and with what. A proof can't see what SQL does, so it's
+Those four say which functions are called, and with what. A proof can't see what SQL does, so it's
 only tested that the check finds each retired column and open removal, that the requests for sign-offs
 and the kept labels are saved, and that the other listed writers add no dependency and remove no link.
 Finding an earlier proposal's reports, and asking again about one that's brought back, are only tested too.
+So are which links a definition adds and removes, that sending it again changes nothing, that a dry run
+gets the real reply, and that each new dependent that's worked out is asked.
 
 **Checked at run time,** by Postgres: a column is retired only by a completed removal with no sign-off
 missing, and only masks are approved, never by whoever registered them. No token is stored for account 1.
 
 **Only tested:** loading and supplying those rows, leaving out archived reports, the `label` filter, the
 names and labels in a reply, and so an impact's `exposes` and its total. So are the roles, the quotas,
-a page's size, which names are allowed, that they're unique and what happens when requests overlap.
+a page's size, a definition's limits and totals, which names are allowed, that they're unique and what happens when requests overlap.
 - src/main.tests compares the whole server with a plain model, reading each answer in pages.
 - src/access.tests tries each route as each role, and searches for requests that break a rule of
   src/rules.tests. Those say that no live report depends on a retired column, that every affected
@@ -139,9 +188,14 @@ a page's size, which names are allowed, that they're unique and what happens whe
   cover routes that are added later. A real database doesn't have those rules, since they would make
   all writers take turns, so a write by hand in psql can break them.
 - Other tests race a retirement and a proposal against new dependents, a sign-off against a handover
-  and a retirement, and a link's removal against another's and against a steward's labels.
+  and a retirement, and a link's removal against another's and against a steward's labels. A definition
+  is raced against another, a reader, a retirement, a proposal and a link's being added or removed.
 - src/fair_share.tests has one account send hundreds of slow requests, while another has to be served.
 
 test/large.py, which needs Python and psql, runs the built server on 200,000 columns, 440,000 links
 and 10,000 reports, with one path of 100,000 links. The slowest request there takes 2 to 3 s. Each
 page follows the links afresh, and so does removing a link that carries labels into a column.
+
+test/large_definition.py replaces 20,000 links near the top of that register, with 5,000 different
+labels and all 10,000 reports affected. That takes 5 to 7 s, and under 1 s if nothing has changed.
+test/definitions.py tries a definition's limits on a new database.
