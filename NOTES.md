@@ -3,10 +3,11 @@
 ## Open questions
 SPEC.md is a short brief. These are the readings that were chosen, for the owner to confirm.
 
-1. **Does a removed link "bring" a label that only gets to its source round a cycle, through its own
-   target?** Yes. A link that carries labels brings each one that its source had, however it came by it.
-2. **Which 409 does a definition get if it's both over a quota and on a retired column?** `quota`. Any
-   400 about its columns or sources comes before either.
+1. **Does `retire_unlisted` retire an unused column that an affected owner hasn't signed for?** No,
+   since rules 6 and 9 outrank it. That's a column whose open removal lacks a sign-off, even for an
+   archived report, or one with no open removal for which a withdrawn one listed a report that's live.
+   It stays as it is, `not_listed` names it, and the request succeeds. The unlisted columns that it's
+   made from are still unused, so they're retired.
 
 ## Rules that must always hold
 1. If my report depends on a column, however indirectly, that column's impact lists it, and says
@@ -25,6 +26,8 @@ SPEC.md is a short brief. These are the readings that were chosen, for the owner
     requests overlap.
 11. Sending the same definition again changes nothing.
 12. A definition never takes a label from any column or report, counting those that reach it.
+13. Without `retire_unlisted`, a definition retires nothing.
+14. A definition never retires a column that it lists, or one of another table.
 
 ## Other rules
 - A report breaks if the column's values reach it. It changes silently if every path to it has a filter or a join, even if the report itself filters on that very column. Both count as depending on the column.
@@ -43,7 +46,11 @@ SPEC.md is a short brief. These are the readings that were chosen, for the owner
 - A definition may list an old column that has a format character, or use it as a source.
 - A listed column may be its own source, and a row source that's listed is linked to itself too.
 - In a definition, a `note` that's null isn't given, and an empty one is.
-- A dry run doesn't use up its `Idempotency-Key`. It may leave gaps in the ids of later columns and links, as a refused request may.
+- A removed link that carries labels "brings" each one that its source had, even one that only got there round a cycle, through the link's own target.
+- A definition that's both over a quota and on a retired column gets 409 `quota`. Any 400 about its columns or sources comes before either.
+- With `retire_unlisted`, a definition retires each unlisted column of its table on which, by the resulting links, nothing depends but archived reports, retired columns and the table's unlisted columns. Each gets a completed removal, which is its open one if it has one.
+- A column is in use even if what depends on it does so only through a retired column.
+- A dry run doesn't use up its `Idempotency-Key`. It may leave gaps in the ids of later columns, links and removals, as a refused request may.
 - A link that was removed before labels were kept has left none behind.
 - Retirement is final. A retired column can't get new links, but keeps its old ones, so its labels still flow and those links are still dependencies.
 - Adding a link, sending a definition or making a report live gets 409 `column_retired` if a live report would then depend on a retired column. Remove the old link first.
