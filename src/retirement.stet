@@ -1,8 +1,8 @@
 // Decides whether a column may be retired.
 import sql { Row }
 import ./impact
-import ./lineage { Link, leads }
-import ./trace { AnyPath }
+import ./lineage { Link, Node, leads }
+import ./trace { AnyPath, Search }
 
 pub data SignOff is Row { owner_id: Int, is_signed: Bool }
 
@@ -42,4 +42,15 @@ pub fn refusal(links: [Link], column_id: Int, sign_offs: [SignOff]) -> Refusal? 
 
   unsigned = try sign_offs.first_where(sign_off => not sign_off.is_signed)
   :owner_has_not_signed(unsigned.owner_id)
+}
+
+// Those of a table's unlisted columns on which nothing depends, apart from each other and retired
+// columns. `links` are those into columns and live reports.
+pub fn unused(links: [Link], unlisted: [Int], retired: [Int]) -> List<Int> {
+  var users = Set.of(links.map(link => link.to))
+  for id in unlisted + retired { _ = users.swap_remove(:column(id)) }
+
+  // One search back from all of the users takes the place of one from each column.
+  used = Search { links, starts: users.keys(), direction: :upstream, cargo: :influence }.run()
+  unlisted.filter(id => not used.reaches(:column(id)))
 }

@@ -4,6 +4,7 @@ import tasks
 import server/db
 import server/scenarios
 import server/test_db
+import ./lineage { Kind }
 import ./scenes {
   add_column, add_report, complete, hire, link_columns, link_report, propose, report_on, set_status,
   sign, with_server,
@@ -164,4 +165,25 @@ test "a sign-off that another removal lacks doesn't hold a column back" {
     expect propose(eve, price).status() == 201
     expect complete(eve, propose(eve, unused).int_at("id")).status() == 200
   })
+}
+
+// ## Unused columns
+
+fn link(from_column: Int, to: Node, kind: Kind = :copied) -> Link {
+  Link { id: from_column, from_column, to, kind, is_approved: kind == :masked }
+}
+
+test "a link of any kind to a report or another column puts a column in use" {
+  (to, kind) = (each(Node.report(2), Node.column(3)), each(Kind.all))
+  expect unused([link(1, :column(2)), link(2, to, kind)], [1, 2, 4], []) == [4]
+}
+
+test "columns that lead only to each other and to retired ones are unused" {
+  links = [link(1, :column(1)), link(1, :column(2)), link(2, :column(1)), link(2, :column(3))]
+  expect unused(links, [1, 2], [3]) == [1, 2]
+}
+
+test "a column is in use through a retired one, and its own sources don't count" {
+  links = [link(1, :column(3)), link(3, :column(4)), link(4, :column(2))]
+  expect unused(links, [1, 2], [3]) == [2]
 }
