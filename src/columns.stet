@@ -88,12 +88,18 @@ pub fn look_up(edit tx: Tx, full_names: [(Text, Text)]) -> List<Namesakes> {
     """)
 }
 
-// The names of the table's columns that aren't retired, apart from these.
-pub fn others_in(edit tx: Tx, table_name: Str, ids: [Int]) -> List<Text> {
-  tx.all<Text>("""
-    select name from {named(table_name, none)} where retired_at is null and id <> all({ids})
+pub data Unlisted is Row { id: Int, name: Text }
+
+// The table's columns that aren't retired, apart from these.
+pub fn others_in(edit tx: Tx, table_name: Str, ids: [Int]) -> List<Unlisted> {
+  tx.all<Unlisted>("""
+    select id, name from {named(table_name, none)} where retired_at is null and id <> all({ids})
     order by id
     """)
+}
+
+pub fn retired_among(edit tx: Tx, ids: [Int]) -> List<Int> {
+  tx.all<Int>("select id from {access.columns()} where retired_at is not null and id = any({ids})")
 }
 
 fn name_taken() -> error.Error {

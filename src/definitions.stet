@@ -1,4 +1,5 @@
-// A table's definition, which registers its columns and the links into them in one step.
+// A table's definition, which registers its columns and the links into them in one step, and may
+// retire those that it doesn't list.
 import bitset { BitSet }
 import error
 import json { Json }
@@ -15,6 +16,7 @@ import ./lineage { Kind, Link, leads }
 import ./links { Ends }
 import ./names { ColumnName, Name, Note }
 import ./path_views { Directory, ReportView, Step }
+import ./removals
 import ./rewiring { Rewiring }
 import ./trace { Trace }
 import ./walks
@@ -39,6 +41,7 @@ type Listing = List<Listed> where 1 <= it.size <= max_columns
 data Definition is Json {
   table_name: Name,
   dry_run: Bool = false,
+  retire_unlisted: Bool = false,
   columns: Listing,
   row_sources: List<Source> = [],
 }
@@ -141,6 +144,7 @@ data Totals is Json { affected: Int, newly_exposed: Int }
 
 data Outcome is Json {
   added_columns: List<ColumnName>,
+  retired: List<Text>,
   not_listed: List<Text>,
   links: LinkCounts,
   kept_labels: List<Kept>,
@@ -149,7 +153,9 @@ data Outcome is Json {
 }
 
 // No column or report is ever deleted, so a repeat may show any name.
-Outcome is row_ids.Searchable { skip added_columns, not_listed, kept_labels, reports }
+Outcome is row_ids.Searchable {
+  skip added_columns, retired, not_listed, kept_labels, reports
+}
 
 fn show_kept(edit tx: Tx, column_ids: [Int], labels: Labels, kept: Map<Int, BitSet>) -> List<Kept> {
   keepers = column_ids.filter(id => kept.has(id))
@@ -208,6 +214,13 @@ fn define_table(engineer: Engineer, edit tx: Tx, definition: Definition) -> Outc
   wanted = wanted_links(edit tx, definition, listed.ids)
   replaced = links.replace_into(caller, edit tx, listed.ids, wanted)
 
+  // Whether a column is unused goes by the resulting links.
+  unlisted = columns.others_in(edit tx, definition.table_name, listed.ids)
+  var retired = Set<Int>()
+  if definition.retire_unlisted {
+    retired.extend(removals.retire_unused(engineer, edit tx, unlisted.map(column => column.id)))
+  }
+
   ahead = walks.downstream(edit tx, replaced.changed)
   search = impact.from_columns(ahead, replaced.changed)
   onward = search.run()
@@ -224,7 +237,8 @@ fn define_table(engineer: Engineer, edit tx: Tx, definition: Definition) -> Outc
   exposed = labels.newly_exposed(rewiring, kept, report_ids)
   Outcome {
     added_columns: listed.added,
-    not_listed: columns.others_in(edit tx, definition.table_name, listed.ids),
+    retired: unlisted.filter(column => retired.has(column.id)).map(column => column.name),
+    not_listed: unlisted.filter(column => not retired.has(column.id)).map(column => column.name),
     links: LinkCounts {
       added: replaced.added_ids.size,
       removed: replaced.removed.size,

@@ -26,7 +26,7 @@ import ./reports
 claim never uses Db.write except [
   links.add_link,
   reports.set_status,
-  definitions.define_table,  // This removes links too, and has their targets keep the labels.
+  definitions.define_table,  // This removes links and retires columns too, as those below do.
 
   // These retire a column, or decide who has to sign for that.
   removals.complete,

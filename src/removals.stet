@@ -176,6 +176,57 @@ fn complete(engineer: Engineer, edit tx: Tx, id: Int) -> Removal {
   close(engineer, edit tx, id, :completed)
 }
 
+// ## Retiring the columns that a definition doesn't list
+
+const unlisted_reason: Str = "not in the table's definition"
+
+// Those of the columns whose open removal lacks a sign-off, or that have none open and whose next
+// would, since it would list the live reports of the earlier ones.
+fn awaiting_sign_off(edit tx: Tx, column_ids: [Int]) -> Set<Int> {
+  open = access.removals().where("status = 'open'")
+  live = access.reports().where("status = 'live'")
+  Set.of(tx.all<Int>("""
+    select column_id from {open}
+    where column_id = any({column_ids}) and exists (
+      select 1 from {access.sign_offs()} where removal_id = removal.id and signed_at is null)
+    union
+    select column_id from {access.removals()}
+    where column_id = any({column_ids}) and column_id not in (select column_id from {open}) and exists (
+      select 1 from {access.sign_offs()} join {live} on report.id = report_id
+      where removal_id = removal.id)
+    """))
+}
+
+// Completes each column's open removal, after proposing one if it has none.
+fn retire_all(engineer: Engineer, edit tx: Tx, column_ids: [Int]) {
+  removals = access.removals_for_engineer(engineer)
+  _ = tx.execute_and_count("""
+    insert into {removals} (column_id, reason, status, proposed_by)
+    select id, {unlisted_reason}::text, 'open', {engineer.id}
+    from unnest({column_ids}::bigint[]) given (id) order by id
+    on conflict do nothing
+    """)
+  tx.execute("""
+    update {removals} set status = 'completed', closed_by = {engineer.id}, closed_at = now()
+    where status = 'open' and column_id = any({column_ids})
+    """)
+  tx.execute("""
+    update {access.columns_for_engineer(engineer)} set retired_at = now() where id = any({column_ids})
+    """)
+}
+
+// Retires each of a table's unlisted columns that's unused and needs no more sign-offs, and returns
+// their ids.
+pub fn retire_unused(engineer: Engineer, edit tx: Tx, unlisted: [Int]) -> List<Int> {
+  links = walks.downstream(edit tx, unlisted)
+  retired = columns.retired_among(edit tx, Set.of(links.flat_map(link => link.column_ids())).keys())
+  unused = retirement.unused(links, unlisted, retired)
+  awaiting = awaiting_sign_off(edit tx, unused)
+  ready = unused.filter(id => not awaiting.has(id))
+  retire_all(engineer, edit tx, ready)
+  ready
+}
+
 // ## Looking
 
 // `awaiting` is an account's id, and picks the open removals that it has yet to sign.

@@ -138,6 +138,7 @@ pub data Field is Json { name: Text, sources: List<From> = [] }
 pub data Table is Json {
   table_name: Text,
   dry_run: Bool = false,
+  retire_unlisted: Bool? = none,
   columns: List<Field>,
   row_sources: List<From> = [],
 }
