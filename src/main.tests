@@ -149,10 +149,39 @@ fn Model.ask_affected_owners(edit self) {
   }
 }
 
+// Whether nothing depends on an unlisted column but archived reports, retired columns and other
+// unlisted ones. All of the model's columns are of one table.
+fn Model.is_unused(self, column: Int, listed_columns: [Int]) -> Bool {
+  @dependents(column).is_empty() and not @spread(column, _ => true).has_any(Set.of(listed_columns))
+}
+
+fn Model.lacks_sign_off(self, column: Int) -> Bool {
+  open = @removals.first_where(removal => removal.column == column)
+    else return not @listed_earlier(column).is_empty()
+  open.is_signed.any((_, is_signed) => not is_signed)
+}
+
+fn Model.retire_unlisted(edit self, listed_columns: [Int]) {
+  going = List.filled_by(column_count, at => Int(at)).filter(column => {
+    @is_unused(column, listed_columns) and not @lacks_sign_off(column)
+  })
+
+  @retired.extend(going)
+  @removals.retain(removal => not going.has(removal.column))
+}
+
 // ## Acting on both
 
-// `ids` has the server's id for each node.
-data World { eve: TestClient, sam: TestClient, ann: TestClient, bo: TestClient, ids: List<Int> }
+// `ids` has the server's id for each node. Definitions that retire soon leave few columns to link,
+// so only some worlds send them.
+data World {
+  eve: TestClient,
+  sam: TestClient,
+  ann: TestClient,
+  bo: TestClient,
+  ids: List<Int>,
+  retires_unlisted: Bool,
+}
 
 fn World.owner(self, model: Model, report: Int) -> TestClient {
   if model.owned_by_bo.has(report) { @bo } else { @ann }
@@ -295,7 +324,13 @@ fn World.define(self, edit model: Model, edit rng: random.Rng) {
     given.extend(columns.map(to => Given { ..key, to }))
   }
 
-  (reply, after) = (scenes.define(@eve, definition), model.defined(columns, given))
+  var after = model.defined(columns, given)
+  if @retires_unlisted and rng.below(2) == 0 {
+    definition.retire_unlisted = true
+    after.retire_unlisted(columns)
+  }
+
+  reply = scenes.define(@eve, definition)
   expect reply.status() == if after.uses_retired_column() { 409 } else { 200 }
   if after.uses_retired_column() { return }
 
@@ -398,7 +433,10 @@ fn Model.expect_outcome(self, after: Model, columns: [Int], reply: Reply) {
   others = List
     .filled_by(column_count, at => at)
     .filter(at => { not columns.has(at) and not @retired.has(at) })
-  expect reply.json_at("not_listed") == json.encode(others.map(at => "{at}"))
+  for (list, is_retired) in [("retired", true), ("not_listed", false)] {
+    named = others.filter(at => after.retired.has(at) == is_retired)
+    expect reply.json_at(list) == json.encode(named.map(at => "{at}"))
+  }
 
   keepers = columns.filter(column => after.labels[column] != @labels[column])
   expect reply.int_at("kept_labels.size") == keepers.size
@@ -522,6 +560,10 @@ fn World.compare(self, model: Model, limit: Int) {
   for label in ["", "pay", "pii"] { @compare_exposures(model, label, limit) }
   for removal in model.removals { @compare_removal(model, removal, limit) }
 
+  completed = items_in(pages(@eve, "/removals?status=completed&limit={limit}"), limit)
+  expect completed.map(item => item.int("column_id")).sorted()
+    == model.retired.keys().sorted().map(column => @ids[column])
+
   @compare_awaiting(model, "ann", @ann, limit)
   @compare_awaiting(model, "bo", @bo, limit)
 }
@@ -538,7 +580,14 @@ test "the server agrees with a plain model" (seed: u32) {
       }
     })
 
-    world = World { eve, sam: hire("sam", :steward), ann, bo: hire("bo", :analyst), ids }
+    world = World {
+      eve,
+      sam: hire("sam", :steward),
+      ann,
+      bo: hire("bo", :analyst),
+      ids,
+      retires_unlisted: seed % 3 == 0,
+    }
 
     var model = Model {}, rng = random.new(seed)
 
