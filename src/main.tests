@@ -353,6 +353,16 @@ fn World.define(self, edit model: Model, edit rng: random.Rng) {
   model.expect_outcome(model, columns, scenes.deploy(@eve, definition))
 }
 
+// Gives definitions a few chances to retire a column whose owners haven't signed.
+fn World.try_to_retire(self, edit model: Model, edit rng: random.Rng) {
+  if not @retires_unlisted { return }
+
+  for _ in 0..3 {
+    @define(edit model, edit rng)
+    model.ask_affected_owners()
+  }
+}
+
 // Links come most often, so that paths grow long.
 fn World.act(self, edit model: Model, edit rng: random.Rng) {
   (column, report) = (rng.below(column_count), column_count + rng.below(node_count - column_count))
@@ -608,7 +618,9 @@ test "the server agrees with a plain model" (seed: u32) {
       world.propose(edit model, 0)
       model.ask_affected_owners()
       world.change_link(edit model, 0, true)
+      world.try_to_retire(edit model, edit rng)
       world.withdraw(edit model, 0)
+      world.try_to_retire(edit model, edit rng)
     }
 
     for limit in [100, 1, 2] {
