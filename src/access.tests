@@ -38,11 +38,28 @@ fn define_twice(name: Str, eve: TestClient, ann: TestClient) {
   expect scenes.deploy(eve, Table { table_name: "mart", columns, row_sources: [key] }).status()
     == 200
   _ = scenes.report_on(ann, "{name} copies", scenes.column_id("mart", "{name} copy"), :copied)
-  cut_off = Table { table_name: "mart", columns: [Field { name: "{name} copy" }] }
+  cut_off = Table {
+    table_name: "mart",
+    retire_unlisted: false,
+    columns: [Field { name: "{name} copy" }],
+  }
+
   expect scenes.deploy(eve, cut_off).int_at("kept_labels.size") == 1
 }
 
-// Sends each route a request that works, and leaves three removals open, of which two are ready.
+// Has a definition retire a column. Another is unused too, but its removal lacks a sign-off.
+fn drop_columns(name: Str, eve: TestClient, ann: TestClient) {
+  table_name = "{name} table"
+  _ = scenes.post_column(eve, table_name, "dropped")
+  unsigned = scenes.post_column(eve, table_name, "unsigned").int_at("id")
+  report = scenes.report_on(ann, "{name} unsigned", unsigned, :copied)
+  _ = scenes.propose(eve, unsigned)
+  _ = scenes.set_status(ann, report, "archived")
+  definition = Table { table_name, retire_unlisted: true, columns: [Field { name: "kept" }] }
+  expect scenes.deploy(eve, definition).json_at("retired") == `["dropped"]`
+}
+
+// Sends each route a request that works, and leaves four removals open, of which two are ready.
 fn set_up_team(name: Str) -> Customer {
   (eve, sam) = (hire("{name} engineer", :engineer), hire("{name} steward", :steward))
   ann = hire("{name} analyst", :analyst)
@@ -66,6 +83,7 @@ fn set_up_team(name: Str) -> Customer {
   expect scenes.complete(eve, scenes.propose(eve, unused).int_at("id")).status() == 200
   _ = scenes.propose(eve, spare)
   propose_twice(name, eve, ann)
+  drop_columns(name, eve, ann)
 
   for list in ["/accounts", "/columns", "/reports", "/removals", "/removals/{removal}/reports"] {
     expect eve.get("{list}?after={eve.get("{list}?limit=1").text_at("next")}").int_at("items.size")

@@ -686,3 +686,72 @@ test "a definition and another write each see all of the other or none" {
     expect admin().get("/reports/{report}/sensitivity").json_at("labels") == `["pii"]`
   })
 }
+
+type User = links_report | links_column | goes_live | defines_other | takes_back
+
+test "when a definition retires a column as it's put to use, only one of them happens" {
+  user = each(User.all)
+  with_m(team => {
+    (b, price) = (column_id("m", "b"), column_id("raw", "price"))
+    (live, archived) =
+      (scenes.add_report(team.ann, "R"), scenes.report_on(team.ann, "Old", b, :copied))
+    if user == :takes_back {
+      _ = scenes.sign(team.ann, scenes.propose(team.eve, b).int_at("id"))
+    }
+
+    _ = scenes.set_status(team.ann, archived, "archived")
+    replies = simulate(only: [], () => tasks.map_index(2, turn => {
+      if turn == 0 { return scenes.deploy(team.eve, just_a()) }
+      match user {
+        :links_report => scenes.link_report(team.ann, b, :filters, live)
+        :links_column => scenes.link_columns(team.eve, b, :joins, price)
+        :goes_live => scenes.set_status(team.ann, archived, "live")
+        :defines_other => scenes.deploy(team.eve, Table {
+          table_name: "other",
+          columns: [field("z", [from_m("b")])],
+        })
+        :takes_back => team.ann.delete("/removals/1/sign-off")
+      }
+    }))
+
+    expect retired_and_left(replies[0])
+      == if is_retired("b") { `["b","c"] []` } else { `["c"] ["b"]` }
+    if is_retired("b") {
+      expect replies[1].status() == if user == :defines_other { 400 } else { 409 }
+    } else {
+      expect replies[1].status() < 300
+    }
+  })
+}
+
+type Retirer = defines | proposes | completes
+
+test "a column that two requests retire or propose at once gets one removal" {
+  retirer = each(Retirer.all)
+  with_m(team => {
+    b = column_id("m", "b")
+    if retirer == :completes { _ = scenes.propose(team.eve, b) }
+
+    replies = simulate(only: [], () => tasks.map_index(2, turn => {
+      if turn == 0 { return scenes.deploy(team.eve, just_a()) }
+      match retirer {
+        :defines => scenes.deploy(team.eve, just_a())
+        :proposes => scenes.propose(team.eve, b)
+        :completes => scenes.complete(team.eve, 1)
+      }
+    }))
+
+    (retired, status) = (replies[0].json_at("retired"), replies[1].status())
+    match retirer {
+      :defines =>
+        expect replies.map(reply => reply.json_at("retired")).sorted() == [`["b","c"]`, "[]"]
+      :proposes => expect retired == `["b","c"]` and status is 201 | 409
+      :completes =>
+        expect retired == `["b","c"]` and status == 409 or retired == `["c"]` and status == 200
+    }
+
+    for name in ["b", "c"] {
+      expect is_retired(name) and listed(removals_of(name), "status") == ["completed"]
+    }
+  })
+}
