@@ -33,6 +33,14 @@ def define_at_the_limits(eve, ann):
     assert [item["report"]["id"] for item in reply["reports"]] == reports[:100]
 
 
+def retire_a_wide_table(eve):
+    names = [f"c{n}" for n in reversed(range(1_000))]
+    define(eve, {"table_name": "old", "columns": [{"name": name} for name in names]}, "0/0/0")
+    narrow = {"table_name": "old", "columns": [{"name": "new"}], "retire_unlisted": True}
+    reply = define(eve, narrow, "0/0/0")
+    assert reply["retired"] == names and reply["not_listed"] == []
+
+
 def race_definitions(eve, turn):
     """Sends two definitions of one new table at once. The links have to be all of one's."""
     def send(kind):
@@ -49,5 +57,6 @@ def race_definitions(eve, turn):
 
 with serving() as (eve, ann, sam):
     define_at_the_limits(eve, ann)
+    retire_a_wide_table(eve)
     with ThreadPoolExecutor(4) as pool:
         list(pool.map(lambda turn: race_definitions(eve, turn), range(50)))

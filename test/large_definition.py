@@ -1,6 +1,7 @@
 #!/usr/bin/env python3
 """Sends the largest definition to a large register, all of whose reports depend on it."""
-from harness import REGISTER, REPORTS, WIDTH, define, expect, run_sql, serving, source
+from harness import CHAIN_END, DEEP_REPORT, REGISTER, REPORTS, WIDTH
+from harness import define, expect, run_sql, serving, source
 
 # The table is a fifth of the mesh's second layer. Each column of the first has a label of its own.
 LISTED = range(WIDTH + 1, WIDTH + 1_001)
@@ -40,3 +41,15 @@ with serving() as (eve, ann, sam):
     assert reply["totals"] == {"affected": REPORTS, "newly_exposed": REPORTS // 2}
     assert [item["report"]["id"] for item in reply["reports"]] == list(range(2, 202, 2))
     define(eve, big("copied"), "0/0/20000")
+
+    # The table also gets the end of the chain. That's unused once its one report is archived, while
+    # the search from the table's other columns covers the mesh.
+    dropped = range(CHAIN_END - 999, CHAIN_END + 1)
+    run_sql(f"""
+        update warehouse_column set table_name = 'big' where id between {dropped[0]} and {CHAIN_END}
+        """)
+    expect(200, ann, "PUT", f"/reports/{DEEP_REPORT}/status", {"status": "archived"})
+    narrow = {"table_name": "big", "columns": [{"name": "new"}], "retire_unlisted": True}
+    reply = define(eve, narrow, "0/0/0")
+    assert reply["retired"] == [f"column_{n}" for n in dropped]
+    assert reply["not_listed"] == [f"column_{n}" for n in LISTED]
