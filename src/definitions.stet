@@ -185,6 +185,19 @@ fn show_reports(
 fn define_table(engineer: Engineer, edit tx: Tx, definition: Definition) -> Outcome {
   claim if succeeds and definition.dry_run { Tx.rollback called }
 
+  // It only retires columns if it's asked to, and only among the table's others.
+  claim if not definition.retire_unlisted { removals.retire_unused never called }
+  claim before removals.retire_unused(_, _, candidates) {
+    links.replace_into(_, _, _, _) returned _
+      and any register_columns(_, _, _) returned registered {
+        any columns.others_in(_, table_name, ids) returned others {
+          table_name == definition.table_name
+            and ids == registered.ids
+            and candidates == others.map(column => column.id)
+        }
+      }
+  }
+
   // No links are replaced without a look at the labels that their targets have to keep, and at
   // every live report that depends on a changed column.
   claim if succeeds {

@@ -218,6 +218,23 @@ fn retire_all(engineer: Engineer, edit tx: Tx, column_ids: [Int]) {
 // Retires each of a table's unlisted columns that's unused and needs no more sign-offs, and returns
 // their ids.
 pub fn retire_unused(engineer: Engineer, edit tx: Tx, unlisted: [Int]) -> List<Int> {
+  // It retires just those that are unused, by the links that it loaded, and weren't found to lack a
+  // sign-off.
+  claim before retire_all(_, _, going) {
+    any walks.downstream(_, starts) returned loaded {
+      starts == unlisted and any retirement.unused(searched, candidates, _) returned found {
+        searched == loaded
+          and candidates == unlisted
+          and any awaiting_sign_off(_, checked) returned held {
+            checked == found and going == found.filter(id => not held.has(id))
+          }
+      }
+    }
+  }
+
+  claim if succeeds { retire_all(_, _, result) returned _ }
+  claim retire_all.calls.size <= 1
+
   links = walks.downstream(edit tx, unlisted)
   retired = columns.retired_among(edit tx, Set.of(links.flat_map(link => link.column_ids())).keys())
   unused = retirement.unused(links, unlisted, retired)

@@ -44,13 +44,83 @@ pub fn refusal(links: [Link], column_id: Int, sign_offs: [SignOff]) -> Refusal? 
   :owner_has_not_signed(unsigned.owner_id)
 }
 
+// Whether a column is in use if this node depends on it.
+spec fn is_user(node: Node, unlisted: [Int], retired: [Int]) -> Bool {
+  match node {
+    :report(_) => true
+    :column(id) => not unlisted.has(id) and not retired.has(id)
+  }
+}
+
 // Those of a table's unlisted columns on which nothing depends, apart from each other and retired
 // columns. `links` are those into columns and live reports.
 pub fn unused(links: [Link], unlisted: [Int], retired: [Int]) -> List<Int> {
-  var users = Set.of(links.map(link => link.to))
-  for id in unlisted + retired { _ = users.swap_remove(:column(id)) }
+  claim every id in result { unlisted.has(id) }
+
+  // No report is left with a path from a column that's dropped.
+  claim every id in result {
+    every report_id: Int {
+      every path: List<Link> { not leads(links, id, :influence, path, :report(report_id)) }
+    }
+  }
+
+  // Nor is any column that stays, unless it's one of the unlisted.
+  claim every id in result {
+    every other: Int {
+      every path: List<Link> {
+        if leads(links, id, :influence, path, :column(other)) {
+          unlisted.has(other) or retired.has(other)
+        }
+      }
+    }
+  }
+
+  // One is only left out for a reason that's true.
+  claim every id in unlisted {
+    result.has(id) or any node: Node {
+      is_user(node, unlisted, retired)
+        and any path: AnyPath { leads(links, id, :influence, path.links, node) }
+    }
+  }
+
+  spare = Set.of(unlisted + retired)
+  users =
+    Set.of(links.map(link => link.to).filter(node => not (node is :column(id) and spare.has(id))))
 
   // One search back from all of the users takes the place of one from each column.
-  used = Search { links, starts: users.keys(), direction: :upstream, cargo: :influence }.run()
+  search = Search { links, starts: users.keys(), direction: :upstream, cargo: :influence }
+  used = search.run()
+  prove every node: Node {
+    search.starts.has(node)
+      == (is_user(node, unlisted, retired) and links.any(link => link.to == node))
+  }
+
+  prove every id in unlisted {
+    every node: Node {
+      every path: List<Link> {
+        if is_user(node, unlisted, retired) and leads(links, id, :influence, path, node) {
+          used.reaches(:column(id))
+        }
+      }
+    }
+  } by {
+    prove search.is_path(path.reversed(), :column(id))
+  }
+
+  prove every id in unlisted {
+    every path: AnyPath {
+      if search.is_path(path.links, :column(id)) {
+        any node: Node {
+          is_user(node, unlisted, retired)
+            and any onward: AnyPath { leads(links, id, :influence, onward.links, node) }
+        }
+      }
+    }
+  } by {
+    spec onward = AnyPath { links: path.links.reversed() }
+    prove path.links.size > 0
+    prove leads(links, id, :influence, onward.links, path.links[0].to)
+  }
+
   unlisted.filter(id => not used.reaches(:column(id)))
 }
