@@ -95,6 +95,7 @@ pub fn unused(links: [Link], unlisted: [Int], retired: [Int]) -> List<Int> {
       == (is_user(node, unlisted, retired) and links.any(link => link.to == node))
   }
 
+  // A path from a column to a user, read backward, is one that the search takes.
   prove every id in unlisted {
     every node: Node {
       every path: List<Link> {
@@ -107,6 +108,7 @@ pub fn unused(links: [Link], unlisted: [Int], retired: [Int]) -> List<Int> {
     prove search.is_path(path.reversed(), :column(id))
   }
 
+  // And each path that the search takes, read backward, leads to a user.
   prove every id in unlisted {
     every path: AnyPath {
       if search.is_path(path.links, :column(id)) {
