@@ -69,7 +69,7 @@ from the example above:
 
 That answers:
 
-    {"added_columns": ["largest"], "not_listed": [],
+    {"added_columns": ["largest"], "retired": [], "not_listed": [],
      "links": {"added": 3, "removed": 0, "unchanged": 1}, "kept_labels": [],
      "reports": [{"report": {"id": 1, "name": "Revenue", "owner_id": 2, "owner_name": "Eve"},
                   "path": [{"link_id": 2, "from": "mart.daily.total", "kind": "copied", "to": "Revenue"}],
@@ -83,7 +83,7 @@ That answers:
   and is linked to every listed column. A link that's given twice counts as first given, `sources` first.
 - **An existing link** keeps its id and approval, unless a different `note` is given. Then it's removed
   and added anew, unapproved. Links into reports stay, and so do those into the table's other columns,
-  which `not_listed` names.
+  which `not_listed` names if they remain unretired.
 - **Only the state before and the result count.** A removed link's target keeps each label that the
   link brought it and the resulting links don't, judged before any are kept. `kept_labels` has each such
   column's `name` and `labels`. Over 20 of its own is 409 `quota`, and a live report that would depend on
@@ -93,6 +93,19 @@ That answers:
   then by id. The list ends at 100, or once its paths have 10,000 links, and `totals` counts them all.
 - **A definition** has 1 to 1,000 columns and up to 20,000 distinct links, or gets 400 with the field
   `columns`. Its body may have 2 MiB.
+
+With `"retire_unlisted": true`, the same step retires the table's unlisted columns that are unused, and
+`retired` names them, in order of id.
+
+- **A column is unused** if, by the resulting links, nothing depends on it, at any depth and by any kind
+  of link, except archived reports, retired columns and the table's unlisted columns. One that's in use
+  stays as it is, and the request still succeeds.
+- **Owners still sign off.** An unused column also stays if its open removal lacks a sign-off, or if it
+  has none open and a withdrawn one listed a report that's live. Propose its removal if need be, gather
+  the sign-offs and send the definition again.
+- **Each gets a completed removal,** proposed and closed by the caller, with the reason
+  `not in the table's definition`. If it has an open one, that's completed instead, and keeps its reason
+  and proposer. The column keeps its links and labels, and its name is free.
 
 ## Removals
 A proposal lists each live report that depends on its column. It also lists each live report that any
@@ -122,7 +135,7 @@ Every account may use each `GET`, and may own reports. Fields in brackets are op
 | `GET /links`, `/links/:id` | | Filters: `from_column`, `to_column`, `to_report`, `kind`, `removed=true` |
 | `DELETE /links/:id` | engineer; into a report, only its owner | A column keeps the labels that it brought |
 | `PUT`, `DELETE /links/:id/approval` | steward | Approves a mask, or takes that back |
-| `PUT /lineage` | engineer | `table_name`, `columns`, [`row_sources`], [`dry_run`] |
+| `PUT /lineage` | engineer | `table_name`, `columns`, [`row_sources`], [`retire_unlisted`], [`dry_run`] |
 | `GET /columns/:id/impact` | | Each live report that depends on it, with the worst path |
 | `GET /columns/:id/sensitivity`, `/reports/:id/sensitivity` | | The labels that reach it, with a path from each labeled column |
 | `GET /exposures` | | Each live report that a label reaches, with a path from the nearest source. Filter: `label` |
@@ -155,7 +168,9 @@ write that's repeated with the same `Idempotency-Key` header is done once, apart
   are just those that get to it now and didn't before. The reports that are picked for its reply are each
   there once, in order, with a shortest real path, and none is left out for one that comes after it.
 - The check before a retirement objects exactly when a report has a path from the column, or a listed
-  sign-off is missing. No removal is completed if it objects.
+  sign-off is missing. `POST /removals/:id/complete` completes no removal if it objects.
+- The unlisted columns that are worked out to be unused are just those with no path to a report, or to a
+  column that's neither unlisted nor retired.
 
 **Proved of the routes that write.** The compiler refuses a write from any function that src/main.stet
 doesn't list, so a new route can't write until someone has decided where it belongs there.
@@ -167,13 +182,16 @@ doesn't list, so a new route can't write until someone has decided where it belo
 - No link that carries labels into a column is removed, unless the labels that the column would lose
   have been worked out and passed on to be saved.
 - A dry run asks for its transaction to be rolled back.
+- Without `retire_unlisted`, a definition doesn't take the step that retires columns. That step passes on
+  to be retired just those found as the table's others that are unused and weren't found to lack a sign-off.
 
-Those four say which functions are called, and with what. A proof can't see what SQL does, so it's
+Those five say which functions are called, and with what. A proof can't see what SQL does, so it's
 only tested that the check finds each retired column and open removal, that the requests for sign-offs
 and the kept labels are saved, and that the other listed writers add no dependency and remove no link.
 Finding an earlier proposal's reports, and asking again about one that's brought back, are only tested too.
 So are which links a definition adds and removes, that sending it again changes nothing, that a dry run
-gets the real reply, and that each new dependent that's worked out is asked.
+gets the real reply, and that each new dependent that's worked out is asked. So are finding the table's
+unlisted columns, the retired ones and those that lack a sign-off, and saving the retirements and removals.
 
 **Checked at run time,** by Postgres: a column is retired only by a completed removal with no sign-off
 missing, and only masks are approved, never by whoever registered them. No token is stored for account 1.
@@ -190,6 +208,8 @@ a page's size, a definition's limits and totals, which names are allowed, that t
 - Other tests race a retirement and a proposal against new dependents, a sign-off against a handover
   and a retirement, and a link's removal against another's and against a steward's labels. A definition
   is raced against another, a reader, a retirement, a proposal and a link's being added or removed.
+  One that retires columns is raced against new dependents, a sign-off's being taken back, a proposal and
+  other retirements.
 - src/fair_share.tests has one account send hundreds of slow requests, while another has to be served.
 
 test/large.py, which needs Python and psql, runs the built server on 200,000 columns, 440,000 links
@@ -197,5 +217,7 @@ and 10,000 reports, with one path of 100,000 links. The slowest request there ta
 page follows the links afresh, and so does removing a link that carries labels into a column.
 
 test/large_definition.py replaces 20,000 links near the top of that register, with 5,000 different
-labels and all 10,000 reports affected. That takes 5 to 7 s, and under 1 s if nothing has changed.
+labels and all 10,000 reports affected. That takes 5 to 7 s, and under 1 s if nothing has changed. It then
+retires 1,000 columns, and finds 1,000 more in use, in under 2 s. Retiring 100,000 at once, tried by hand,
+took 16 s of the 30 s that a request has.
 test/definitions.py tries a definition's limits on a new database.
