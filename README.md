@@ -151,54 +151,60 @@ A list has up to `limit` `items`, 100 at most. If it has a `next`, send that as 
 write that's repeated with the same `Idempotency-Key` header is done once, apart from a new token.
 
 ## What's proved, and what's tested
-**Proved,** for any graph at any depth, given the links, labeled columns and sign-offs that a route supplies:
-- An impact lists every report that depends on the column, once, with a path of real links. It says
-  `breaks` exactly when some path passes values, and the path that it shows is such a one. Its totals
-  of `breaks` and `changes_silently` are exact.
-- A column's labels reach another column or a report exactly when some path passes values and has no
-  approved mask. Each exposed report is listed once, with such a path, and no labeled column has a
-  shorter one. A sensitivity lists each source once.
-- A page of any of those has everything after `after`, up to its `next`, or to the end if it has none.
-  That holds of the reply's own `next`, ids, effects and links, before they're written as JSON.
-- The labels that are worked out for a removed link's target are just those that it would lose. If it
-  keeps them, no column or report loses a label or gains one.
-- The labels that are worked out for a definition's columns to keep are just those that a removed link
-  brought and the resulting links don't. If they keep them, no column or report loses a label.
-- The labels, and the columns under an open removal, that a definition is worked out to bring to a report
-  are just those that get to it now and didn't before. The reports that are picked for its reply are each
-  there once, in order, with a shortest real path, and none is left out for one that comes after it.
-- The check before a retirement objects exactly when a report has a path from the column, or a listed
-  sign-off is missing. `POST /removals/:id/complete` completes no removal if it objects.
-- The unlisted columns that are worked out to be unused are just those with no path to a report, or to a
-  column that's neither unlisted nor retired.
+A proof can't see what SQL does. So these rules are proved of the links, labels and sign-offs that a route
+passes in, and it's only tested that the right ones are loaded, and that the results are saved.
 
-**Proved of the routes that write.** The compiler refuses a write from any function that src/main.stet
-doesn't list, so a new route can't write until someone has decided where it belongs there.
-- No link is added, no table is defined and no report is brought back, unless the live reports that it
-  affects have passed a check in src/dependencies.stet, which refuses a retired column and asks for
-  sign-offs.
-- A proposal asks about every report that depends on the column, and every one that was found on an
-  earlier proposal. A handover asks the new owner.
-- No link that carries labels into a column is removed, unless the labels that the column would lose
-  have been worked out and passed on to be saved.
+**Proved of the answers,** for any links at any depth:
+- **Impact.** It lists every report that depends on the column, once, with a path of real links. It says
+  `breaks` exactly when some path passes values, and then shows such a path. Its totals of `breaks` and
+  `changes_silently` are exact.
+- **Labels.** A column's labels reach another column or a report exactly when some path passes values and
+  has no approved mask. `/exposures` lists each such report once, with a shortest such path from a labeled
+  column. A sensitivity lists each source once.
+- **Pages.** A page of any of those has everything after `after`, up to its `next`, or to the end if it
+  has none. The reply has that page's ids, effects and links.
+- **Removing a link.** Its target is to keep just the labels that it would lose. With those kept, no
+  column or report loses a label or gains one.
+- **A definition's kept labels.** A column is to keep just those that a removed link brought and the
+  resulting links don't. With those kept, no column or report loses a label.
+- **A definition's effect on reports.** The search for what newly reaches a report finds just what gets
+  there now and didn't before. Using it for `newly_exposes`, and to ask for sign-offs, is only tested.
+- **A definition's list of reports.** It's in order, has none twice, skips none before its end and gives
+  each a shortest real path. Its length, and copying it into the reply, are only tested.
+- **Completing a removal.** The check objects exactly when a report depends on the column, or a listed
+  sign-off is missing. `POST /removals/:id/complete` fails if it objects.
+- **Unused columns.** An unlisted column counts as unused exactly when no report depends on it, and no
+  column does but unlisted and retired ones.
+
+**Proved of the routes that write.** These say which steps a request has to take if it succeeds.
+- Only the functions that src/main.stet lists can write to the database.
+- Adding a link, defining a table or bringing a report back puts each affected live report through a
+  check. That the check refuses a retired column, and asks for sign-offs, is only tested.
+- A proposal asks for a sign-off for every report that depends on the column, and every one that was
+  found on an earlier proposal. A handover asks the new owner.
+- When a link that carries labels into a column is removed, the labels to keep are sent to be saved.
 - A dry run asks for its transaction to be rolled back.
-- Without `retire_unlisted`, a definition doesn't take the step that retires columns. That step passes on
-  to be retired just those found as the table's others that are unused and weren't found to lack a sign-off.
+- Without `retire_unlisted`, a definition skips the step that retires columns. That step picks just the
+  unused ones among those found to be unlisted, less any found to lack a sign-off. That the flag does run
+  the step is only tested.
 
-Those five say which functions are called, and with what. A proof can't see what SQL does, so it's
-only tested that the check finds each retired column and open removal, that the requests for sign-offs
-and the kept labels are saved, and that the other listed writers add no dependency and remove no link.
-Finding an earlier proposal's reports, and asking again about one that's brought back, are only tested too.
-So are which links a definition adds and removes, that sending it again changes nothing, that a dry run
-gets the real reply, and that each new dependent that's worked out is asked. So are finding the table's
-unlisted columns, the retired ones and those that lack a sign-off, and saving the retirements and removals.
+**Checked at run time,** by Postgres: a column is retired only by a completed removal with no listed
+sign-off missing, and only masks are approved, never by whoever registered them. No token is stored for
+account 1.
 
-**Checked at run time,** by Postgres: a column is retired only by a completed removal with no sign-off
-missing, and only masks are approved, never by whoever registered them. No token is stored for account 1.
+**Only tested,** besides what's named above:
+- **Finding things:** leaving out archived reports, the `label` filter, an earlier proposal's reports, and
+  which columns are unlisted, retired, under an open removal or short of a sign-off.
+- **Replies:** their names and labels, an impact's `exposes` and its total, a page's size, and a
+  definition's totals, `retired` and `not_listed`.
+- **Definitions:** which links one adds and removes, that sending it again changes nothing, and that a dry
+  run gets the real reply.
+- **Other writes:** that a report that's brought back is asked again if an earlier proposal listed it, and
+  that the remaining routes add no dependency, remove no link and retire no column.
+- **Everywhere:** roles, quotas and limits, which names are allowed, that they're unique, and what happens
+  when requests overlap.
 
-**Only tested:** loading and supplying those rows, leaving out archived reports, the `label` filter, the
-names and labels in a reply, and so an impact's `exposes` and its total. So are the roles, the quotas,
-a page's size, a definition's limits and totals, which names are allowed, that they're unique and what happens when requests overlap.
+The main tests are these:
 - src/main.tests compares the whole server with a plain model, reading each answer in pages.
 - src/access.tests tries each route as each role, and searches for requests that break a rule of
   src/rules.tests. Those say that no live report depends on a retired column, that every affected
