@@ -1,6 +1,7 @@
 import json
 import keys
 import server/scenarios { Reply, TestClient, anonymous }
+import server/test_db
 import ./scenes { Field, From, Table, admin, column_id, hire, with_server }
 
 with scenarios, keys.Keys, keys.KeyChecks = scenes.server_keys()
@@ -53,5 +54,113 @@ test "a removal isn't completed, or a mask approved, by a request with a body" {
     mask = "/links/{scenes.link_columns(team.eve, 1, :masked, column_id("m", "a")).int_at("id")}"
     expect team.sam.put("{mask}/approval", `{"approved": false}`).status() == 400
     expect not admin().get(mask).contains("approved_by")
+  })
+}
+
+// ## Every route
+
+// A request that works. `body` is empty if the route takes none, and `takes` has the names that
+// README.md lets its query have.
+data Good { client: TestClient, method: Text, path: Text, body: Text = "", takes: List<Text> = [] }
+
+fn Good.send(self, query: Str, body: Str) -> Reply { @client.call(@method, "{@path}{query}", body) }
+
+fn reading(path: Str, takes: [Text] = []) -> Good {
+  Good { client: admin(), method: "GET", path, takes }
+}
+
+fn listing(path: Str, filters: [Text] = []) -> Good { reading(path, filters + ["after", "limit"]) }
+
+fn writing(client: TestClient, method: Str, path: Str, body: Str = "") -> Good {
+  Good { client, method, path, body }
+}
+
+// One for each route but /healthz, in an order in which they all work.
+fn Team.good_requests(self) -> List<Good> {
+  mask = `{"from_column": 5, "kind": "masked", "to_report": 1}`
+  [
+    writing(admin(), "POST", "/accounts", `{"name": "bo", "role": "analyst"}`),
+    writing(admin(), "POST", "/accounts/4/token"),
+    writing(admin(), "DELETE", "/accounts/4/token"),
+    writing(@eve, "POST", "/columns", `{"table_name": "raw", "name": "price"}`),
+    writing(@sam, "PUT", "/columns/5/labels", `{"labels": ["pay"]}`),
+    writing(@eve, "POST", "/reports", `{"name": "Revenue"}`),
+    writing(@eve, "POST", "/links", mask),
+    writing(@sam, "PUT", "/links/4/approval"),
+    writing(@sam, "DELETE", "/links/4/approval"),
+    writing(@eve, "POST", "/removals", `{"column_id": 5}`),
+    writing(@eve, "PUT", "/removals/1/sign-off"),
+    writing(@eve, "DELETE", "/removals/1/sign-off"),
+    writing(@eve, "POST", "/removals/1/withdraw"),
+    writing(@eve, "PUT", "/reports/1/status", `{"status": "archived"}`),
+    writing(@eve, "PUT", "/reports/1/owner", `{"owner_id": 3}`),
+    writing(@eve, "POST", "/removals", `{"column_id": 4}`),
+    writing(@eve, "POST", "/removals/2/complete"),
+    writing(@eve, "DELETE", "/links/2"),
+    writing(@eve, "PUT", "/lineage", json.encode(m(["d"]))),
+    reading("/me"),
+    reading("/columns/1"),
+    reading("/reports/1"),
+    reading("/links/1"),
+    reading("/removals/1"),
+    listing("/accounts"),
+    listing("/columns", ["table_name", "name"]),
+    listing("/reports", ["owner_id", "status"]),
+    listing("/links", ["from_column", "to_column", "to_report", "kind", "removed"]),
+    listing("/columns/1/impact"),
+    listing("/columns/1/sensitivity"),
+    listing("/reports/1/sensitivity"),
+    listing("/exposures", ["label"]),
+    listing("/removals", ["column_id", "status", "awaiting"]),
+    listing("/removals/1/reports"),
+  ]
+}
+
+fn all_rows() -> List<List<Text?>> {
+  test_db.rows("""
+    select account::text from account union all select warehouse_column::text from warehouse_column
+    union all select report::text from report union all select link::text from link
+    union all select removal::text from removal union all select sign_off::text from sign_off
+    order by 1
+    """)
+}
+
+test "no route ignores a name in its query, and one that it refuses changes nothing" {
+  set_time_limit(120s)
+  with_m(team => {
+    requests = team.good_requests()
+    names = Set.of(requests.flat_map(good => good.takes) + ["dry_run", "id", "Limit", "é &", ""])
+    for good in requests {
+      before = all_rows()
+
+      // No name takes this value, so a route that reads the name refuses it too.
+      for name in names {
+        expect_bad_field(good.send("?{name.percent_encode()}=%00", good.body), name)
+      }
+
+      for query in ["?dry_run", "?&dry_run=", "?%64ry_run=true"] {
+        expect_bad_field(good.send(query, good.body), "dry_run")
+      }
+
+      expect Good { ..good, client: anonymous() }.send("?dry_run=true", good.body).status() == 401
+      expect all_rows() == before
+      expect good.send("?", good.body).status() < 300
+    }
+  })
+}
+
+test "no write ignores its body, and one that it refuses changes nothing" {
+  nothing = each("", "\{}", " \{ }\n")
+  with_m(team => {
+    for good in team.good_requests().filter(good => good.method != "GET") {
+      before = all_rows()
+      for body in [`{"dry_run": true}`, `{"": null}`, "dry_run=true", "[]", "null", " ", `{}{}`] {
+        expect good.send("", body).status() == 400
+        expect Good { ..good, client: anonymous() }.send("", body).status() == 401
+      }
+
+      expect all_rows() == before
+      expect good.send("", if good.body.is_empty() { nothing } else { good.body }).status() < 300
+    }
   })
 }
