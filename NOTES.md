@@ -28,6 +28,7 @@ SPEC.md is a short brief. These are the readings that were chosen, for the owner
 12. A definition never takes a label from any column or report, counting those that reach it.
 13. Without `retire_unlisted`, a definition retires nothing.
 14. A definition never retires a column that it lists, or one of another table.
+15. A request with a query name or a body that its route doesn't take changes nothing.
 
 ## Other rules
 - A report breaks if the column's values reach it. It changes silently if every path to it has a filter or a join, even if the report itself filters on that very column. Both count as depending on the column.
@@ -68,4 +69,5 @@ SPEC.md is a short brief. These are the readings that were chosen, for the owner
 - Engineers are trusted not to overfill the register, and nothing limits how many removed links are kept.
 - Each copy of the server runs 4 of an account's requests at once, and the rest wait. One that waits for 20 s, or comes when the account has 100 under way, gets 429 `busy`.
 - A request that follows links fails if it needs over 1 GiB, 3 s between two statements or 30 s in all. Three million links fit, and five million don't.
+- The 400 for a query name or a body that a route doesn't take comes before a 403, a missing row's 404 and a repeated key's reply. A body over 64 KiB still gets 413, `{}` may have spaces in and around it, and a `GET`'s body is ignored.
 - `/healthz` says that the server is up, and doesn't ask the database.

@@ -150,6 +150,10 @@ Every account may use each `GET`, and may own reports. Fields in brackets are op
 A list has up to `limit` `items`, 100 at most. If it has a `next`, send that as `after` for more. A
 write that's repeated with the same `Idempotency-Key` header is done once, apart from a new token.
 
+On every route but `/healthz`, a name in the query that the route doesn't take gets 400, with that name as
+`field`. A write that takes no body gets 400 for any but an empty one or `{}`. Neither changes anything,
+and without a good token it's still 401.
+
 ## What's proved, and what's tested
 A proof can't see what SQL does. So these rules are proved of the links, labels and sign-offs that a route
 passes in, and it's only tested that the right ones are loaded, and that the results are saved.
@@ -178,6 +182,8 @@ passes in, and it's only tested that the right ones are loaded, and that the res
 
 **Proved of the routes that write.** These say which steps a request has to take if it succeeds.
 - Only the functions that src/main.stet lists can write to the database.
+- No route runs for a known caller until the request has passed a check of its query and body. What that
+  check refuses is only tested.
 - Adding a link, defining a table or bringing a report back puts each affected live report through a
   check. That the check refuses a retired column, and asks for sign-offs, is only tested.
 - A proposal asks for a sign-off for every report that depends on the column, and every one that was
@@ -216,6 +222,7 @@ The main tests are these:
   is raced against another, a reader, a retirement, a proposal and a link's being added or removed.
   One that retires columns is raced against new dependents, a sign-off's being taken back, a proposal and
   other retirements.
+- src/inputs.tests sends each route query names and bodies that it doesn't take.
 - src/fair_share.tests has one account send hundreds of slow requests, while another has to be served.
 
 test/large.py, which needs Python and psql, runs the built server on 200,000 columns, 440,000 links

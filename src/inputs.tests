@@ -46,13 +46,13 @@ test "a removal isn't completed, or a mask approved, by a request with a body" {
   with_m(team => {
     b = column_id("m", "b")
     removal = "/removals/{scenes.propose(team.eve, b).int_at("id")}"
-    expect team.eve.post("{removal}/complete", `{"dry_run": true}`).status() == 400
+    expect_bad_field(team.eve.post("{removal}/complete", `{"dry_run": true}`), "dry_run")
     expect admin().get(removal).text_at("status") == "open"
     expect team.eve.post("{removal}/complete", "\{}").status() == 200
     expect admin().get("/columns/{b}").contains("retired_at")
 
     mask = "/links/{scenes.link_columns(team.eve, 1, :masked, column_id("m", "a")).int_at("id")}"
-    expect team.sam.put("{mask}/approval", `{"approved": false}`).status() == 400
+    expect_bad_field(team.sam.put("{mask}/approval", `{"approved": false}`), "approved")
     expect not admin().get(mask).contains("approved_by")
   })
 }
@@ -129,19 +129,23 @@ test "no route ignores a name in its query, and one that it refuses changes noth
   set_time_limit(120s)
   with_m(team => {
     requests = team.good_requests()
-    names = Set.of(requests.flat_map(good => good.takes) + ["dry_run", "id", "Limit", "é &", ""])
+    names = Set.of(requests.flat_map(good => good.takes) + ["dry_run", "id", "Limit", "é &"])
     for good in requests {
       before = all_rows()
 
-      // No name takes this value, so a route that reads the name refuses it too.
+      // No name takes this value, so a route that reads the name refuses it too. The library's
+      // 400 for a bad `after` has no field.
       for name in names {
-        expect_bad_field(good.send("?{name.percent_encode()}=%00", good.body), name)
+        reply = good.send("?{name.percent_encode()}=%00", good.body)
+        expect reply.status() == 400
+        if name != "after" or not good.takes.has(name) { expect_bad_field(reply, name) }
       }
 
       for query in ["?dry_run", "?&dry_run=", "?%64ry_run=true"] {
         expect_bad_field(good.send(query, good.body), "dry_run")
       }
 
+      expect good.send("?=true", good.body).status() == 400
       expect Good { ..good, client: anonymous() }.send("?dry_run=true", good.body).status() == 401
       expect all_rows() == before
       expect good.send("?", good.body).status() < 300

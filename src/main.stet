@@ -15,6 +15,7 @@ import ./columns
 import ./database
 import ./definitions
 import ./fair_share
+import ./inputs
 import ./links
 import ./questions
 import ./removals
@@ -75,7 +76,7 @@ pub fn main() {
     fail config.invalid("ADMIN_TOKEN", "it's under 16 bytes, so it could be guessed")
   }
 
-  http_config = http.Config { max_body: 65_536, staff_role: Int(Role.admin) }
+  http_config = http.Config { max_body: inputs.max_body, staff_role: Int(Role.admin) }
 
   // Check the settings first, since a migration can't be undone.
   http_config.validate(host)
