@@ -57,6 +57,25 @@ test "a removal isn't completed, or a mask approved, by a request with a body" {
   })
 }
 
+test "an empty or misspelled filter is refused, and doesn't list everything" {
+  with_m(_ => {
+    refused = [
+      ("/links?to_column=", "to_column"),
+      ("/links?to_column", "to_column"),
+      ("/columns?table=x", "table"),
+      ("/columns?name=", "name"),
+      ("/exposures?label=", "label"),
+      ("/removals?awaiting=", "awaiting"),
+      ("/columns/1?limit=5", "limit"),
+    ]
+    for (path, field) in refused { expect_bad_field(admin().get(path), field) }
+
+    for path in ["/links?", "/links?after=", "/links?limit=100&"] {
+      expect scenes.listed(admin().get(path), "id") == ["1", "2", "3"]
+    }
+  })
+}
+
 // ## Every route
 
 // A request that works. `body` is empty if the route takes none, and `takes` has the names that
