@@ -187,3 +187,21 @@ test "no write ignores its body, and one that it refuses changes nothing" {
     }
   })
 }
+
+test "on every list, an empty `after` is the first page, and any other name needs a value" {
+  with_m(team => {
+    for good in team.good_requests() {
+      whole = good.send("", good.body)
+      for name in good.takes {
+        for query in ["?{name}", "?{name}=", "?&{name}=&"] {
+          reply = good.send(query, "")
+          if name == "after" {
+            expect reply.body == whole.body
+          } else {
+            expect_bad_field(reply, name)
+          }
+        }
+      }
+    }
+  })
+}
