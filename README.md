@@ -151,8 +151,9 @@ A list has up to `limit` `items`, 100 at most. If it has a `next`, send that as 
 write that's repeated with the same `Idempotency-Key` header is done once, apart from a new token.
 
 On every route but `/healthz`, a name in the query that the route doesn't take gets 400, with that name as
-`field`. A write that takes no body gets 400 for any but an empty one or `{}`. Neither changes anything,
-and without a good token it's still 401.
+`field`. So does one with no value, except that an empty `after` means the first page. A write that takes
+no body gets 400 for any but an empty one or `{}`. None of those changes anything, and without a good
+token it's still 401.
 
 ## What's proved, and what's tested
 A proof can't see what SQL does. So these rules are proved of the links, labels and sign-offs that a route
@@ -222,7 +223,7 @@ The main tests are these:
   is raced against another, a reader, a retirement, a proposal and a link's being added or removed.
   One that retires columns is raced against new dependents, a sign-off's being taken back, a proposal and
   other retirements.
-- src/inputs.tests sends each route query names and bodies that it doesn't take.
+- src/inputs.tests sends each route query names and bodies that it doesn't take, and empty filters.
 - src/fair_share.tests has one account send hundreds of slow requests, while another has to be served.
 
 test/large.py, which needs Python and psql, runs the built server on 200,000 columns, 440,000 links

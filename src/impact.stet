@@ -132,7 +132,7 @@ pub fn assess(links: [Link], column_id: Int, wanted: Wanted) -> Impact {
   // None is listed twice, on one page or on two.
   claim is_ascending(result.findings.map(finding => finding.report_id))
   claim every finding in result.findings { wanted.covers(result.next, finding.report_id) }
-  claim if result.next is some(last) { last > wanted.after }
+  claim if result.next is some(last) { last > wanted.start() }
   claim every finding in result.findings { finding.is_right(links, column_id) }
 
   // The totals count each report once, whichever page it's on.

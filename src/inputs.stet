@@ -43,6 +43,11 @@ fn check_query(target: Str, names: [Text]) {
       unknown = error.bad_request("isn't a name that this route takes", code: "unknown_name")
       fail error.with_field(unknown, param.name)
     }
+
+    // The library would read an empty filter as none, which lists everything.
+    if param.value.is_empty() and param.name != "after" {
+      fail error.with_field(error.bad_request("needs a value"), param.name)
+    }
   }
 }
 

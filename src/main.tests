@@ -519,7 +519,8 @@ fn World.compare_sensitivity(self, model: Model, node: Int, limit: Int) {
 
 // An empty `label` asks for all of them.
 fn World.compare_exposures(self, model: Model, label: Str, limit: Int) {
-  items = items_in(pages(@eve, "/exposures?label={label}&limit={limit}"), limit)
+  filter = if label.is_empty() { "" } else { "&label={label}" }
+  items = items_in(pages(@eve, "/exposures?limit={limit}{filter}"), limit)
   exposed = model.live_reports().filter(report => not model.sources_of(label, report).is_empty())
   expect nodes_in(items, "report.name") == exposed
   for at, source in nodes_in(items, "source.name") {

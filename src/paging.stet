@@ -5,8 +5,11 @@ import server/http
 const max_links_per_page = 10_000
 
 pub type Limit = Int where 1 <= it <= 100
-pub data Wanted { after: Int = 0, limit: Limit = 100 }
+pub data Wanted { after: Int? = none, limit: Limit = 100 }
 pub Wanted is http.Query
+
+// The page has the ids above this. An `after` that's empty or left out asks for the first page.
+pub fn Wanted.start(self) -> Int { @after else 0 }
 
 // `next` is the `after` of the following page, or none if this is the last.
 pub data Window { ids: List<Int>, next: Int? }
@@ -19,7 +22,7 @@ pub spec fn is_ascending(ids: [Int]) -> Bool {
 
 // Whether `id` belongs on the page that ends at `next`. Each id belongs on just one page.
 pub spec fn Wanted.covers(self, next: Int?, id: Int) -> Bool {
-  @after < id and (next is none or next is some(last) and id <= last)
+  @start() < id and (next is none or next is some(last) and id <= last)
 }
 
 // Picks the wanted page out of all the ids.
@@ -31,7 +34,7 @@ pub fn Wanted.window(self, ids: [Int], path_size: pure fn(Int) -> Size) -> Windo
     if @covers(result.next, id) { result.ids.has(id) }
   }
 
-  claim if result.next is some(last) { last > @after }
+  claim if result.next is some(last) { last > @start() }
 
   // Following `next` comes to an end, and never leads to an empty page.
   claim if result.next is some(last) { result.ids.has(last) and ids.any(id => id > last) }
@@ -39,12 +42,12 @@ pub fn Wanted.window(self, ids: [Int], path_size: pure fn(Int) -> Size) -> Windo
   var chosen = List<Int>(), links = 0
   for at, id in ids {
     // So far, the page has just the ids that come after `after`.
-    invariant every taken in chosen { ids[..at].has(taken) and taken > @after }
+    invariant every taken in chosen { ids[..at].has(taken) and taken > @start() }
     invariant every seen in ids[..at] {
-      if seen > @after { chosen.has(seen) }
+      if seen > @start() { chosen.has(seen) }
     }
 
-    if id <= @after { continue }
+    if id <= @start() { continue }
     if chosen.last() is some(last) and (chosen.size == @limit or links >= max_links_per_page) {
       return Window { ids: chosen, next: last }
     }

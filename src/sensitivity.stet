@@ -34,7 +34,7 @@ pub fn exposed_reports(links: [Link], labeled: Set<Int>, wanted: Wanted) -> Expo
   // None is listed twice, on one page or on two.
   claim is_ascending(result.items.map(item => item.report_id))
   claim every item in result.items { wanted.covers(result.next, item.report_id) }
-  claim if result.next is some(last) { last > wanted.after }
+  claim if result.next is some(last) { last > wanted.start() }
 
   // None is accused wrongly.
   claim every item in result.items {
@@ -103,7 +103,7 @@ pub fn sources(links: [Link], labeled: Set<Int>, target: Node, wanted: Wanted) -
       and leaks(links, item.column_id, item.path, target)
   }
 
-  claim if result.next is some(last) { last > wanted.after }
+  claim if result.next is some(last) { last > wanted.start() }
 
   trace = labels_from(links, [target], :upstream).run()
   column_ids = labeled.keys().filter(id => trace.reaches(:column(id))).sorted()
