@@ -601,6 +601,43 @@ test "a definition that's refused retires nothing" {
   })
 }
 
+// ## Registering a retired column again
+
+test "a column that's retired and listed again has its own labels, and they flow" {
+  with_m(team => {
+    old_b = column_id("m", "b")
+    _ = scenes.set_labels(team.sam, old_b, ["pay"])
+    _ = scenes.report_on(team.ann, "R", column_id("m", "a"), :copied)
+    expect retired_and_left(define(team.eve, just_a())) == `["b","c"] []`
+
+    reply = define(team.eve, m([field("a", [raw("email"), from_m("B")]), field("B", [])]))
+    expect reply.json_at("added_columns") == `["B"]` and reply.json_at("kept_labels") == "[]"
+    expect of_reports(reply, "report.name") == [`"R"`]
+    expect of_reports(reply, "newly_exposes") == [`["pay"]`]
+    expect column_id("m", "B") != old_b and own_labels("m", "B") == `["pay"]`
+
+    exposures = admin().get("/exposures?label=pay")
+    expect listed(exposures, "report.name") == ["R"] and listed(exposures, "path.0.from") == ["m.B"]
+  })
+}
+
+test "a new column has the labels of its latest retired namesake, and of no other column" {
+  with_m(team => {
+    first = column_id("m", "b")
+    _ = scenes.set_labels(team.sam, first, ["pay"])
+    _ = scenes.deploy(team.eve, just_a())
+    second = post_column(team.eve, "M", "b")
+    expect second.status() == 201 and second.json_at("labels") == `["pay"]`
+    expect post_column(team.eve, "m", "c").json_at("labels") == "[]"
+    expect post_column(team.eve, "other", "b").json_at("labels") == "[]"
+
+    _ = scenes.set_labels(team.sam, second.int_at("id"), [])
+    expect admin().get("/columns/{first}").json_at("labels") == `["pay"]`
+    expect retired_and_left(define(team.eve, just_a())) == `["b","c"] []`
+    expect post_column(team.eve, "m", "b").json_at("labels") == "[]"
+  })
+}
+
 // ## Requests that overlap
 
 // The kinds of the links between columns, which tell these tests' definitions apart.
