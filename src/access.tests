@@ -59,6 +59,15 @@ fn drop_columns(name: Str, eve: TestClient, ann: TestClient) {
   expect scenes.deploy(eve, definition).json_at("retired") == `["dropped"]`
 }
 
+// Retires a labeled column and registers it again, and then leaves its name free once more.
+fn register_twice(name: Str, eve: TestClient, sam: TestClient) {
+  for _ in 0..2 {
+    column = add_column(eve, "{name} returning")
+    _ = scenes.set_labels(sam, column, ["pay"])
+    expect scenes.complete(eve, scenes.propose(eve, column).int_at("id")).status() == 200
+  }
+}
+
 // Sends each route a request that works, and leaves four removals open, of which two are ready.
 fn set_up_team(name: Str) -> Customer {
   (eve, sam) = (hire("{name} engineer", :engineer), hire("{name} steward", :steward))
@@ -84,6 +93,7 @@ fn set_up_team(name: Str) -> Customer {
   _ = scenes.propose(eve, spare)
   propose_twice(name, eve, ann)
   drop_columns(name, eve, ann)
+  register_twice(name, eve, sam)
 
   for list in ["/accounts", "/columns", "/reports", "/removals", "/removals/{removal}/reports"] {
     expect eve.get("{list}?after={eve.get("{list}?limit=1").text_at("next")}").int_at("items.size")
@@ -100,13 +110,19 @@ fn set_up_team(name: Str) -> Customer {
     never_changes: [
       ([ann, admin()], "select id, labels from warehouse_column where cardinality(labels) > 0"),
 
-      // An engineer only adds a label by removing a link into its column, and takes none off.
+      // An engineer only adds a label by removing a link into its column, or by registering a retired
+      // column that has it, and takes none off.
       ([eve], "select id from warehouse_column where id = {email} and 'pii' = any(labels)"),
       (
         [eve],
         """
           select id, labels from warehouse_column where cardinality(labels) > 0 and not exists (
             select 1 from link where to_column = warehouse_column.id and removed_at is not null)
+          and not exists (
+            select 1 from warehouse_column earlier
+            where earlier.id < warehouse_column.id and earlier.labels = warehouse_column.labels
+              and name_key(earlier.table_name) = name_key(warehouse_column.table_name)
+              and name_key(earlier.name) = name_key(warehouse_column.name))
           """,
       ),
       (not_steward, "select id, approved_by from link where approved_by is not null"),

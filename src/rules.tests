@@ -80,6 +80,19 @@ const rules: List<db.Step> = [
     "warehouse_column",
     "old.retired_at is null or new.retired_at = old.retired_at",
   ),
+
+  // A rule can't call name_key, so this only knows names that differ in case.
+  db_rules.on_insert(
+    "new_column_has_its_namesakes_labels",
+    "warehouse_column",
+    """
+      new.labels = coalesce((
+        select labels from warehouse_column earlier
+        where earlier.id < new.id and lower(earlier.table_name) = lower(new.table_name)
+          and lower(earlier.name) = lower(new.name)
+        order by earlier.id desc limit 1), '\{}')
+      """,
+  ),
   db_rules.on_insert("link_starts_unapproved", "link", "new.approved_by is null"),
   db_rules.on_update("removed_link_is_final", "link", "old.removed_at is null"),
 
@@ -166,6 +179,12 @@ test "each rule refuses a write that breaks it" {
         """,
     )
     expect_broken("removed_link_is_final", "update link set removed_at = null, removed_by = null")
+
+    _ = scenes.set_labels(sam, legacy, ["pay"])
+    expect_broken(
+      "new_column_has_its_namesakes_labels",
+      "insert into warehouse_column (table_name, name) values ('sales', 'LEGACY')",
+    )
 
     _ = scenes.set_labels(sam, price, ["pii"])
     copy_id = link_columns(eve, price, :copied, tax).int_at("id")
