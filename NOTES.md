@@ -14,8 +14,9 @@ SPEC.md is a short brief. These are the readings that were chosen, for the owner
    rightly whether it would break or change silently.
 2. Each affected report is listed once, with a path that's made of registered links.
 3. A sensitive label follows copied values to any depth, and stops only at an approved mask.
-4. Only a steward labels a column or approves a mask, and nobody approves their own mask. The one
-   exception is a label that's kept under rule 8 or 12, which is only put on a column that it reached.
+4. Only a steward labels a column or approves a mask, and nobody approves their own mask. There are two
+   exceptions. A label that's kept under rule 8 or 12 is put on a column that it reached, and a new column
+   starts with its retired namesake's, under rule 16.
 5. No live report ever depends on a retired column, whichever of them changed last.
 6. A column isn't retired until every affected owner has signed off, and nobody signs for me.
 7. While a removal is open, the present owner of each live report that depends on its column is asked to sign.
@@ -29,6 +30,7 @@ SPEC.md is a short brief. These are the readings that were chosen, for the owner
 13. Without `retire_unlisted`, a definition retires nothing.
 14. A definition never retires a column that it lists, or one of another table.
 15. A request with a query name or a body that its route doesn't take changes nothing.
+16. Retiring a column and registering it again never loses one of its own labels.
 
 ## Other rules
 - A report breaks if the column's values reach it. It changes silently if every path to it has a filter or a join, even if the report itself filters on that very column. Both count as depending on the column.
@@ -39,6 +41,7 @@ SPEC.md is a short brief. These are the readings that were chosen, for the owner
 - An engineer may remove a link between two columns alone, since the register has to follow the warehouse. It keeps who removed the link, and when.
 - Anyone may hold up a removal, by linking a live report of theirs to the column. The way out is for an admin to hand it over, which also lets the new owner sign. Nobody can decline a handover.
 - A column's table and name are unique together, whatever their case and however their accents are encoded, among columns that aren't retired.
+- If the first release let in two spellings of a column, and both are retired, a new one only gets the labels of the one with the higher id.
 - Table `a.b` with column `c`, and table `a` with column `b.c`, are two columns, though a path shows both as `a.b.c`.
 - A column that already has a format character in its names can still be read, linked and retired, and is found by a search that has that character.
 - Columns, reports and links can't be renamed or edited. A link that's removed and added again needs a new approval.

@@ -40,6 +40,11 @@ A new column's `table_name` or `name` gets 400 if it has a Unicode format charac
 as a byte order mark or a zero-width space. Other look-alikes remain different columns, such as `pay`
 with a Latin and with a Cyrillic `a`.
 
+A new column, from `POST /columns` or a definition, starts with the own labels that its retired namesake
+has at that moment. Of several namesakes, only the one with the highest id counts. Labels that merely
+reached it don't come along, and nor do its links. The new column's labels flow as any others do, and count
+in a definition's `newly_exposes`, but not in its `kept_labels`. A steward can take them off.
+
 ## Links
 | A link's `kind` | Passes on values | Passes on labels |
 |-|-|-|
@@ -206,7 +211,7 @@ account 1.
   definition's totals, `retired` and `not_listed`.
 - **Definitions:** which links one adds and removes, that sending it again changes nothing, and that a dry
   run gets the real reply.
-- **Other writes:** that a report that's brought back is asked again if an earlier proposal listed it, and
+- **Other writes:** the labels that a new column starts with, that a report that's brought back is asked again if an earlier proposal listed it, and
   that the remaining routes add no dependency, remove no link and retire no column.
 - **Everywhere:** roles, quotas and limits, which names are allowed, that they're unique, and what happens
   when requests overlap.
@@ -215,8 +220,8 @@ The main tests are these:
 - src/main.tests compares the whole server with a plain model, reading each answer in pages.
 - src/access.tests tries each route as each role, and searches for requests that break a rule of
   src/rules.tests. Those say that no live report depends on a retired column, that every affected
-  owner is asked, even after a withdrawal, and that no column loses a label with a link. Both tests
-  cover routes that are added later. A real database doesn't have those rules, since they would make
+  owner is asked, even after a withdrawal, and that no column loses a label with a link or by being
+  registered again. Both tests cover routes that are added later. A real database doesn't have those rules, since they would make
   all writers take turns, so a write by hand in psql can break them.
 - Other tests race a retirement and a proposal against new dependents, a sign-off against a handover
   and a retirement, and a link's removal against another's and against a steward's labels. A definition

@@ -110,8 +110,8 @@ fn set_up_team(name: Str) -> Customer {
     never_changes: [
       ([ann, admin()], "select id, labels from warehouse_column where cardinality(labels) > 0"),
 
-      // An engineer only adds a label by removing a link into its column, or by registering a retired
-      // column that has it, and takes none off.
+      // An engineer only adds a label by removing a link into its column, or by registering a
+      // retired column that has it, and takes none off.
       ([eve], "select id from warehouse_column where id = {email} and 'pii' = any(labels)"),
       (
         [eve],

@@ -106,13 +106,29 @@ fn name_taken() -> error.Error {
   error.conflict("that column is already registered", code: "name_taken")
 }
 
+data NewRow is Row { place: Int, table_name: Text, name: Text, labels: List<Text> }
+
+// The rows for new columns. Each has the labels of its latest namesake, which is retired if the
+// name is free. `offset 0` keeps Postgres from looking for that by going back through every id.
+fn new_rows(table_name: Str, names: [ColumnName]) -> sql.Rows<NewRow> {
+  """
+    select place, {table_name}::text as table_name, name, coalesce((
+      select labels from (
+        select id, labels from {named(table_name, none)}
+        where name_key(name) = name_key(given.name) offset 0
+      ) namesake order by id desc limit 1), '\{}') as labels
+    from unnest({names}::text[]) with ordinality given (name, place)
+    """
+}
+
 data NewColumn is Json { table_name: ColumnName, name: ColumnName }
 
 fn add_column(engineer: Engineer, edit tx: Tx, new: NewColumn) -> Created<Column> {
   namesakes = named(new.table_name, new.name).where("retired_at is null")
   added = tx.execute_one<Column>("""
-    insert into {access.columns_for_engineer(engineer)} (table_name, name)
-    select {new.table_name}::text, {new.name}::text where not exists (select 1 from {namesakes})
+    insert into {access.columns_for_engineer(engineer)} (table_name, name, labels)
+    select table_name, name, labels from {new_rows(new.table_name, [new.name])} new_row
+    where not exists (select 1 from {namesakes})
     on conflict do nothing returning *
     """)
   Created(added else fail name_taken())
@@ -126,9 +142,8 @@ pub fn add_all(
   names: [ColumnName],
 ) -> List<Int> {
   ids = tx.execute_all<Int>("""
-    insert into {access.columns_for_engineer(engineer)} (table_name, name)
-    select {table_name}::text, name from unnest({names}::text[]) with ordinality given (name, place)
-    order by place
+    insert into {access.columns_for_engineer(engineer)} (table_name, name, labels)
+    select table_name, name, labels from {new_rows(table_name, names)} new_row order by place
     on conflict do nothing returning id
     """)
 
