@@ -565,6 +565,23 @@ test "an unused column stays until its open removal is signed off" {
   })
 }
 
+test "a column that lacks a sign-off holds back its source, so the report can come back" {
+  with_m(team => {
+    joined = From { ..from_m("b"), kind: :joins }
+    _ = scenes.deploy(team.eve, m([field("c", [joined]), field("d", [raw("email")])]))
+    report = scenes.report_on(team.ann, "R", column_id("m", "c"), :copied)
+    removal = scenes.propose(team.eve, column_id("m", "c")).int_at("id")
+    _ = scenes.set_status(team.ann, report, "archived")
+    expect retired_and_left(define(team.eve, just_a())) == `["d"] ["b","c"]`
+    expect removals_of("b").int_at("items.size") == 0
+    expect scenes.set_status(team.ann, report, "live").status() == 200
+
+    _ = scenes.set_status(team.ann, report, "archived")
+    _ = scenes.sign(team.ann, removal)
+    expect retired_and_left(define(team.eve, just_a())) == `["b","c"] []`
+  })
+}
+
 test "withdrawing a proposal doesn't let a definition spare a live report's owner" {
   (had_signed, is_archived) = (each(false, true), each(false, true))
   with_m(team => {
