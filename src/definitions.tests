@@ -1,5 +1,6 @@
 import json
 import keys
+import random
 import sql
 import tasks
 import server/scenarios { Reply, TestClient }
@@ -579,6 +580,31 @@ test "a column that lacks a sign-off holds back its source, so the report can co
     _ = scenes.set_status(team.ann, report, "archived")
     _ = scenes.sign(team.ann, removal)
     expect retired_and_left(define(team.eve, just_a())) == `["b","c"] []`
+  })
+}
+
+test "whatever her report is made from, an owner who hasn't signed can bring it back" (seed: u32) {
+  set_time_limit(120s)
+  with_m(team => {
+    var rng = random.new(seed)
+    names = List.filled_by(8, at => "c{at}")
+    columns = names.map(name => field(name, List.filled_by(1 + rng.below(2), _ => {
+      From { ..from_m(names[rng.below(names.size)]), kind: Kind.all[rng.below(5)] }
+    })))
+
+    _ = scenes.deploy(team.eve, m(columns))
+
+    held = column_id("m", names[rng.below(names.size)])
+    report = scenes.report_on(team.ann, "R", held, :copied)
+    needed = names.filter(name => {
+      admin().get("/columns/{column_id("m", name)}/impact").int_at("items.size") == 1
+    })
+
+    _ = scenes.propose(team.eve, held)
+    _ = scenes.set_status(team.ann, report, "archived")
+    reply = define(team.eve, just_a())
+    expect scenes.set_status(team.ann, report, "live").status() == 200
+    expect reply.json_at("not_listed") == json.encode(needed)
   })
 }
 

@@ -161,9 +161,16 @@ fn Model.lacks_sign_off(self, column: Int) -> Bool {
   open.is_signed.any((_, is_signed) => not is_signed)
 }
 
+// Whether the column lacks a sign-off, or one that depends on it does.
+fn Model.is_held_back(self, column: Int) -> Bool {
+  @spread(column, _ => true).any(node => {
+    node < column_count and not @retired.has(node) and @lacks_sign_off(node)
+  })
+}
+
 fn Model.retire_unlisted(edit self, listed_columns: [Int]) {
   going = List.filled_by(column_count, at => Int(at)).filter(column => {
-    @is_unused(column, listed_columns) and not @lacks_sign_off(column)
+    @is_unused(column, listed_columns) and not @is_held_back(column)
   })
 
   @retired.extend(going)
@@ -291,9 +298,12 @@ fn any_note(edit rng: random.Rng) -> Text? {
   if rng.below(3) == 0 { "x".repeat(rng.below(2)) } else { none }
 }
 
-// Lists some columns in any order, with most of the links that they have and a few more.
-fn World.define(self, edit model: Model, edit rng: random.Rng) {
-  var usable = List.filled_by(column_count, at => Int(at)).filter(at => not model.retired.has(at))
+// Lists some columns in any order, with most of the links that they have and a few more. It names
+// none of those in `dropped`.
+fn World.define(self, edit model: Model, edit rng: random.Rng, dropped: [Int] = []) {
+  var usable = List
+    .filled_by(column_count, at => Int(at))
+    .filter(at => { not model.retired.has(at) and not dropped.has(at) })
   if usable.is_empty() { return }
 
   rng.shuffle(edit usable)
@@ -353,12 +363,13 @@ fn World.define(self, edit model: Model, edit rng: random.Rng) {
   model.expect_outcome(model, columns, scenes.deploy(@eve, definition))
 }
 
-// Gives definitions a few chances to retire a column whose owners haven't signed.
+// Gives definitions a few chances to retire a column whose owners haven't signed, or its source.
 fn World.try_to_retire(self, edit model: Model, edit rng: random.Rng) {
   if not @retires_unlisted { return }
 
-  for _ in 0..3 {
-    @define(edit model, edit rng)
+  for turn in 0..4 {
+    dropped: List<Int> = if turn == 0 { [0, 2] } else { [] }
+    @define(edit model, edit rng, dropped)
     model.ask_affected_owners()
   }
 }
@@ -612,7 +623,10 @@ test "the server agrees with a plain model" (seed: u32) {
     }
 
     // A quarter begin by withdrawing a proposal whose reports have been cut off, which is as rare.
+    // Its column is made from two others.
     if seed % 4 == 1 {
+      world.add_link(edit model, 3, Kind.all[rng.below(5)], 2)
+      world.add_link(edit model, 2, Kind.all[rng.below(5)], 0)
       world.add_link(edit model, 0, :copied, 1)
       for report in model.live_reports() { world.add_link(edit model, 1, :copied, report) }
 

@@ -232,6 +232,19 @@ pub fn retire_unused(engineer: Engineer, edit tx: Tx, unlisted: [Int]) -> List<I
     }
   }
 
+  // No column that stays for a missing sign-off is left with a path from one that's retired.
+  claim before retire_all(_, _, going) {
+    any walks.downstream(_, starts) returned loaded {
+      starts == unlisted and any awaiting_sign_off(_, _) returned held {
+        every id in going {
+          every kept in held {
+            every path: List<Link> { not leads(loaded, id, :influence, path, :column(kept)) }
+          }
+        }
+      }
+    }
+  }
+
   claim if succeeds { retire_all(_, _, result) returned _ }
   claim retire_all.calls.size <= 1
 
