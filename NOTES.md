@@ -1,13 +1,7 @@
 # Notes
 
 ## Open questions
-SPEC.md is a short brief. These are the readings that were chosen, for the owner to confirm.
-
-1. **Does `retire_unlisted` retire an unused column that an affected owner hasn't signed for?** No,
-   since rules 6 and 9 outrank it. That's a column whose open removal lacks a sign-off, even for an
-   archived report, or one with no open removal for which a withdrawn one listed a report that's live.
-   It stays as it is, `not_listed` names it, and the request succeeds. The unlisted columns that it's
-   made from are still unused, so they're retired.
+None.
 
 ## Rules that must always hold
 1. If my report depends on a column, however indirectly, that column's impact lists it, and says
@@ -31,6 +25,7 @@ SPEC.md is a short brief. These are the readings that were chosen, for the owner
 14. A definition never retires a column that it lists, or one of another table.
 15. A request with a query name or a body that its route doesn't take changes nothing.
 16. Retiring a column and registering it again never loses one of its own labels.
+17. A definition never retires a column on which one that it keeps for a missing sign-off depends.
 
 ## Other rules
 - A report breaks if the column's values reach it. It changes silently if every path to it has a filter or a join, even if the report itself filters on that very column. Both count as depending on the column.
@@ -52,7 +47,8 @@ SPEC.md is a short brief. These are the readings that were chosen, for the owner
 - In a definition, a `note` that's null isn't given, and an empty one is.
 - A removed link that carries labels "brings" each one that its source had, even one that only got there round a cycle, through the link's own target.
 - A definition that's both over a quota and on a retired column gets 409 `quota`. Any 400 about its columns or sources comes before either.
-- With `retire_unlisted`, a definition retires each unlisted column of its table on which, by the resulting links, nothing depends but archived reports, retired columns and the table's unlisted columns. Each gets a completed removal, which is its open one if it has one.
+- With `retire_unlisted`, a definition retires each unlisted column of its table on which, by the resulting links, nothing depends but archived reports, retired columns and the table's unlisted columns that lack no sign-off. Each gets a completed removal, which is its open one if it has one.
+- An unlisted column lacks a sign-off, and so stays, if its open removal does, even for an archived report, or if it has none open and a withdrawn one listed a report that's live.
 - A column is in use even if what depends on it does so only through a retired column.
 - A dry run doesn't use up its `Idempotency-Key`. It may leave gaps in the ids of later columns, links and removals, as a refused request may.
 - A link that was removed before labels were kept has left none behind.

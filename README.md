@@ -106,8 +106,9 @@ With `"retire_unlisted": true`, the same step retires the table's unlisted colum
   of link, except archived reports, retired columns and the table's unlisted columns. One that's in use
   stays as it is, and the request still succeeds.
 - **Owners still sign off.** An unused column also stays if its open removal lacks a sign-off, or if it
-  has none open and a withdrawn one listed a report that's live. Propose its removal if need be, gather
-  the sign-offs and send the definition again.
+  has none open and a withdrawn one listed a report that's live. So does each unlisted column on which it
+  depends, at any depth and by any kind of link. Propose its removal if need be, gather the sign-offs and
+  send the definition again.
 - **Each gets a completed removal,** proposed and closed by the caller, with the reason
   `not in the table's definition`. If it has an open one, that's completed instead, and keeps its reason
   and proposer. The column keeps its links and labels, and its name is free.
@@ -183,8 +184,8 @@ passes in, and it's only tested that the right ones are loaded, and that the res
   each a shortest real path. Its length, and copying it into the reply, are only tested.
 - **Completing a removal.** The check objects exactly when a report depends on the column, or a listed
   sign-off is missing. `POST /removals/:id/complete` fails if it objects.
-- **Unused columns.** An unlisted column counts as unused exactly when no report depends on it, and no
-  column does but unlisted and retired ones.
+- **Unused columns.** An unlisted column counts as unused exactly when it isn't held for a sign-off, no
+  report depends on it, and no column does but retired ones and unlisted ones that aren't held.
 
 **Proved of the routes that write.** These say which steps a request has to take if it succeeds.
 - Only the functions that src/main.stet lists can write to the database.
@@ -197,8 +198,8 @@ passes in, and it's only tested that the right ones are loaded, and that the res
 - When a link that carries labels into a column is removed, the labels to keep are sent to be saved.
 - A dry run asks for its transaction to be rolled back.
 - Without `retire_unlisted`, a definition skips the step that retires columns. That step picks just the
-  unused ones among those found to be unlisted, less any found to lack a sign-off. That the flag does run
-  the step is only tested.
+  unused ones among those found to be unlisted, and none on which one that was found to lack a sign-off
+  depends. That the flag does run the step is only tested.
 
 **Checked at run time,** by Postgres: a column is retired only by a completed removal with no listed
 sign-off missing, and only masks are approved, never by whoever registered them. No token is stored for

@@ -557,11 +557,11 @@ test "an unused column stays until its open removal is signed off" {
     removal = scenes.propose(team.eve, column_id("m", "b")).int_at("id")
     if is_archived { _ = scenes.set_status(team.ann, report, "archived") }
 
-    expect retired_and_left(define(team.eve, just_a())) == `["c"] ["b"]`
+    expect retired_and_left(define(team.eve, just_a())) == `[] ["b","c"]`
     expect listed(removals_of("b"), "status") == ["open"] and not is_retired("b")
 
     _ = scenes.sign(team.ann, removal)
-    expect retired_and_left(define(team.eve, just_a())) == `["b"] []`
+    expect retired_and_left(define(team.eve, just_a())) == `["b","c"] []`
     expect listed(removals_of("b"), "status") == ["completed"]
   })
 }

@@ -215,18 +215,19 @@ fn retire_all(engineer: Engineer, edit tx: Tx, column_ids: [Int]) {
     """)
 }
 
-// Retires each of a table's unlisted columns that's unused and needs no more sign-offs, and returns
-// their ids.
+// Retires each of a table's unlisted columns that's unused, and returns their ids. One that lacks a
+// sign-off stays, and so do those on which it depends.
 pub fn retire_unused(engineer: Engineer, edit tx: Tx, unlisted: [Int]) -> List<Int> {
-  // It retires just those that are unused, by the links that it loaded, and weren't found to lack a
-  // sign-off.
+  // It retires just those that are unused, by the links that it loaded, if it holds all of those
+  // that were found to lack a sign-off.
   claim before retire_all(_, _, going) {
     any walks.downstream(_, starts) returned loaded {
-      starts == unlisted and any retirement.unused(searched, candidates, _) returned found {
+      starts == unlisted and any retirement.unused(searched, candidates, _, held) returned found {
         searched == loaded
           and candidates == unlisted
-          and any awaiting_sign_off(_, checked) returned held {
-            checked == found and going == found.filter(id => not held.has(id))
+          and going == found
+          and any awaiting_sign_off(_, checked) returned lacking {
+            checked == unlisted and identical(held, lacking)
           }
       }
     }
@@ -250,11 +251,10 @@ pub fn retire_unused(engineer: Engineer, edit tx: Tx, unlisted: [Int]) -> List<I
 
   links = walks.downstream(edit tx, unlisted)
   retired = columns.retired_among(edit tx, Set.of(links.flat_map(link => link.column_ids())).keys())
-  unused = retirement.unused(links, unlisted, retired)
-  awaiting = awaiting_sign_off(edit tx, unused)
-  ready = unused.filter(id => not awaiting.has(id))
-  retire_all(engineer, edit tx, ready)
-  ready
+  awaiting = awaiting_sign_off(edit tx, unlisted)
+  unused = retirement.unused(links, unlisted, retired, awaiting)
+  retire_all(engineer, edit tx, unused)
+  unused
 }
 
 // ## Looking

@@ -45,17 +45,18 @@ pub fn refusal(links: [Link], column_id: Int, sign_offs: [SignOff]) -> Refusal? 
 }
 
 // Whether a column is in use if this node depends on it.
-spec fn is_user(node: Node, unlisted: [Int], retired: [Int]) -> Bool {
+spec fn is_user(node: Node, unlisted: [Int], retired: [Int], held: Set<Int>) -> Bool {
   match node {
     :report(_) => true
-    :column(id) => not unlisted.has(id) and not retired.has(id)
+    :column(id) => held.has(id) or (not unlisted.has(id) and not retired.has(id))
   }
 }
 
 // Those of a table's unlisted columns on which nothing depends, apart from each other and retired
-// columns. `links` are those into columns and live reports.
-pub fn unused(links: [Link], unlisted: [Int], retired: [Int]) -> List<Int> {
-  claim every id in result { unlisted.has(id) }
+// columns. Those in `held` have to stay, so they count as in use. `links` are those into columns
+// and live reports.
+pub fn unused(links: [Link], unlisted: [Int], retired: [Int], held: Set<Int>) -> List<Int> {
+  claim every id in result { unlisted.has(id) and not held.has(id) }
 
   // No report is left with a path from a column that's dropped.
   claim every id in result {
@@ -64,12 +65,12 @@ pub fn unused(links: [Link], unlisted: [Int], retired: [Int]) -> List<Int> {
     }
   }
 
-  // Nor is any column that stays, unless it's one of the unlisted.
+  // Nor is any column that stays, unless it's one of the unlisted and isn't held.
   claim every id in result {
     every other: Int {
       every path: List<Link> {
         if leads(links, id, :influence, path, :column(other)) {
-          unlisted.has(other) or retired.has(other)
+          not held.has(other) and (unlisted.has(other) or retired.has(other))
         }
       }
     }
@@ -77,13 +78,13 @@ pub fn unused(links: [Link], unlisted: [Int], retired: [Int]) -> List<Int> {
 
   // One is only left out for a reason that's true.
   claim every id in unlisted {
-    result.has(id) or any node: Node {
-      is_user(node, unlisted, retired)
+    result.has(id) or held.has(id) or any node: Node {
+      is_user(node, unlisted, retired, held)
         and any path: AnyPath { leads(links, id, :influence, path.links, node) }
     }
   }
 
-  spare = Set.of(unlisted + retired)
+  spare = Set.of(unlisted + retired).difference(held)
   users =
     Set.of(links.map(link => link.to).filter(node => not (node is :column(id) and spare.has(id))))
 
@@ -92,14 +93,16 @@ pub fn unused(links: [Link], unlisted: [Int], retired: [Int]) -> List<Int> {
   used = search.run()
   prove every node: Node {
     search.starts.has(node)
-      == (is_user(node, unlisted, retired) and links.any(link => link.to == node))
+      == (is_user(node, unlisted, retired, held) and links.any(link => link.to == node))
   }
 
   // A path from a column to a user, read backward, is one that the search takes.
   prove every id in unlisted {
     every node: Node {
       every path: List<Link> {
-        if is_user(node, unlisted, retired) and leads(links, id, :influence, path, node) {
+        if not held.has(id)
+            and is_user(node, unlisted, retired, held)
+            and leads(links, id, :influence, path, node) {
           used.reaches(:column(id))
         }
       }
@@ -111,9 +114,9 @@ pub fn unused(links: [Link], unlisted: [Int], retired: [Int]) -> List<Int> {
   // And each path that the search takes, read backward, leads to a user.
   prove every id in unlisted {
     every path: AnyPath {
-      if search.is_path(path.links, :column(id)) {
+      if not held.has(id) and search.is_path(path.links, :column(id)) {
         any node: Node {
-          is_user(node, unlisted, retired)
+          is_user(node, unlisted, retired, held)
             and any onward: AnyPath { leads(links, id, :influence, onward.links, node) }
         }
       }
@@ -124,5 +127,5 @@ pub fn unused(links: [Link], unlisted: [Int], retired: [Int]) -> List<Int> {
     prove leads(links, id, :influence, onward.links, path.links[0].to)
   }
 
-  unlisted.filter(id => not used.reaches(:column(id)))
+  unlisted.filter(id => not held.has(id) and not used.reaches(:column(id)))
 }

@@ -175,15 +175,20 @@ fn link(from_column: Int, to: Node, kind: Kind = :copied) -> Link {
 
 test "a link of any kind to a report or another column puts a column in use" {
   (to, kind) = (each(Node.report(2), Node.column(3)), each(Kind.all))
-  expect unused([link(1, :column(2)), link(2, to, kind)], [1, 2, 4], []) == [4]
+  expect unused([link(1, :column(2)), link(2, to, kind)], [1, 2, 4], [], Set()) == [4]
 }
 
 test "columns that lead only to each other and to retired ones are unused" {
   links = [link(1, :column(1)), link(1, :column(2)), link(2, :column(1)), link(2, :column(3))]
-  expect unused(links, [1, 2], [3]) == [1, 2]
+  expect unused(links, [1, 2], [3], Set()) == [1, 2]
 }
 
 test "a column is in use through a retired one, and its own sources don't count" {
   links = [link(1, :column(3)), link(3, :column(4)), link(4, :column(2))]
-  expect unused(links, [1, 2], [3]) == [2]
+  expect unused(links, [1, 2], [3], Set()) == [2]
+}
+
+test "a held column keeps its sources, even through a retired one, but not what's made from it" {
+  links = [link(1, :column(2), each(Kind.all)), link(2, :column(3)), link(3, :column(4))]
+  expect unused(links, [1, 3, 4, 5, 6], [2], Set.of([3, 5])) == [4, 6]
 }
