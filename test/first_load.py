@@ -1,21 +1,6 @@
 #!/usr/bin/env python3
 """Asks questions straight after a new database's first load, before Postgres has analyzed it."""
-import time
-
-from harness import expect, run_sql, serving, source
-
-# Autovacuum comes once a minute, and would hide a slow plan if it came during the load.
-NO_AUTOVACUUM = "".join(
-    f"alter table {table} set (autovacuum_enabled = off);"
-    for table in ["warehouse_column", "link", "report", "removal", "sign_off"]
-)
-
-
-def promptly(status, token, method, path, body=None):
-    began = time.monotonic()
-    reply = expect(status, token, method, path, body)
-    assert time.monotonic() - began < 5, (method, path)
-    return reply
+from harness import NO_AUTOVACUUM, expect, promptly, run_sql, serving, source
 
 
 def table(n, width=30):

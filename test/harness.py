@@ -32,6 +32,11 @@ insert into link (from_column, to_column, to_report, kind, note, registered_by)
 analyze warehouse_column, report, link
 """
 
+TABLES = ["warehouse_column", "link", "report", "removal", "sign_off"]
+
+# Autovacuum comes once a minute, and would hide a slow plan if it came during a load.
+NO_AUTOVACUUM = "".join(f"alter table {table} set (autovacuum_enabled = off);" for table in TABLES)
+
 
 def call(token, method, path, body=None):
     headers = {"authorization": f"Bearer {token}", "content-type": "application/json"}
@@ -50,6 +55,13 @@ def expect(status, token, method, path, body=None):
     if (took := time.monotonic() - began) > 0.2:
         print(f"{took:5.1f} s  {method} {path}", flush=True)
     assert got == status, (method, path, got, reply)
+    return reply
+
+
+def promptly(status, token, method, path, body=None):
+    began = time.monotonic()
+    reply = expect(status, token, method, path, body)
+    assert time.monotonic() - began < 5, (method, path)
     return reply
 
 
