@@ -67,6 +67,7 @@ None.
 - A report has up to 2,000 links. Anyone but an engineer may register up to 10,000 reports and 100,000 links, even if the reports are then archived or handed over. Past those, a write gets 409 `quota`. Removed links don't count, and nor does what you're handed.
 - Engineers are trusted not to overfill the register, and nothing limits how many removed links are kept.
 - Each copy of the server runs 4 of an account's requests at once, and the rest wait. One that waits for 20 s, or comes when the account has 100 under way, gets 429 `busy`.
+- An impact, `/exposures` and a proposal take a few seconds at most straight after a load, whatever dry runs or refused requests came before.
 - A request that follows links fails if it needs over 1 GiB, 3 s between two statements or 30 s in all. Three million links fit, and five million don't.
 - The 400 for a query name or a body that a route doesn't take comes before a 403, a missing row's 404 and a repeated key's reply. A body over 64 KiB still gets 413, `{}` may have spaces in and around it, and a `GET`'s body is ignored.
 - `/healthz` says that the server is up, and doesn't ask the database.

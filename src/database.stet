@@ -197,5 +197,25 @@ pub Migrations is db.Schema {
           alter to_column set (n_distinct = -0.2)
         """,
     ),
+    // With poor statistics, Postgres may read all of any index that fits a lookup, at each step of
+    // a walk. link_by_registrant fitted every lookup of links, and report_by_owner one by a
+    // report's id. Each new index has an `is not null` that's always true, so it only fits a lookup
+    // by that column.
+    db.step(
+      "index_link_only_by_registrant",
+      """
+        create index concurrently if not exists link_only_by_registrant on link (registered_by)
+          where removed_at is null and registered_by is not null
+        """,
+    ),
+    db.step("drop_link_by_registrant", "drop index concurrently if exists link_by_registrant"),
+    db.step(
+      "index_report_only_by_owner",
+      """
+        create index concurrently if not exists report_only_by_owner on report (owner_id, id)
+          where owner_id is not null
+        """,
+    ),
+    db.step("drop_report_by_owner", "drop index concurrently if exists report_by_owner"),
   ]
 }

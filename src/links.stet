@@ -238,10 +238,6 @@ pub fn replace_into(
     """)
   changed.extend(new.map(ends => ends.to_column))
 
-  // Postgres takes up to a minute to notice that a small register has grown. Until then it may read
-  // every link for each column that a walk comes to, which took over 30 s after four definitions.
-  if new.size + removed.size >= 100 { tx.execute("analyze (skip_locked) link") }
-
   Replaced {
     added_ids: Set.of(added_ids),
     removed,

@@ -58,12 +58,14 @@ fn find_open(edit tx: Tx, id: Int) -> Removal {
 data Proposal is Json { column_id: Int, reason: Note = "" }
 
 // The live reports that any proposal for the column has listed, whether or not they depend on it.
+// These are lookups and not joins, for the reason in walks.stet.
 fn listed_before(edit tx: Tx, column_id: Int) -> List<Int> {
   proposals = access.removals().where("column_id = {column_id}")
-  listed = access.sign_offs().where("removal_id in (select removal.id from {proposals})")
   tx.all<Int>("""
-    select id from {access.reports()}
-    where status = 'live' and id in (select report_id from {listed})
+    select distinct listed.report_id from {proposals}, lateral (
+      select report_id from {access.sign_offs()} where removal_id = removal.id offset 0
+    ) listed
+    where (select report.status from {access.reports()} where report.id = listed.report_id) = 'live'
     """)
 }
 

@@ -2,7 +2,8 @@
 // it to trace.stet to decide what passes along them.
 //
 // `offset 0` keeps Postgres from turning a lookup into a join, which could scan every link again
-// at each level of a deep graph.
+// at each level of a deep graph. It also keeps other conditions out of the lookup, so that only one
+// index fits it. Postgres's statistics can be far out, and it may then read all of another index.
 import sql { Row }
 import server/db { Tx }
 import ./access
@@ -33,16 +34,21 @@ pub fn StoredLink.link(self) -> Link {
   }
 }
 
+// Without statistics, Postgres takes any walk to be huge, and spends 0.3 s compiling it. This lasts
+// until the transaction ends.
+fn skip_compiling(edit tx: Tx) { _ = tx.one<Text?>("select set_config('jit', 'off', true)") }
+
 // The links that lead on from these columns, at any depth, apart from those into archived reports.
 pub fn downstream(edit tx: Tx, column_ids: [Int]) -> List<Link> {
+  skip_compiling(edit tx)
   links = access.links()
   tx.all<StoredLink>("""
     with recursive reached (id) as (
       select unnest({column_ids}::bigint[])
       union
       select onward.to_column from reached, lateral (
-        select to_column from {links} where from_column = reached.id and to_column is not null offset 0
-      ) onward)
+        select to_column from {links} where from_column = reached.id offset 0
+      ) onward where onward.to_column is not null)
     select onward.* from reached, lateral (
       select id, from_column, to_column, to_report, kind, approved_by
       from {links} where from_column = reached.id offset 0
@@ -63,6 +69,7 @@ pub fn upstream(edit tx: Tx, node: Node) -> List<Link> {
 }
 
 pub fn upstream_of_all(edit tx: Tx, column_ids: [Int], report_ids: [Int]) -> List<Link> {
+  skip_compiling(edit tx)
   links = access.links()
   tx.all<StoredLink>("""
     with recursive used (id, from_column, to_column, to_report, kind, approved_by) as (

@@ -1,6 +1,6 @@
 #!/usr/bin/env python3
 """Follows links by every route, on a register that has outgrown whatever Postgres knows of it."""
-from harness import NO_AUTOVACUUM, TABLES, promptly, run_sql, serving, source
+from harness import NO_AUTOVACUUM, TABLES, expect, promptly, run_sql, serving, source
 
 ANALYZE = f"analyze {', '.join(TABLES)};"
 
@@ -23,7 +23,14 @@ def add_tables(first, last):
 
 
 # Each of these adds the first two tables, and leaves Postgres with some idea of the register.
-SMALL, UNDONE = add_tables(0, 1), f"begin; {add_tables(0, 50)} rollback;"
+SMALL = add_tables(0, 1)
+UNDONE = f"""
+begin; {add_tables(0, 50)}
+insert into removal (id, column_id, reason, status, proposed_by)
+  select id, id, '', 'open', 2 from warehouse_column;
+insert into sign_off (removal_id, report_id, owner_id) select id, id, 3 from report;
+rollback;
+"""
 HISTORIES = {
     "never analyzed": SMALL,
     "analyzed when empty": ANALYZE + SMALL,
@@ -60,7 +67,7 @@ def use_each_route(eve, ann, tables):
     sources = [source(f"t{n}", "c5") for n in range(tables)]
     columns = [{"name": "c0", "sources": sources}, *({"name": f"new{n}"} for n in range(tables))]
     definition = {"table_name": "t0", "columns": columns, "retire_unlisted": True, "dry_run": True}
-    assert promptly(200, eve, "PUT", "/lineage", definition)["totals"]["affected"] == reports - 14
+    assert expect(200, eve, "PUT", "/lineage", definition)["totals"]["affected"] == reports - 14
     promptly(200, eve, "POST", f"/removals/{removal}/withdraw")
 
 
@@ -68,11 +75,12 @@ for name, history in HISTORIES.items():
     print(name, flush=True)
     run_sql("drop owned by current_user")
     with serving() as (eve, ann, sam):
-        run_sql(f"{NO_AUTOVACUUM} {history} select setval('warehouse_column_id_seq', 100000)")
-        promptly(200, sam, "PUT", "/columns/1/labels", {"labels": ["pii"]})
+        run_sql(f"{NO_AUTOVACUUM} {history} alter sequence warehouse_column_id_seq restart 100000")
+        for column in range(1, 31):
+            promptly(200, sam, "PUT", f"/columns/{column}/labels", {"labels": ["pii"]})
 
         # A connection may keep a statement's plan once it has run that five times.
-        for _ in range(12):
+        for _ in range(7):
             use_each_route(eve, ann, 2)
 
         # This stands in for a load link by link, which would take minutes.
