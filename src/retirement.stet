@@ -123,7 +123,6 @@ pub fn unused(links: [Link], unlisted: [Int], retired: [Int], held: Set<Int>) ->
     }
   } by {
     spec onward = AnyPath { links: path.links.reversed() }
-    prove path.links.size > 0
     prove leads(links, id, :influence, onward.links, path.links[0].to)
   }
 
