@@ -212,8 +212,9 @@ account 1.
   definition's totals, `retired` and `not_listed`.
 - **Definitions:** which links one adds and removes, that sending it again changes nothing, and that a dry
   run gets the real reply.
-- **Other writes:** the labels that a new column starts with, that a report that's brought back is asked again if an earlier proposal listed it, and
-  that the remaining routes add no dependency, remove no link and retire no column.
+- **Other writes:** the labels that a new column starts with, that a report that's brought back is asked
+  again if an earlier proposal listed it, and that the remaining routes add no dependency, remove no link
+  and retire no column.
 - **Everywhere:** roles, quotas and limits, which names are allowed, that they're unique, and what happens
   when requests overlap.
 
@@ -222,8 +223,8 @@ The main tests are these:
 - src/access.tests tries each route as each role, and searches for requests that break a rule of
   src/rules.tests. Those say that no live report depends on a retired column, that every affected
   owner is asked, even after a withdrawal, and that no column loses a label with a link or by being
-  registered again. Both tests cover routes that are added later. A real database doesn't have those rules, since they would make
-  all writers take turns, so a write by hand in psql can break them.
+  registered again. Both tests cover routes that are added later. A real database doesn't have those
+  rules, since they would make all writers take turns, so a write by hand in psql can break them.
 - Other tests race a retirement and a proposal against new dependents, a sign-off against a handover
   and a retirement, and a link's removal against another's and against a steward's labels. A definition
   is raced against another, a reader, a retirement, a proposal and a link's being added or removed.

@@ -22,7 +22,7 @@ pub spec fn is_ascending(ids: [Int]) -> Bool {
 
 // Whether `id` belongs on the page that ends at `next`. Each id belongs on just one page.
 pub spec fn Wanted.covers(self, next: Int?, id: Int) -> Bool {
-  @start() < id and (next is none or next is some(last) and id <= last)
+  (@after else 0) < id and (next is none or next is some(last) and id <= last)
 }
 
 // Picks the wanted page out of all the ids.
