@@ -64,7 +64,7 @@ fn register_twice(name: Str, eve: TestClient, sam: TestClient) {
   for _ in 0..2 {
     column = add_column(eve, "{name} returning")
     _ = scenes.set_labels(sam, column, ["pay"])
-    expect scenes.complete(eve, scenes.propose(eve, column).int_at("id")).status() == 200
+    scenes.retire(eve, column)
   }
 }
 
@@ -89,7 +89,7 @@ fn set_up_team(name: Str) -> Customer {
   (unused, spare) = (add_column(eve, "{name} unused"), add_column(eve, "{name} spare"))
   leave_near_misses("{name} unused", eve, ann, unused, hash)
   leave_near_misses("{name} spare", eve, ann, spare, hash)
-  expect scenes.complete(eve, scenes.propose(eve, unused).int_at("id")).status() == 200
+  scenes.retire(eve, unused)
   _ = scenes.propose(eve, spare)
   propose_twice(name, eve, ann)
   drop_columns(name, eve, ann)

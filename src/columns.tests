@@ -124,11 +124,11 @@ test "a column isn't registered again with an invisible character in its name" {
     expect post_column(eve, "t", "email").status() == 201
     for name in ["\u{feff}email", "em\u{200b}ail", "em\u{ad}ail", "em\u{2060}ail"] {
       refused = post_column(eve, "t", name)
-      expect refused.status() == 400 and refused.text_at("field") == "name"
+      scenes.expect_bad_field(refused, "name")
     }
 
     refused = post_column(eve, "\u{feff}t", "email")
-    expect refused.status() == 400 and refused.text_at("field") == "table_name"
+    scenes.expect_bad_field(refused, "table_name")
     for name in ["Umsätze", "名前"] { expect post_column(eve, "t", name).status() == 201 }
 
     expect eve.post("/reports", json.object().put("name", "a\u{200c}b").finish()).status() == 201
@@ -202,7 +202,7 @@ test "a column that already has a format character is read, found, linked and re
     }
 
     expect scenes.link_columns(eve, 1, :copied, scenes.add_column(eve, "email")).status() == 201
-    expect scenes.complete(eve, scenes.propose(eve, 1).int_at("id")).status() == 200
+    scenes.retire(eve, 1)
   })
 }
 
@@ -223,13 +223,13 @@ fn register(eve: TestClient, table_name: Str, name: Str, edit rng: random.Rng) -
 }
 
 // A definition that retires this one has to list the table's others.
-fn retire(eve: TestClient, column: Known, known: [Known], edit rng: random.Rng) {
+fn retire_either_way(eve: TestClient, column: Known, known: [Known], edit rng: random.Rng) {
   others = known.filter(other => {
     other.table_name == column.table_name and other.id != column.id and not other.is_retired
   })
 
   if others.is_empty() or rng.below(2) == 0 {
-    expect scenes.complete(eve, scenes.propose(eve, column.id).int_at("id")).status() == 200
+    scenes.retire(eve, column.id)
   } else {
     columns = others.map(other => Field { name: other.name })
     definition = Table { table_name: column.table_name, retire_unlisted: true, columns }
@@ -250,7 +250,7 @@ test "however columns come and go, a new one has the labels that its last namesa
       last =
         known.find_last_where(column => column.table_name == table_name and column.name == name)
       if last is some(at) and not known[at].is_retired {
-        retire(eve, known[at], known, edit rng)
+        retire_either_way(eve, known[at], known, edit rng)
         known[at].is_retired = true
       } else {
         labels: List<Text> = if last is some(at) { known[at].labels } else { [] }

@@ -6,7 +6,8 @@ import tasks
 import server/scenarios { Reply, TestClient }
 import ./lineage { Kind }
 import ./scenes {
-  Table, Field, From, admin, column_id, define, hire, listed, post_column, with_server,
+  Table, Field, From, admin, column_id, define, expect_bad_field, hire, listed, own_labels,
+  post_column, retire, with_server,
 }
 
 with scenarios, keys.Keys, keys.KeyChecks = scenes.server_keys()
@@ -17,15 +18,6 @@ fn bare(table_name: Str, names: [Text]) -> Table {
 
 fn names_in(table_name: Str) -> List<Text> {
   listed(admin().get("/columns?table_name={table_name.percent_encode()}"), "name")
-}
-
-fn expect_bad_field(client: TestClient, definition: Table, field: Str) {
-  refused = define(client, definition)
-  expect refused.status() == 400 and refused.text_at("field") == field
-}
-
-fn retire(eve: TestClient, column: Int) {
-  expect scenes.complete(eve, scenes.propose(eve, column).int_at("id")).status() == 200
 }
 
 // ## Columns
@@ -69,13 +61,13 @@ test "only an engineer sends a definition, even as a dry run" {
 test "a column that can't be registered gets a 400 that names the field" {
   with_server(() => {
     eve = hire("eve", :engineer)
-    expect_bad_field(eve, bare("mart", ["hash", "total", "HASH"]), "columns[2].name")
-    expect_bad_field(eve, bare("mart", ["μισθος", "ΜΙΣΘΟΣ"]), "columns[1].name")
-    expect_bad_field(eve, bare("mart", ["\u{feff}hash", "total"]), "columns[0].name")
-    expect_bad_field(eve, bare("mart", ["hash", "a\u{0}b"]), "columns[1].name")
-    expect_bad_field(eve, bare("\u{feff}mart", ["hash"]), "table_name")
-    expect_bad_field(eve, bare("mart", []), "columns")
-    expect_bad_field(eve, bare("mart", List.filled_by(1_001, at => "c{at}")), "columns")
+    expect_bad_field(define(eve, bare("mart", ["hash", "total", "HASH"])), "columns[2].name")
+    expect_bad_field(define(eve, bare("mart", ["μισθος", "ΜΙΣΘΟΣ"])), "columns[1].name")
+    expect_bad_field(define(eve, bare("mart", ["\u{feff}hash", "total"])), "columns[0].name")
+    expect_bad_field(define(eve, bare("mart", ["hash", "a\u{0}b"])), "columns[1].name")
+    expect_bad_field(define(eve, bare("\u{feff}mart", ["hash"])), "table_name")
+    expect_bad_field(define(eve, bare("mart", [])), "columns")
+    expect_bad_field(define(eve, bare("mart", List.filled_by(1_001, at => "c{at}"))), "columns")
     expect eve.get("/columns").int_at("items.size") == 0
   })
 }
@@ -89,7 +81,7 @@ test "an old name with a format character matches, and one with two spellings do
   scenes.with_old_rows([old_names], () => {
     eve = hire("eve", :engineer)
     expect define(eve, bare("\u{feff}T", ["\u{feff}EMAIL"])).json_at("added_columns") == "[]"
-    expect_bad_field(eve, bare("staff", ["age", "μισθος"]), "columns[1].name")
+    expect_bad_field(define(eve, bare("staff", ["age", "μισθος"])), "columns[1].name")
     expect define(eve, bare("staff", ["age"])).json_at("not_listed") == `["μισθος","ΜΙΣΘΟΣ"]`
   })
 }
@@ -157,10 +149,6 @@ fn Team.deploy_mart(self) {
 // Added, removed and unchanged.
 fn counts(reply: Reply) -> Text {
   ["added", "removed", "unchanged"].map(name => reply.text_at("links.{name}")).join("/")
-}
-
-fn own_labels(table_name: Str, name: Str) -> Text {
-  admin().get("/columns/{column_id(table_name, name)}").json_at("labels")
 }
 
 test "a table is defined once, however often it's sent" {
@@ -235,21 +223,18 @@ test "a source that can't be linked gets a 400 that names the field, and nothing
     for name in ["unknown", "old"] {
       var changed = mart()
       changed.columns[1].sources = [raw(name)]
-      expect_bad_field(team.eve, changed, "columns[1].sources[0]")
+      expect_bad_field(define(team.eve, changed), "columns[1].sources[0]")
       changed = Table { ..mart(), row_sources: [raw("price", :joins), raw(name, :joins)] }
-      expect_bad_field(team.eve, changed, "row_sources[1]")
+      expect_bad_field(define(team.eve, changed), "row_sources[1]")
     }
 
     for kind in [Kind.copied, Kind.summarized, Kind.masked] {
-      expect_bad_field(
-        team.eve,
-        Table { ..mart(), row_sources: [raw("active", kind)] },
-        "row_sources[0].kind",
-      )
+      copying = Table { ..mart(), row_sources: [raw("active", kind)] }
+      expect_bad_field(define(team.eve, copying), "row_sources[0].kind")
     }
 
     with_nul = m([field("a", [From { ..raw("price"), note: "a\u{0}" }])])
-    expect_bad_field(team.eve, with_nul, "columns[0].sources[0].note")
+    expect_bad_field(define(team.eve, with_nul), "columns[0].sources[0].note")
     expect names_in("mart").is_empty() and admin().get("/links").int_at("items.size") == 0
   })
 }
@@ -259,8 +244,11 @@ test "a source may have a format character, but not two spellings" {
     eve = hire("eve", :engineer)
     marked = From { table_name: "\u{feff}t", name: "\u{feff}email", kind: :copied }
     twin = From { table_name: "staff", name: "μισθος", kind: :joins }
-    expect_bad_field(eve, m([field("a", [marked, twin])]), "columns[0].sources[1]")
-    expect_bad_field(eve, Table { ..bare("m", ["a"]), row_sources: [twin] }, "row_sources[0]")
+    expect_bad_field(define(eve, m([field("a", [marked, twin])])), "columns[0].sources[1]")
+    expect_bad_field(
+      define(eve, Table { ..bare("m", ["a"]), row_sources: [twin] }),
+      "row_sources[0]",
+    )
     expect counts(define(eve, m([field("a", [marked])]))) == "1/0/0"
   })
 }
@@ -276,7 +264,7 @@ test "a column keeps a label only if the resulting links don't bring it" {
     cut = define(team.eve, m([field("B", []), field("a", [from_m("b")])]))
     expect counts(cut) == "0/1/1"
       and cut.json_at("kept_labels") == `[{"name":"b","labels":["pii"]}]`
-    expect own_labels("m", "b") == `["pii"]` and own_labels("m", "a") == "[]"
+    expect own_labels(column_id("m", "b")) == `["pii"]` and own_labels(column_id("m", "a")) == "[]"
   })
 }
 
@@ -290,12 +278,12 @@ test "labels are judged before any are kept, and if they don't fit nothing is sa
     reply = define(team.eve, m([field("a", []), field("b", [from_m("a")]), field("c", [])]))
     if is_full {
       expect reply.status() == 409 and reply.text_at("code") == "quota"
-      expect names_in("m") == ["a", "b"] and own_labels("m", "a") == "[]"
+      expect names_in("m") == ["a", "b"] and own_labels(column_id("m", "a")) == "[]"
       expect admin().get("/links").int_at("items.size") == 3
     } else {
       expect reply.json_at("kept_labels")
         == `[{"name":"a","labels":["pii"]},{"name":"b","labels":["pii"]}]`
-      expect own_labels("m", "b") == json.encode((others + ["pii"]).sorted())
+      expect own_labels(column_id("m", "b")) == json.encode((others + ["pii"]).sorted())
     }
   })
 }
@@ -437,7 +425,7 @@ test "a definition retires nothing unless it's asked to" {
     }
 
     refused = team.eve.put("/lineage", json.encode(just_a()).replace("true", `"yes"`))
-    expect refused.status() == 400 and refused.text_at("field") == "retire_unlisted"
+    expect_bad_field(refused, "retire_unlisted")
     expect_nothing_retired()
   })
 }
@@ -657,7 +645,7 @@ test "a column that's retired and listed again has its own labels, and they flow
     expect reply.json_at("added_columns") == `["B"]` and reply.json_at("kept_labels") == "[]"
     expect of_reports(reply, "report.name") == [`"R"`]
     expect of_reports(reply, "newly_exposes") == [`["pay"]`]
-    expect column_id("m", "B") != old_b and own_labels("m", "B") == `["pay"]`
+    expect column_id("m", "B") != old_b and own_labels(column_id("m", "B")) == `["pay"]`
 
     exposures = admin().get("/exposures?label=pay")
     expect listed(exposures, "report.name") == ["R"] and listed(exposures, "path.0.from") == ["m.B"]
@@ -790,7 +778,7 @@ test "when a definition retires a column as it's put to use, only one of them ha
           table_name: "other",
           columns: [field("z", [from_m("b")])],
         })
-        :takes_back => team.ann.delete("/removals/1/sign-off")
+        :takes_back => scenes.take_back(team.ann, 1)
       }
     }))
 

@@ -2,7 +2,7 @@ import json
 import keys
 import server/scenarios { Reply, TestClient, anonymous }
 import server/test_db
-import ./scenes { Field, From, Table, admin, column_id, hire, with_server }
+import ./scenes { Field, From, Table, admin, column_id, expect_bad_field, hire, with_server }
 
 with scenarios, keys.Keys, keys.KeyChecks = scenes.server_keys()
 
@@ -23,10 +23,6 @@ fn with_m(scene: fn(Team)) {
     _ = scenes.deploy(team.eve, m(["a", "b", "c"]))
     scene(team)
   })
-}
-
-fn expect_bad_field(reply: Reply, field: Str) {
-  expect reply.status() == 400 and reply.text_at("field") == field
 }
 
 test "a dry run that's asked for in the query is refused" {

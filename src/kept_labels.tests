@@ -5,12 +5,11 @@ import tasks
 import server/scenarios { TestClient }
 import ./lineage { Kind }
 import ./scenes {
-  add_column, add_report, admin, hire, link_columns, link_report, set_labels, with_server,
+  add_column, add_report, admin, hire, link_columns, link_report, own_labels, set_labels,
+  with_server,
 }
 
 with scenarios, keys.Keys, keys.KeyChecks = scenes.server_keys()
-
-fn own_labels(column: Int) -> Text { admin().get("/columns/{column}").json_at("labels") }
 
 fn unlink(client: TestClient, link: Int) -> Int { client.delete("/links/{link}").status() }
 
@@ -20,7 +19,7 @@ test "a copy of a retired column keeps its label, until a steward takes it off" 
     (a, b, report) = (add_column(eve, "a"), add_column(eve, "b"), add_report(ann, "Users"))
     _ = set_labels(sam, a, ["pii"])
     link = link_columns(eve, a, :copied, b).int_at("id")
-    expect scenes.complete(eve, scenes.propose(eve, a).int_at("id")).status() == 200
+    scenes.retire(eve, a)
     expect link_report(ann, b, :copied, report).text_at("code") == "column_retired"
 
     expect unlink(eve, link) == 204
@@ -91,7 +90,7 @@ test "a retired column keeps a label too, and a report keeps none" {
     (a, b, report) = (add_column(eve, "a"), add_column(eve, "b"), add_report(eve, "Users"))
     _ = set_labels(hire("sam", :steward), a, ["pii"])
     links = [link_columns(eve, a, :copied, b), link_report(eve, a, :copied, report)]
-    expect scenes.complete(eve, scenes.propose(eve, b).int_at("id")).status() == 200
+    scenes.retire(eve, b)
 
     for link in links { expect unlink(eve, link.int_at("id")) == 204 }
 

@@ -266,13 +266,13 @@ fn World.set_signed(self, edit model: Model, at: Int, is_bo: Bool, is_signed: Bo
   theirs =
     model.removals[at].is_signed.keys().filter(report => model.owned_by_bo.has(report) == is_bo)
   (signer, id) = (if is_bo { @bo } else { @ann }, model.removals[at].id)
-  reply = if is_signed { scenes.sign(signer, id) } else { signer.delete("/removals/{id}/sign-off") }
+  reply = if is_signed { scenes.sign(signer, id) } else { scenes.take_back(signer, id) }
   expect reply.status() == if theirs.is_empty() { 403 } else { 204 }
   for report in theirs { model.removals[at].is_signed[report] = is_signed }
 }
 
 fn World.withdraw(self, edit model: Model, at: Int) {
-  expect @eve.post("/removals/{model.removals[at].id}/withdraw", "").status() == 200
+  expect scenes.withdraw(@eve, model.removals[at].id).status() == 200
   model.withdrawn.push(model.removals.remove(at))
 }
 

@@ -23,10 +23,10 @@ test "a NUL in a note or a reason gets a 400 that names the field" {
     eve = hire("eve", :engineer)
     (a, b) = (add_column(eve, "a"), add_column(eve, "b"))
     link = eve.post("/links", link_with(a, b, "a\u{0}b"))
-    expect link.status() == 400 and link.text_at("field") == "note"
+    scenes.expect_bad_field(link, "note")
 
     proposal = eve.post("/removals", proposal_with(a, "a\u{0}b"))
-    expect proposal.status() == 400 and proposal.text_at("field") == "reason"
+    scenes.expect_bad_field(proposal, "reason")
     for list in ["/links", "/removals"] { expect eve.get(list).int_at("items.size") == 0 }
 
     expect eve.post("/links", link_with(a, b, "a\nb")).status() == 201

@@ -39,7 +39,7 @@ test "a removal asks each affected owner once, and nobody signs for another" {
     expect sign(ann, removal).status() == 204 and awaited(removal) == ["bo"]
     expect ann.get("/removals?awaiting={id_of(ann)}").int_at("items.size") == 0
     expect bo.get("/removals?awaiting={id_of(bo)}").int_at("items.0.id") == removal
-    expect ann.delete("/removals/{removal}/sign-off").status() == 204
+    expect scenes.take_back(ann, removal).status() == 204
     expect awaited(removal) == ["ann", "bo"]
   })
 }
@@ -54,8 +54,8 @@ test "a column has one open removal, and the next one asks again" {
     first = propose(eve, price).int_at("id")
     expect propose(eve, price).text_at("code") == "already_proposed"
     _ = sign(ann, first)
-    expect ann.post("/removals/{first}/withdraw", "").status() == 403
-    expect eve.post("/removals/{first}/withdraw", "").text_at("status") == "withdrawn"
+    expect scenes.withdraw(ann, first).status() == 403
+    expect scenes.withdraw(eve, first).text_at("status") == "withdrawn"
     expect sign(ann, first).text_at("code") == "removal_closed"
 
     expect awaited(propose(eve, price).int_at("id")) == ["ann"]
@@ -98,7 +98,7 @@ test "a report's new owner signs for it, unless the removal is closed" {
     _ = scenes.hand_over(ann, report, id_of(bo))
     expect awaited(removal) == ["bo"] and sign(ann, removal).status() == 403
 
-    _ = eve.post("/removals/{removal}/withdraw", "")
+    _ = scenes.withdraw(eve, removal)
     _ = scenes.hand_over(bo, report, id_of(ann))
     expect awaited(removal) == ["bo"]
   })
@@ -153,7 +153,7 @@ test "a closed removal doesn't ask about later reports" {
     (eve, ann) = (hire("eve", :engineer), hire("ann", :analyst))
     price = add_column(eve, "price")
     removal = propose(eve, price).int_at("id")
-    _ = eve.post("/removals/{removal}/withdraw", "")
+    _ = scenes.withdraw(eve, removal)
     _ = report_on(ann, "Revenue", price, :copied)
     expect awaited(removal).is_empty()
   })

@@ -26,7 +26,7 @@ test "sign-offs don't retire a column that a live report depends on, even by a f
     expect complete(ann, removal).status() == 403
     expect complete(eve, removal).text_at("status") == "completed"
     expect eve.get("/columns/{price}").contains("retired_at")
-    expect ann.delete("/removals/{removal}/sign-off").text_at("code") == "removal_closed"
+    expect scenes.take_back(ann, removal).text_at("code") == "removal_closed"
     expect propose(eve, price).text_at("code") == "column_retired"
     expect add_column(eve, "price") != price
   })
@@ -57,7 +57,7 @@ test "no live report comes to depend on a retired column, and its labels still f
     archived = report_on(eve, "Old", contact, :copied)
     _ = set_status(eve, archived, "archived")
     live = report_on(eve, "New", name, :copied)
-    expect complete(eve, propose(eve, email).int_at("id")).status() == 200
+    scenes.retire(eve, email)
     expect eve.get("/columns/{contact}/sensitivity").json_at("labels") == `["pii"]`
 
     refused = [
@@ -117,7 +117,7 @@ test "when a column is retired as a sign-off is taken back, only one of them hap
 
     statuses = simulate(only: [], () => tasks.map_index(2, turn => {
       if turn == 0 { return complete(eve, removal).status() }
-      ann.delete("/removals/{removal}/sign-off").status()
+      scenes.take_back(ann, removal).status()
     }))
 
     is_retired = eve.get("/columns/{price}").contains("retired_at")
@@ -163,7 +163,7 @@ test "a sign-off that another removal lacks doesn't hold a column back" {
     (price, unused) = (add_column(eve, "price"), add_column(eve, "unused"))
     _ = report_on(hire("ann", :analyst), "Revenue", price, :copied)
     expect propose(eve, price).status() == 201
-    expect complete(eve, propose(eve, unused).int_at("id")).status() == 200
+    scenes.retire(eve, unused)
   })
 }
 

@@ -146,7 +146,7 @@ test "each rule refuses a write that breaks it" {
     for report in [on_legacy, on_price] { _ = scenes.set_status(eve, report, "archived") }
 
     _ = report_on(sam, "C", tax, :copied)
-    _ = scenes.complete(eve, propose(eve, legacy).int_at("id"))
+    scenes.retire(eve, legacy)
     removal = propose(eve, price).int_at("id")
     _ = scenes.sign(sam, removal)
     _ = eve.delete("/links/{link_columns(eve, tax, :joins, price).int_at("id")}")

@@ -24,9 +24,17 @@ pub fn with_rows(inserts: [Sql], scene: fn()) {
   test_db.run(server.main, database.Migrations.steps, inserts: inserts, scene)
 }
 
-// The same, but the rows are from the first release, and the server runs the later migrations.
+// The first release's migrations end with completed_once_signed. Later ones only go after that.
+const first_release_step_count = 11
+
+// Starts with rows that the first release saved, so the server runs the later migrations on them.
 pub fn with_old_rows(inserts: [Sql], scene: fn()) {
-  test_db.run(server.main, database.Migrations.steps[..11], inserts: inserts, scene)
+  steps = database.Migrations.steps[..first_release_step_count]
+  test_db.run(server.main, steps, inserts: inserts, scene)
+}
+
+pub fn expect_bad_field(reply: Reply, field: Str) {
+  expect reply.status() == 400 and reply.text_at("field") == field
 }
 
 pub fn with_token(name: Str, token: Str) -> TestClient {
@@ -87,6 +95,9 @@ pub fn set_labels(client: TestClient, column: Int, labels: [Str]) -> Reply {
   client.put("/columns/{column}/labels", json.object().put("labels", labels).finish())
 }
 
+// As JSON, and without those that only reach it by links.
+pub fn own_labels(column: Int) -> Text { admin().get("/columns/{column}").json_at("labels") }
+
 pub fn approve(client: TestClient, link: Int) -> Reply { client.put("/links/{link}/approval", "") }
 
 // Adds a report that uses one column.
@@ -123,12 +134,21 @@ pub fn sign(client: TestClient, removal: Int) -> Reply {
   client.put("/removals/{removal}/sign-off", "")
 }
 
+pub fn take_back(client: TestClient, removal: Int) -> Reply {
+  client.delete("/removals/{removal}/sign-off")
+}
+
 pub fn complete(client: TestClient, removal: Int) -> Reply {
   client.post("/removals/{removal}/complete", "")
 }
 
 pub fn withdraw(client: TestClient, removal: Int) -> Reply {
   client.post("/removals/{removal}/withdraw", "")
+}
+
+// Proposes and completes the removal of a column for which nobody has to sign.
+pub fn retire(engineer: TestClient, column: Int) {
+  expect complete(engineer, propose(engineer, column).int_at("id")).status() == 200
 }
 
 // A table's definition, without the server's limits.
