@@ -6,19 +6,15 @@ import tasks
 import server/scenarios { Reply, TestClient }
 import ./lineage { Kind }
 import ./scenes {
-  Table, Field, From, admin, column_id, define, expect_bad_field, hire, listed, own_labels,
-  post_column, retire, with_server,
+  Table, From, admin, column_id, define, expect_bad_field, hire, listed, own_labels, post_column,
+  retire, with_server,
+}
+import ./tables {
+  Team, bare, counts, field, from_m, is_retired, just_a, m, names_in, of_reports, raw, removals_of,
+  retired_and_left, with_m, with_raw,
 }
 
 with scenarios, keys.Keys, keys.KeyChecks = scenes.server_keys()
-
-fn bare(table_name: Str, names: [Text]) -> Table {
-  Table { table_name, columns: names.map(name => Field { name }) }
-}
-
-fn names_in(table_name: Str) -> List<Text> {
-  listed(admin().get("/columns?table_name={table_name.percent_encode()}"), "name")
-}
 
 // ## Columns
 
@@ -98,15 +94,7 @@ test "only this route takes a body of 2 MiB" {
 
 // ## Links
 
-fn raw(name: Str, kind: Kind = :copied) -> From { From { table_name: "raw", name, kind } }
-
-fn from_m(name: Str) -> From { From { table_name: "m", name, kind: :copied } }
-
-fn field(name: Str, sources: [From]) -> Field { Field { name, sources } }
-
-fn m(columns: [Field]) -> Table { Table { table_name: "m", columns } }
-
-// The ticket's definition D.
+// A table with a mask, a summary and a filter, all from the columns that `with_raw` starts with.
 fn mart() -> Table {
   Table {
     table_name: "mart",
@@ -118,37 +106,14 @@ fn mart() -> Table {
   }
 }
 
-data Team { eve: TestClient, sam: TestClient, ann: TestClient }
-
-// Starts with raw.email, which is labeled pii, raw.price and raw.active.
-fn with_raw(scene: fn(Team)) {
-  with_server(() => {
-    team = Team {
-      eve: hire("eve", :engineer),
-      sam: hire("sam", :steward),
-      ann: hire("ann", :analyst),
-    }
-
-    for name in ["email", "price", "active"] { _ = post_column(team.eve, "raw", name) }
-
-    _ = scenes.set_labels(team.sam, column_id("raw", "email"), ["pii"])
-    scene(team)
-  })
-}
-
 fn mask() -> Reply { admin().get("/links?kind=masked") }
 
-// Sends D, approves its mask, and has Ann's R1 copy mart.total and her R2 copy mart.hash.
-fn Team.deploy_mart(self) {
-  expect define(@eve, mart()).status() == 200
-  expect scenes.approve(@sam, mask().int_at("items.0.id")).status() == 200
-  _ = scenes.report_on(@ann, "R1", column_id("mart", "total"), :copied)
-  _ = scenes.report_on(@ann, "R2", column_id("mart", "hash"), :copied)
-}
-
-// Added, removed and unchanged.
-fn counts(reply: Reply) -> Text {
-  ["added", "removed", "unchanged"].map(name => reply.text_at("links.{name}")).join("/")
+// Defines mart, approves its mask, and has Ann's R1 copy mart.total and her R2 copy mart.hash.
+fn deploy_mart(team: Team) {
+  expect define(team.eve, mart()).status() == 200
+  expect scenes.approve(team.sam, mask().int_at("items.0.id")).status() == 200
+  _ = scenes.report_on(team.ann, "R1", column_id("mart", "total"), :copied)
+  _ = scenes.report_on(team.ann, "R2", column_id("mart", "hash"), :copied)
 }
 
 test "a table is defined once, however often it's sent" {
@@ -173,7 +138,7 @@ test "a table is defined once, however often it's sent" {
 
 test "a link that's given again stays as it is, and so do those of an unlisted column" {
   with_raw(team => {
-    team.deploy_mart()
+    deploy_mart(team)
     before = mask().body
     var respelled = Table { ..mart(), table_name: "MART" }
     respelled.columns[0] = field("HASH", [raw("email", :masked)])
@@ -205,7 +170,7 @@ test "a link that's given twice counts as first given" {
 
 test "a listed column may be a source before it's registered, even its own" {
   with_raw(team => {
-    key = From { ..from_m("B"), kind: :joins }
+    key = from_m("B", :joins)
     reply = define(team.eve, Table {
       ..m([field("a", [from_m("b")]), field("b", [])]),
       row_sources: [key],
@@ -311,13 +276,9 @@ test "only the result may not rest on a retired column, and an open removal asks
 
 // ## The reports that it affects
 
-fn of_reports(reply: Reply, path: Str) -> List<Text> {
-  List.filled_by(reply.int_at("reports.size"), at => reply.json_at("reports.{at}.{path}"))
-}
-
 test "a mask with another note needs a new approval, and the reply says whom that exposes" {
   with_raw(team => {
-    team.deploy_mart()
+    deploy_mart(team)
     var changed = Table { ..mart(), row_sources: [] }
     changed.columns[0].sources[0].note = "first five letters"
     tried = scenes.try_out(team.eve, changed)
@@ -380,7 +341,7 @@ const long_chain: Sql = """
 test "the list of reports ends early once its paths have 10,000 links" {
   set_time_limit(120s)
   scenes.with_rows([long_chain], () => {
-    looped = m([field("c1", [From { ..from_m("c1"), kind: :filters }])])
+    looped = m([field("c1", [from_m("c1", :filters)])])
     reply = scenes.deploy(hire("eve", :engineer), looped)
     expect reply.int_at("reports.size") == 2 and reply.int_at("reports.1.path.size") == 5_000
     expect reply.int_at("totals.affected") == 3 and not reply.contains(`"next"`)
@@ -388,29 +349,6 @@ test "the list of reports ends early once its paths have 10,000 links" {
 }
 
 // ## Retiring unlisted columns
-
-// Starts with m.a, m.b and m.c too, which are copied from raw.email.
-fn with_m(scene: fn(Team)) {
-  with_raw(team => {
-    _ = scenes.deploy(team.eve, m(["a", "b", "c"].map(name => field(name, [raw("email")]))))
-    scene(team)
-  })
-}
-
-// The ticket's definition P.
-fn just_a() -> Table {
-  Table { ..m([field("a", [raw("email")])]), retire_unlisted: true }
-}
-
-fn retired_and_left(reply: Reply) -> Text {
-  "{reply.json_at("retired")} {reply.json_at("not_listed")}"
-}
-
-fn is_retired(name: Str) -> Bool {
-  admin().get("/columns/{column_id("m", name)}").contains("retired_at")
-}
-
-fn removals_of(name: Str) -> Reply { admin().get("/removals?column_id={column_id("m", name)}") }
 
 fn expect_nothing_retired() {
   expect admin().get("/removals").int_at("items.size") == 0
@@ -472,7 +410,7 @@ test "a column that a live report filters on stays until that's archived" {
 test "a column stays while another table's depends on it, at any depth" {
   with_m(team => {
     _ = scenes.deploy(team.eve, m([field("c", [from_m("b")])]))
-    joined = [field("z", [From { ..from_m("c"), kind: :joins }])]
+    joined = [field("z", [from_m("c", :joins)])]
     _ = scenes.deploy(team.eve, Table { table_name: "other", columns: joined })
     expect retired_and_left(define(team.eve, just_a())) == `[] ["b","c"]`
 
@@ -556,7 +494,7 @@ test "an unused column stays until its open removal is signed off" {
 
 test "a column that lacks a sign-off holds back its source, so the report can come back" {
   with_m(team => {
-    joined = From { ..from_m("b"), kind: :joins }
+    joined = from_m("b", :joins)
     _ = scenes.deploy(team.eve, m([field("c", [joined]), field("d", [raw("email")])]))
     report = scenes.report_on(team.ann, "R", column_id("m", "c"), :copied)
     removal = scenes.propose(team.eve, column_id("m", "c")).int_at("id")
@@ -577,7 +515,7 @@ test "whatever her report is made from, an owner who hasn't signed can bring it 
     var rng = random.new(seed)
     names = List.filled_by(8, at => "c{at}")
     columns = names.map(name => field(name, List.filled_by(1 + rng.below(2), _ => {
-      From { ..from_m(names[rng.below(names.size)]), kind: Kind.all[rng.below(5)] }
+      from_m(names[rng.below(names.size)], Kind.all[rng.below(5)])
     })))
 
     _ = scenes.deploy(team.eve, m(columns))

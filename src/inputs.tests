@@ -2,32 +2,14 @@ import json
 import keys
 import server/scenarios { Reply, TestClient, anonymous }
 import server/test_db
-import ./scenes { Field, From, Table, admin, column_id, expect_bad_field, hire, with_server }
+import ./scenes { admin, column_id, expect_bad_field }
+import ./tables { Team, with_m }
 
 with scenarios, keys.Keys, keys.KeyChecks = scenes.server_keys()
 
-data Team { eve: TestClient, sam: TestClient }
-
-fn m(names: [Text]) -> Table {
-  sources: List<From> = [From { table_name: "raw", name: "email", kind: :copied }]
-  Table { table_name: "m", columns: names.map(name => Field { name, sources }) }
-}
-
-// Starts with raw.email, which is column 1 and is labeled pii. Links 1 to 3 copy it to m.a, m.b and
-// m.c.
-fn with_m(scene: fn(Team)) {
-  with_server(() => {
-    team = Team { eve: hire("eve", :engineer), sam: hire("sam", :steward) }
-    email = scenes.post_column(team.eve, "raw", "email").int_at("id")
-    _ = scenes.set_labels(team.sam, email, ["pii"])
-    _ = scenes.deploy(team.eve, m(["a", "b", "c"]))
-    scene(team)
-  })
-}
-
 test "a dry run that's asked for in the query is refused" {
   with_m(team => {
-    just_a = json.encode(Table { ..m(["a"]), retire_unlisted: true })
+    just_a = json.encode(tables.just_a())
     expect_bad_field(team.eve.put("/lineage?dry_run=true", just_a), "dry_run")
     expect_bad_field(team.eve.delete("/links/1?dry_run=true"), "dry_run")
     expect not admin().get("/columns").contains("retired_at")
@@ -91,28 +73,29 @@ fn writing(client: TestClient, method: Str, path: Str, body: Str = "") -> Good {
 }
 
 // One for each route but /healthz, in an order in which they all work.
-fn Team.good_requests(self) -> List<Good> {
-  mask = `{"from_column": 5, "kind": "masked", "to_report": 1}`
+fn good_requests(team: Team) -> List<Good> {
+  mask = `{"from_column": 2, "kind": "masked", "to_report": 1}`
+  with_d = tables.m([tables.field("d", [tables.raw("email")])])
   [
     writing(admin(), "POST", "/accounts", `{"name": "bo", "role": "analyst"}`),
-    writing(admin(), "POST", "/accounts/4/token"),
-    writing(admin(), "DELETE", "/accounts/4/token"),
-    writing(@eve, "POST", "/columns", `{"table_name": "raw", "name": "price"}`),
-    writing(@sam, "PUT", "/columns/5/labels", `{"labels": ["pay"]}`),
-    writing(@eve, "POST", "/reports", `{"name": "Revenue"}`),
-    writing(@eve, "POST", "/links", mask),
-    writing(@sam, "PUT", "/links/4/approval"),
-    writing(@sam, "DELETE", "/links/4/approval"),
-    writing(@eve, "POST", "/removals", `{"column_id": 5}`),
-    writing(@eve, "PUT", "/removals/1/sign-off"),
-    writing(@eve, "DELETE", "/removals/1/sign-off"),
-    writing(@eve, "POST", "/removals/1/withdraw"),
-    writing(@eve, "PUT", "/reports/1/status", `{"status": "archived"}`),
-    writing(@eve, "PUT", "/reports/1/owner", `{"owner_id": 3}`),
-    writing(@eve, "POST", "/removals", `{"column_id": 4}`),
-    writing(@eve, "POST", "/removals/2/complete"),
-    writing(@eve, "DELETE", "/links/2"),
-    writing(@eve, "PUT", "/lineage", json.encode(m(["d"]))),
+    writing(admin(), "POST", "/accounts/5/token"),
+    writing(admin(), "DELETE", "/accounts/5/token"),
+    writing(team.eve, "POST", "/columns", `{"table_name": "raw", "name": "tax"}`),
+    writing(team.sam, "PUT", "/columns/2/labels", `{"labels": ["pay"]}`),
+    writing(team.eve, "POST", "/reports", `{"name": "Revenue"}`),
+    writing(team.eve, "POST", "/links", mask),
+    writing(team.sam, "PUT", "/links/4/approval"),
+    writing(team.sam, "DELETE", "/links/4/approval"),
+    writing(team.eve, "POST", "/removals", `{"column_id": 2}`),
+    writing(team.eve, "PUT", "/removals/1/sign-off"),
+    writing(team.eve, "DELETE", "/removals/1/sign-off"),
+    writing(team.eve, "POST", "/removals/1/withdraw"),
+    writing(team.eve, "PUT", "/reports/1/status", `{"status": "archived"}`),
+    writing(team.eve, "PUT", "/reports/1/owner", `{"owner_id": 3}`),
+    writing(team.eve, "POST", "/removals", `{"column_id": 6}`),
+    writing(team.eve, "POST", "/removals/2/complete"),
+    writing(team.eve, "DELETE", "/links/2"),
+    writing(team.eve, "PUT", "/lineage", json.encode(with_d)),
     reading("/me"),
     reading("/columns/1"),
     reading("/reports/1"),
@@ -143,7 +126,7 @@ fn all_rows() -> List<List<Text?>> {
 test "no route ignores a name in its query, and one that it refuses changes nothing" {
   set_time_limit(120s)
   with_m(team => {
-    requests = team.good_requests()
+    requests = good_requests(team)
     names = Set.of(requests.flat_map(good => good.takes) + ["dry_run", "id", "Limit", "é &"])
     for good in requests {
       before = all_rows()
@@ -171,7 +154,7 @@ test "no route ignores a name in its query, and one that it refuses changes noth
 test "no write ignores its body, and one that it refuses changes nothing" {
   nothing = each("", "\{}", " \{ }\n")
   with_m(team => {
-    for good in team.good_requests().filter(good => good.method != "GET") {
+    for good in good_requests(team).filter(good => good.method != "GET") {
       before = all_rows()
       for body in [`{"dry_run": true}`, `{"": null}`, "dry_run=true", "[]", "null", " ", `{}{}`] {
         expect good.send("", body).status() == 400
@@ -186,7 +169,7 @@ test "no write ignores its body, and one that it refuses changes nothing" {
 
 test "on every list, an empty `after` is the first page, and any other name needs a value" {
   with_m(team => {
-    for good in team.good_requests() {
+    for good in good_requests(team) {
       whole = good.send("", good.body)
       for name in good.takes {
         for query in ["?{name}", "?{name}=", "?&{name}=&"] {
