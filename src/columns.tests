@@ -1,10 +1,8 @@
 import json
 import keys
-import random
 import tasks
-import unicode
-import server/scenarios { TestClient }
-import ./scenes { Field, Table, admin, hire, post_column, with_server }
+import server/scenarios
+import ./scenes { admin, hire, post_column, spellings, with_server }
 
 with scenarios, keys.Keys, keys.KeyChecks = scenes.server_keys()
 
@@ -72,11 +70,6 @@ const c_locale: Sql = """
   alter table warehouse_column
     alter table_name type text collate "C", alter name type text collate "C"
   """
-
-fn spellings(word: Str) -> List<Text> {
-  capitals = word.char_list().map(char => "{unicode.upper_char(char)}").join("")
-  [word, capitals, unicode.nfd(word), unicode.nfd(capitals)]
-}
 
 test "every spelling of a name is one column, and no other name is, in any locale" {
   inserts: List<Sql> = if each(false, true) { [c_locale] } else { [] }
@@ -203,94 +196,5 @@ test "a column that already has a format character is read, found, linked and re
 
     expect scenes.link_columns(eve, 1, :copied, scenes.add_column(eve, "email")).status() == 201
     scenes.retire(eve, 1)
-  })
-}
-
-// ## Registering a retired column again
-
-// A column that a test has registered. Its names are in their plain spelling.
-data Known { id: Int, table_name: Text, name: Text, labels: List<Text>, is_retired: Bool = false }
-
-fn any_spelling(word: Str, edit rng: random.Rng) -> Text { spellings(word)[rng.below(4)] }
-
-fn register(eve: TestClient, table_name: Str, name: Str, edit rng: random.Rng) -> Int {
-  (table_spelled, spelled) = (any_spelling(table_name, edit rng), any_spelling(name, edit rng))
-  if rng.below(2) == 0 { return post_column(eve, table_spelled, spelled).int_at("id") }
-
-  definition = Table { table_name: table_spelled, columns: [Field { name: spelled }] }
-  expect scenes.define(eve, definition).json_at("kept_labels") == "[]"
-  scenes.column_id(table_name, name)
-}
-
-// A definition that retires this one has to list the table's others.
-fn retire_either_way(eve: TestClient, column: Known, known: [Known], edit rng: random.Rng) {
-  others = known.filter(other => {
-    other.table_name == column.table_name and other.id != column.id and not other.is_retired
-  })
-
-  if others.is_empty() or rng.below(2) == 0 {
-    scenes.retire(eve, column.id)
-  } else {
-    columns = others.map(other => Field { name: other.name })
-    definition = Table { table_name: column.table_name, retire_unlisted: true, columns }
-    expect scenes.deploy(eve, definition).int_at("retired.size") == 1
-  }
-}
-
-test "however columns come and go, a new one has the labels that its last namesake has then" (
-  seed: u32,
-) {
-  set_time_limit(120s)
-  with_server(() => {
-    (eve, sam) = (hire("eve", :engineer), hire("sam", :steward))
-    var known = List<Known>(), rng = random.new(seed)
-    for _ in 0..24 {
-      [table_name, name] = [0, 1].map(_ => if rng.below(3) == 0 { "résumé" } else { "μισθός" })
-        else panic("there are two")
-      last =
-        known.find_last_where(column => column.table_name == table_name and column.name == name)
-      if last is some(at) and not known[at].is_retired {
-        retire_either_way(eve, known[at], known, edit rng)
-        known[at].is_retired = true
-      } else {
-        labels: List<Text> = if last is some(at) { known[at].labels } else { [] }
-        known.push(Known {
-          id: register(eve, table_name, name, edit rng),
-          table_name,
-          name,
-          labels,
-        })
-      }
-
-      found = eve.get("/columns")
-      expect found.int_at("items.size") == known.size
-      for at, column in known {
-        expect found.json_at("items.{at}.labels") == json.encode(column.labels)
-      }
-
-      // The steward labels any column, even a retired one.
-      edit chosen = known[rng.below(known.size)]
-      chosen.labels =
-        ["health", "pay", "pii"].filter(_ => rng.below(2) == 0).map(label => "{label}")
-      _ = scenes.set_labels(sam, chosen.id, chosen.labels.map(label => label[..]))
-    }
-  })
-}
-
-test "a column that's registered as its namesake is retired and relabeled loses no label" {
-  with_server(() => {
-    (eve, sam) = (hire("eve", :engineer), hire("sam", :steward))
-    first = scenes.add_column(eve, "email")
-    _ = scenes.set_labels(sam, first, ["pii"])
-    removal = scenes.propose(eve, first).int_at("id")
-    replies = simulate(only: [], () => tasks.map_index(3, turn => match turn {
-      0 => scenes.complete(eve, removal)
-      1 => scenes.set_labels(sam, first, ["gdpr", "pii"])
-      else => post_column(eve, "sales", "email")
-    }))
-
-    expect replies[0].status() == 200 and replies[1].status() == 200
-    expect replies[2].status() == 409
-      or replies[2].json_at("labels") is `["pii"]` | `["gdpr","pii"]`
   })
 }

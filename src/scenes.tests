@@ -2,6 +2,7 @@
 import json { Json }
 import keys { FakeKeys }
 import sql
+import unicode
 import server/db { Schema }
 import server/scenarios { Reply, TestClient, as_user }
 import server/test_db
@@ -51,6 +52,12 @@ pub fn hire(name: Str, role: Role) -> TestClient {
 
 pub fn post_column(client: TestClient, table_name: Str, name: Str) -> Reply {
   client.post("/columns", json.object().put("table_name", table_name).put("name", name).finish())
+}
+
+// A word as it is and in capitals, each with its accents encoded in both ways.
+pub fn spellings(word: Str) -> List<Text> {
+  capitals = word.char_list().map(char => "{unicode.upper_char(char)}").join("")
+  [word, capitals, unicode.nfd(word), unicode.nfd(capitals)]
 }
 
 pub fn id_of(client: TestClient) -> Int { client.get("/me").int_at("id") }

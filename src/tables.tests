@@ -23,6 +23,18 @@ pub fn just_a() -> Table {
   Table { ..m([field("a", [raw("email")])]), retire_unlisted: true }
 }
 
+// A table with a mask, a summary and a filter, all from the columns that `with_raw` starts with.
+pub fn mart() -> Table {
+  Table {
+    table_name: "mart",
+    columns: [
+      field("hash", [From { ..raw("email", :masked), note: "sha256" }]),
+      field("total", [raw("price", :summarized)]),
+    ],
+    row_sources: [raw("active", :filters)],
+  }
+}
+
 // ## Registers to start from
 
 // An engineer, a steward and an analyst, who are accounts 2 to 4.
@@ -51,6 +63,17 @@ pub fn with_m(scene: fn(Team)) {
     _ = scenes.deploy(team.eve, m(["a", "b", "c"].map(name => field(name, [raw("email")]))))
     scene(team)
   })
+}
+
+// The list of masks, in which mart's is the first.
+pub fn mask() -> Reply { admin().get("/links?kind=masked") }
+
+// Defines mart, approves its mask, and has Ann's R1 copy mart.total and her R2 copy mart.hash.
+pub fn deploy_mart(team: Team) {
+  expect scenes.define(team.eve, mart()).status() == 200
+  expect scenes.approve(team.sam, mask().int_at("items.0.id")).status() == 200
+  _ = scenes.report_on(team.ann, "R1", column_id("mart", "total"), :copied)
+  _ = scenes.report_on(team.ann, "R2", column_id("mart", "hash"), :copied)
 }
 
 // ## What became of them
