@@ -1,8 +1,5 @@
-import ./lineage { Kind, Node }
-
-fn link(from: Int, kind: Kind, to: Node, is_approved: Bool = false) -> Link {
-  Link { id: 0, from_column: from, to, kind, is_approved }
-}
+import ./graphs { link }
+import ./lineage { Kind }
 
 fn only_finding(links: [Link]) -> Finding {
   [finding] = assess(links, 1, Wanted {}).findings else panic("there should be one report")

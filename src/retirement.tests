@@ -4,6 +4,7 @@ import tasks
 import server/db
 import server/scenarios
 import server/test_db
+import ./graphs { link }
 import ./lineage { Kind }
 import ./scenes {
   add_column, add_report, complete, hire, link_columns, link_report, propose, report_on, set_status,
@@ -36,10 +37,10 @@ test "cutting a link doesn't get round an owner who hasn't signed" {
   with_server(() => {
     (eve, ann) = (hire("eve", :engineer), hire("ann", :analyst))
     (price, total) = (add_column(eve, "price"), add_column(eve, "total"))
-    link = link_columns(eve, price, :copied, total).int_at("id")
+    link_id = link_columns(eve, price, :copied, total).int_at("id")
     _ = report_on(ann, "Revenue", total, :copied)
     removal = propose(eve, price).int_at("id")
-    _ = eve.delete("/links/{link}")
+    _ = eve.delete("/links/{link_id}")
     expect complete(eve, removal).text_at("code") == "sign_off_missing"
 
     _ = sign(ann, removal)
@@ -53,7 +54,7 @@ test "no live report comes to depend on a retired column, and its labels still f
     (email, contact, name) =
       (add_column(eve, "email"), add_column(eve, "contact"), add_column(eve, "name"))
     _ = scenes.set_labels(hire("sam", :steward), email, ["pii"])
-    link = link_columns(eve, email, :copied, contact).int_at("id")
+    link_id = link_columns(eve, email, :copied, contact).int_at("id")
     archived = report_on(eve, "Old", contact, :copied)
     _ = set_status(eve, archived, "archived")
     live = report_on(eve, "New", name, :copied)
@@ -71,7 +72,7 @@ test "no live report comes to depend on a retired column, and its labels still f
 
     expect eve.get("/columns/{email}/impact").int_at("items.size") == 0
 
-    _ = eve.delete("/links/{link}")
+    _ = eve.delete("/links/{link_id}")
     expect set_status(eve, archived, "live").status() == 200
   })
 }
@@ -169,26 +170,30 @@ test "a sign-off that another removal lacks doesn't hold a column back" {
 
 // ## Unused columns
 
-fn link(from_column: Int, to: Node, kind: Kind = :copied) -> Link {
-  Link { id: from_column, from_column, to, kind, is_approved: kind == :masked }
-}
-
 test "a link of any kind to a report or another column puts a column in use" {
   (to, kind) = (each(Node.report(2), Node.column(3)), each(Kind.all))
-  expect unused([link(1, :column(2)), link(2, to, kind)], [1, 2, 4], [], Set()) == [4]
+  links = [link(1, :copied, :column(2)), link(2, kind, to, is_approved: kind == :masked)]
+  expect unused(links, [1, 2, 4], [], Set()) == [4]
 }
 
 test "columns that lead only to each other and to retired ones are unused" {
-  links = [link(1, :column(1)), link(1, :column(2)), link(2, :column(1)), link(2, :column(3))]
+  links = [
+    link(1, :copied, :column(1)),
+    link(1, :copied, :column(2)),
+    link(2, :copied, :column(1)),
+    link(2, :copied, :column(3)),
+  ]
   expect unused(links, [1, 2], [3], Set()) == [1, 2]
 }
 
 test "a column is in use through a retired one, and its own sources don't count" {
-  links = [link(1, :column(3)), link(3, :column(4)), link(4, :column(2))]
+  links = [link(1, :copied, :column(3)), link(3, :copied, :column(4)), link(4, :copied, :column(2))]
   expect unused(links, [1, 2], [3], Set()) == [2]
 }
 
 test "a held column keeps its sources, even through a retired one, but not what's made from it" {
-  links = [link(1, :column(2), each(Kind.all)), link(2, :column(3)), link(3, :column(4))]
+  kind = each(Kind.all)
+  first = link(1, kind, :column(2), is_approved: kind == :masked)
+  links = [first, link(2, :copied, :column(3)), link(3, :copied, :column(4))]
   expect unused(links, [1, 3, 4, 5, 6], [2], Set.of([3, 5])) == [4, 6]
 }

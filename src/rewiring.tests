@@ -1,8 +1,4 @@
-import ./lineage { Kind, Node }
-
-fn link(id: Int, from_column: Int, to: Node, kind: Kind = :copied) -> Link {
-  Link { id, from_column, to, kind, is_approved: false }
-}
+import ./graphs { link }
 
 // Column 1 has label 0, and column 2 has label 1.
 const sources: List<List<Int>> = [[1], [2]]
@@ -16,25 +12,38 @@ fn kept_by(rewiring: Rewiring) -> List<(Int, List<Size>)> {
 }
 
 test "a column keeps nothing that a new link brings it" {
-  removed = [link(1, 1, :column(3)), link(2, 3, :column(4)), link(3, 2, :column(4))]
-  after = [link(4, 1, :column(4)), link(5, 4, :column(3))]
+  removed = [
+    link(1, :copied, :column(3), id: 1),
+    link(3, :copied, :column(4), id: 2),
+    link(2, :copied, :column(4), id: 3),
+  ]
+  after = [link(1, :copied, :column(4), id: 4), link(4, :copied, :column(3), id: 5)]
   expect kept_by(Rewiring(after, Set.of([4, 5]), removed)) == [(4, [1])]
 }
 
 test "a column keeps a label even if another that keeps it would pass it on" {
-  removed = [link(1, 1, :column(3)), link(2, 1, :column(4))]
-  expect kept_by(Rewiring([link(3, 3, :column(4))], Set(), removed)) == [(3, [0]), (4, [0])]
+  removed = [link(1, :copied, :column(3), id: 1), link(1, :copied, :column(4), id: 2)]
+  expect kept_by(Rewiring([link(3, :copied, :column(4), id: 3)], Set(), removed))
+    == [(3, [0]), (4, [0])]
 }
 
 test "a column keeps no label that the removed link didn't bring" {
-  removed = [link(1, 1, :column(3)), link(2, 1, :column(4), :filters), link(3, 5, :column(4))]
-  after = [link(4, 3, :column(4)), link(5, 2, :column(5))]
+  removed = [
+    link(1, :copied, :column(3), id: 1),
+    link(1, :filters, :column(4), id: 2),
+    link(5, :copied, :column(4), id: 3),
+  ]
+  after = [link(3, :copied, :column(4), id: 4), link(2, :copied, :column(5), id: 5)]
   expect kept_by(Rewiring(after, Set.of([5]), removed)) == [(3, [0])]
 }
 
 test "a report gains only what didn't get to it before" {
-  after = [link(1, 3, :report(1)), link(2, 1, :column(3)), link(3, 2, :column(3), :joins)]
-  rewiring = Rewiring(after, Set.of([2, 3]), [link(4, 1, :column(3), :filters)])
+  after = [
+    link(3, :copied, :report(1), id: 1),
+    link(1, :copied, :column(3), id: 2),
+    link(2, :joins, :column(3), id: 3),
+  ]
+  rewiring = Rewiring(after, Set.of([2, 3]), [link(1, :filters, :column(3), id: 4)])
   expect listed(rewiring.gains(:labels, sources, sources, [1, 2])) == [(1, [0])]
   expect listed(rewiring.gains(:influence, sources, sources, [1, 2])) == [(1, [1])]
 }

@@ -1,14 +1,12 @@
-fn copies(from: Int, to: Node) -> Link {
-  Link { id: 0, from_column: from, to, kind: :copied, is_approved: false }
-}
+import ./graphs { link }
 
 test "an exposure is from the nearest source that isn't behind an approved mask" {
   links = [
-    copies(1, :column(4)),
-    copies(4, :column(5)),
-    copies(2, :column(5)),
-    copies(5, :report(1)),
-    Link { ..copies(3, :report(1)), kind: :masked, is_approved: true },
+    link(1, :copied, :column(4)),
+    link(4, :copied, :column(5)),
+    link(2, :copied, :column(5)),
+    link(5, :copied, :report(1)),
+    link(3, :masked, :report(1), is_approved: true),
   ]
 
   found = exposed_reports(links, Set.of([1, 2, 3]), Wanted {})
@@ -16,9 +14,9 @@ test "an exposure is from the nearest source that isn't behind an approved mask"
 }
 
 test "a page ends early once its paths have 10,000 links, and no path is cut short" {
-  var links = List.filled_by(4_998, at => copies(at + 4, :column(at + 5)))
+  var links = List.filled_by(4_998, at => link(at + 4, :copied, :column(at + 5)))
   for id in 1..=3 {
-    links.extend([copies(id, :column(4)), copies(5_002, :report(id))])
+    links.extend([link(id, :copied, :column(4)), link(5_002, :copied, :report(id))])
   }
 
   labeled = Set.of([1, 2, 3])

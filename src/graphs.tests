@@ -1,0 +1,13 @@
+// Links for the tests that need no server.
+import ./lineage { Kind, Link, Node }
+
+// The ends and the kind are in the same order as in `scenes.link_columns`.
+pub fn link(
+  from_column: Int,
+  kind: Kind,
+  to: Node,
+  id: Int = 0,
+  is_approved: Bool = false,
+) -> Link {
+  Link { id, from_column, to, kind, is_approved }
+}
