@@ -66,6 +66,61 @@ test "only the result may not rest on a retired column, and an open removal asks
   })
 }
 
+test "a bad source is refused before a quota, and a quota before a retired column" {
+  with_raw(team => {
+    _ = scenes.deploy(team.eve, bare("m", ["a", "old"]))
+    _ = scenes.deploy(team.eve, m([field("b", [from_m("a")]), field("d", [from_m("old")])]))
+    (a, b) = (column_id("m", "a"), column_id("m", "b"))
+    others = List.filled_by(20, at => "tag-{at}")
+    _ = scenes.set_labels(team.sam, a, ["pii"])
+    _ = scenes.set_labels(team.sam, b, others.map(label => label[..]))
+    _ = scenes.report_on(team.ann, "R", b, :copied)
+    retire(team.eve, column_id("m", "old"))
+
+    joined = m([field("b", [from_m("d", :joins)])])
+    over_quota = define(team.eve, joined)
+    expect over_quota.status() == 409 and over_quota.text_at("code") == "quota"
+
+    with_unknown = m([field("b", [from_m("d", :joins), from_m("unknown")])])
+    scenes.expect_bad_field(define(team.eve, with_unknown), "columns[0].sources[1]")
+
+    _ = scenes.set_labels(team.sam, b, [])
+    on_retired = define(team.eve, joined)
+    expect on_retired.status() == 409 and on_retired.text_at("code") == "column_retired"
+    expect own_labels(b) == "[]"
+    expect listed(admin().get("/links?to_column={b}"), "from_column") == ["{a}"]
+  })
+}
+
+test "a link or a definition asks for a new dependent on each open removal, and undoes no sign-off" {
+  by_definition = each(false, true)
+  with_raw(team => {
+    _ = scenes.deploy(team.eve, bare("m", ["a", "d"]))
+    _ = scenes.deploy(team.eve, m([field("b", [from_m("a")]), field("c", [from_m("b")])]))
+    [a, b, c, d] =
+      ["a", "b", "c", "d"].map(name => column_id("m", name)) else panic("there are four names")
+    _ = scenes.report_on(team.ann, "R1", a, :copied)
+    _ = scenes.report_on(team.ann, "R2", d, :copied)
+    (of_a, of_b) =
+      (scenes.propose(team.eve, a).int_at("id"), scenes.propose(team.eve, b).int_at("id"))
+    _ = scenes.sign(team.ann, of_a)
+    signed_at = admin().get("/removals/{of_a}/reports").text_at("items.0.signed_at")
+    scenarios.wait(1s)
+
+    if by_definition {
+      expect define(team.eve, m([field("d", [from_m("c", :filters)])])).status() == 200
+    } else {
+      expect scenes.link_columns(team.eve, c, :filters, d).status() == 201
+    }
+
+    (for_a, for_b) =
+      (admin().get("/removals/{of_a}/reports"), admin().get("/removals/{of_b}/reports"))
+    expect listed(for_a, "name") == ["R1", "R2"] and for_a.text_at("items.0.signed_at") == signed_at
+    expect not for_a.json_at("items.1").contains("signed_at")
+    expect listed(for_b, "name") == ["R2"] and not for_b.contains("signed_at")
+  })
+}
+
 // ## The reports that it affects
 
 test "a mask with another note needs a new approval, and the reply says whom that exposes" {

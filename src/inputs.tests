@@ -54,6 +54,24 @@ test "an empty or misspelled filter is refused, and doesn't list everything" {
   })
 }
 
+test "a stray name is refused before a wrong role, a missing row or a repeated key" {
+  with_m(team => {
+    _ = scenes.propose(team.eve, column_id("m", "b"))
+    expect_bad_field(team.ann.post("/removals/1/complete?x=1", ""), "x")
+    expect_bad_field(team.eve.post("/removals/99/complete?x=1", ""), "x")
+    expect team.eve.post("/removals/1/complete", "\{}" + " ".repeat(65_535)).status() == 413
+
+    retrying = team.eve.with_header("idempotency-key", "k")
+    expect scenes.complete(retrying, 1).status() == 200
+    expect_bad_field(retrying.post("/removals/1/complete?x=1", ""), "x")
+    expect scenes.complete(retrying, 1).status() == 200
+  })
+}
+
+test "a filter that's given twice is refused" {
+  with_m(_ => expect_bad_field(admin().get("/links?to_column=1&to_column=2"), "to_column"))
+}
+
 // ## Every route
 
 // A request that works. `body` is empty if the route takes none, and `takes` has the names that

@@ -8,6 +8,7 @@ import ./scenes {
   add_column, add_report, admin, hire, link_columns, link_report, own_labels, set_labels,
   with_server,
 }
+import ./tables { field, from_m }
 
 with scenarios, keys.Keys, keys.KeyChecks = scenes.server_keys()
 
@@ -81,6 +82,29 @@ test "a label that only comes back round a cycle is kept" {
 
     expect unlink(eve, link) == 204
     expect own_labels(b) == `["pii"]` and own_labels(c) == "[]"
+  })
+}
+
+test "a column keeps the same labels whether a link is removed by itself or by a definition" {
+  by_definition = each(false, true)
+  with_server(() => {
+    (eve, sam) = (hire("eve", :engineer), hire("sam", :steward))
+    b_from_all = field("b", [from_m("a"), from_m("x"), from_m("c")])
+    _ = scenes.deploy(eve, tables.bare("m", ["a", "x"]))
+    _ = scenes.deploy(eve, tables.m([b_from_all, field("c", [from_m("b")])]))
+    [a, x, b, c] = ["a", "x", "b", "c"].map(name => scenes.column_id("m", name))
+      else panic("there are four names")
+    _ = set_labels(sam, a, ["pay", "pii"])
+    _ = set_labels(sam, x, ["pii"])
+
+    if by_definition {
+      reply = scenes.define(eve, tables.m([field("b", [from_m("x"), from_m("c")])]))
+      expect reply.json_at("kept_labels") == `[{"name":"b","labels":["pay"]}]`
+    } else {
+      expect unlink(eve, eve.get("/links?from_column={a}").int_at("items.0.id")) == 204
+    }
+
+    expect own_labels(b) == `["pay"]` and own_labels(c) == "[]"
   })
 }
 

@@ -112,6 +112,20 @@ test "a steward can't approve their own mask" {
   })
 }
 
+test "a mask keeps its first approver, until any steward takes the approval back" {
+  with_server(() => {
+    (eve, sam, sue) = (hire("eve", :engineer), hire("sam", :steward), hire("sue", :steward))
+    mask =
+      link_columns(eve, add_column(eve, "email"), :masked, add_column(eve, "hash")).int_at("id")
+    _ = scenes.approve(sam, mask)
+    again = scenes.approve(sue, mask)
+    expect again.status() == 200 and again.int_at("approved_by") == id_of(sam)
+
+    expect sue.delete("/links/{mask}/approval").status() == 204
+    expect scenes.approve(sue, mask).int_at("approved_by") == id_of(sue)
+  })
+}
+
 test "a mask that's removed and added again needs a new approval" {
   with_server(() => {
     (eve, sam) = (hire("eve", :engineer), hire("sam", :steward))

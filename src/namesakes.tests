@@ -47,6 +47,34 @@ test "a new column has the labels of its latest retired namesake, and of no othe
   })
 }
 
+test "case is matched a letter at a time, so some names don't get their capitals' labels" {
+  (name, capitals) = each(("straße", "STRASSE"), ("adı", "ADI"))
+  with_server(() => {
+    eve = hire("eve", :engineer)
+    _ = scenes.set_labels(hire("sam", :steward), post_column(eve, "m", name).int_at("id"), ["pii"])
+    reply = define(eve, Table { ..m([field(capitals, [])]), retire_unlisted: true })
+    expect reply.json_at("added_columns") == json.encode([capitals])
+    expect reply.json_at("retired") == json.encode([name])
+    expect own_labels(column_id("m", capitals)) == "[]"
+  })
+}
+
+test "a rare pair of names can't be registered side by side, and yet shares no labels" {
+  (capital, small) = ("I\u{307}", "i\u{307}")
+  with_server(() => {
+    eve = hire("eve", :engineer)
+    first = post_column(eve, "m", capital).int_at("id")
+    _ = scenes.set_labels(hire("sam", :steward), first, ["pii"])
+    for refused in [post_column(eve, "m", small), define(eve, tables.bare("m", ["a", small]))] {
+      expect refused.status() == 409 and refused.text_at("code") == "name_taken"
+    }
+
+    scenes.retire(eve, first)
+    expect post_column(eve, "m", small).json_at("labels") == "[]"
+    expect tables.names_in("m") == [capital, small]
+  })
+}
+
 // A column that a test has registered. Its names are in their plain spelling.
 data Known { id: Int, table_name: Text, name: Text, labels: List<Text>, is_retired: Bool = false }
 

@@ -104,6 +104,23 @@ test "a report's new owner signs for it, unless the removal is closed" {
   })
 }
 
+test "signing again, or handing a report to its own owner, leaves the sign-off as it was" {
+  with_server(() => {
+    (eve, ann) = (hire("eve", :engineer), hire("ann", :analyst))
+    price = add_column(eve, "price")
+    report = report_on(ann, "Revenue", price, :copied)
+    removal = propose(eve, price).int_at("id")
+    _ = sign(ann, removal)
+    signed_at = eve.get("/removals/{removal}/reports").text_at("items.0.signed_at")
+    scenarios.wait(1s)
+
+    expect sign(ann, removal).status() == 204
+    expect scenes.hand_over(ann, report, id_of(ann)).status() == 200
+    expect scenes.hand_over(eve, report, id_of(ann)).status() == 403
+    expect listed(eve.get("/removals/{removal}/reports"), "signed_at") == [signed_at]
+  })
+}
+
 type Rival = links_report | links_columns | goes_live | is_handed_over
 
 test "an owner who becomes affected just as a removal is proposed is asked" {
