@@ -11,7 +11,7 @@ import ./access { Engineer }
 import ./columns { Namesakes }
 import ./dependencies
 import ./impact
-import ./kept_labels { Labels }
+import ./kept_labels { NumberedLabels }
 import ./lineage { Kind, Link, leads }
 import ./links { Ends }
 import ./names { ColumnName, Name, Note }
@@ -157,7 +157,12 @@ Outcome is row_ids.Searchable {
   skip added_columns, retired, not_listed, kept_labels, reports
 }
 
-fn show_kept(edit tx: Tx, column_ids: [Int], labels: Labels, kept: Map<Int, BitSet>) -> List<Kept> {
+fn show_kept(
+  edit tx: Tx,
+  column_ids: [Int],
+  labels: NumberedLabels,
+  kept: Map<Int, BitSet>,
+) -> List<Kept> {
   keepers = column_ids.filter(id => kept.has(id))
   found = columns.by_id(edit tx, keepers)
   keepers.map(id => Kept { name: found[id].name, labels: labels.names_of(kept[id]) })
@@ -168,7 +173,7 @@ fn show_kept(edit tx: Tx, column_ids: [Int], labels: Labels, kept: Map<Int, BitS
 fn show_reports(
   edit tx: Tx,
   onward: Trace,
-  labels: Labels,
+  labels: NumberedLabels,
   exposed: Map<Int, BitSet>,
 ) -> List<AffectedReport> {
   page = impact.first_reached(onward, Set.of(exposed.keys()))
@@ -202,7 +207,9 @@ fn define_table(engineer: Engineer, edit tx: Tx, definition: Definition) -> Outc
   // every live report that depends on a changed column.
   claim if succeeds {
     any links.replace_into(_, _, _, _) returned made {
-      any kept_labels.after_rewiring(_, _, judged, _) returned _ { judged.removed == made.removed }
+      any kept_labels.save_for_rewiring(_, _, judged, _) returned _ {
+        judged.removed == made.removed
+      }
         and any walks.downstream(_, starts) returned loaded {
           starts == made.changed and any dependencies.after_rewiring(_, _, checked) returned _ {
             every column_id in starts {
@@ -243,8 +250,8 @@ fn define_table(engineer: Engineer, edit tx: Tx, definition: Definition) -> Outc
   loose_ends = replaced.removed.flat_map(link => link.column_ids())
   behind = walks.upstream_of_all(edit tx, loose_ends, report_ids)
   rewiring = Rewiring(behind, replaced.added_ids, replaced.removed)
-  labels = Labels.load(edit tx, rewiring)
-  kept = kept_labels.after_rewiring(caller, edit tx, rewiring, labels)
+  labels = NumberedLabels.load(edit tx, rewiring)
+  kept = kept_labels.save_for_rewiring(caller, edit tx, rewiring, labels)
   dependencies.after_rewiring(edit tx, rewiring, report_ids)
 
   exposed = labels.newly_exposed(rewiring, kept, report_ids)

@@ -1,4 +1,5 @@
-// Links for the tests that need no server.
+// Links and marks, for the tests that need no server.
+import bitset { BitSet }
 import ./lineage { Kind, Link, Node }
 
 // The ends and the kind are in the same order as in `scenes.link_columns`.
@@ -10,4 +11,9 @@ pub fn link(
   is_approved: Bool = false,
 ) -> Link {
   Link { id, from_column, to, kind, is_approved }
+}
+
+// Each id with its marks, in a form that a test can write out.
+pub fn listed(marks: Map<Int, BitSet>) -> List<(Int, List<Size>)> {
+  marks.map((id, numbers) => (id, numbers.list()))
 }

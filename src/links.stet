@@ -149,7 +149,7 @@ fn remove_link(caller: Member, edit tx: Tx, id: Int) {
     any find(_, found_id) returned found {
       found_id == id and match found.to_column {
         some(target_id) if found.carries_labels() =>
-          kept_labels.before_removal(_, _, id, target_id) returned _
+          kept_labels.save_for_link(_, _, id, target_id) returned _
         else => true
       }
     }
@@ -159,7 +159,7 @@ fn remove_link(caller: Member, edit tx: Tx, id: Int) {
   report_owner = link.to_report.map(report_id => reports.find(edit tx, report_id).owner_id)
   links = access.links_to_remove(caller, report_owner)
   if link.to_column is some(target_id) and link.carries_labels() {
-    kept_labels.before_removal(caller, edit tx, id, target_id)
+    kept_labels.save_for_link(caller, edit tx, id, target_id)
   }
 
   tx.must_change("update {links} set removed_by = {caller.id}, removed_at = now() where id = {id}")

@@ -1,9 +1,8 @@
-// What becomes of labels and dependencies when many links are removed and added in one step. Only
+// Many links that are removed and added in one step, and what gets to reports because of that. Only
 // the links before and the links after count.
 import bitset { BitSet }
-import ./lineage { Cargo, Link, Node, leads }
-import ./spread { Spread, gets_to, goes_on, is_due, starts_at }
-import ./trace { AnyPath }
+import ./lineage { Cargo, Link }
+import ./spread { Spread, is_due }
 
 pub type Rewiring {
   pub readonly before: List<Link>,
@@ -30,50 +29,6 @@ pub fn Rewiring.new(
   }
 
   Rewiring { before: after.filter(link => not added_ids.has(link.id)) + removed, after, removed }
-}
-
-// Whether a removed link brought the column a label that the resulting links don't, before any
-// labels are kept. Label n is on the columns in `sources[n]`.
-spec fn Rewiring.must_keep(self, sources: [List<Int>], id: Int, label: Int) -> Bool {
-  not is_due(@after, :labels, sources, label, :column(id)) and any link in @removed {
-    link.to == :column(id)
-      and link.carries(:labels)
-      and is_due(@before, :labels, sources, label, :column(link.from_column))
-  }
-}
-
-// The labels to keep, for each column that has any.
-pub fn Rewiring.labels_to_keep(self, sources: [List<Int>]) -> Map<Int, BitSet> {
-  claim every id: Int {
-    every label: Int { has(result, id, label) == @must_keep(sources, id, label) }
-  }
-
-  claim every _, labels in result { not labels.is_empty() }
-
-  var kept = Map<Int, BitSet>()
-  if @removed.is_empty() { return kept }
-
-  (before, after) = (Spread(@before, :labels, sources), Spread(@after, :labels, sources))
-  for at, link in @removed {
-    invariant every id: Int {
-      every label: Int {
-        has(kept, id, label)
-          == (not after.has(:column(id), label) and any gone in @removed[..at] {
-            gone.to == :column(id)
-              and gone.carries(:labels)
-              and before.has(:column(gone.from_column), label)
-          })
-      }
-    }
-
-    if link.to is :column(id) and link.carries(:labels) {
-      var lost = before.at(:column(link.from_column))
-      lost.remove_all(after.at(link.to))
-      if not lost.is_empty() { kept.get_or_insert(id, BitSet.new()).add_all(lost) }
-    }
-  }
-
-  kept
 }
 
 // For each report that has any, the marks that get to it now and didn't before. Mark n started from
@@ -115,97 +70,4 @@ pub fn Rewiring.gains(
   }
 
   gains
-}
-
-// The columns that have each label of their own, once those labels are kept.
-pub fn with_kept(sources: [List<Int>], kept: Map<Int, BitSet>) -> List<List<Int>> {
-  claim result.size == sources.size
-  claim every label in 0..sources.size {
-    every id: Int {
-      result[label].has(id) == (sources[label].has(id) or has(kept, id, label))
-    }
-  }
-
-  keepers = kept.keys()
-  List.filled_by(sources.size, label => sources[label] + keepers.filter(id => kept[id].has(label)))
-}
-
-// If the columns keep those labels, no column or report loses one.
-pub proof fn no_label_is_lost(rewiring: Rewiring, sources: [List<Int>], label: Int, node: Node) {
-  require is_due(rewiring.before, :labels, sources, label, node)
-  claim if rewiring.labels_to_keep(sources) returns kept and with_kept(sources, kept) returns now {
-    gets_to(rewiring.after, :labels, now[label], node)
-  }
-
-  prove every holders: List<Int> {
-    if rewiring.are_holders(sources, holders, label) {
-      gets_to(rewiring.after, :labels, holders, node)
-    }
-  } by {
-    follows_all(rewiring, sources, holders, label, node)
-  }
-}
-
-// Whether these columns are the label's sources and those that have to keep it.
-spec fn Rewiring.are_holders(self, sources: [List<Int>], holders: [Int], label: Int) -> Bool {
-  0 <= label < sources.size
-    and (every id in sources[label] { holders.has(id) })
-    and (every id: Int {
-      if @must_keep(sources, id, label) { holders.has(id) }
-    })
-}
-
-proof fn follows_all(
-  rewiring: Rewiring,
-  sources: [List<Int>],
-  holders: [Int],
-  label: Int,
-  node: Node,
-) {
-  require rewiring.are_holders(sources, holders, label)
-  claim if gets_to(rewiring.before, :labels, sources[label], node) {
-    gets_to(rewiring.after, :labels, holders, node)
-  }
-
-  prove every id in sources[label] {
-    every path: AnyPath {
-      if leads(rewiring.before, id, :labels, path.links, node) {
-        gets_to(rewiring.after, :labels, holders, node)
-      }
-    }
-  } by {
-    follows(rewiring, sources, holders, label, id, path.links, node)
-  }
-}
-
-// A path's last link either stays, or its target gets the label another way or keeps it.
-proof fn follows(
-  rewiring: Rewiring,
-  sources: [List<Int>],
-  holders: [Int],
-  label: Int,
-  source_id: Int,
-  path: [Link],
-  node: Node,
-) {
-  require rewiring.are_holders(sources, holders, label), sources[label].has(source_id)
-  require leads(rewiring.before, source_id, :labels, path, node)
-  claim gets_to(rewiring.after, :labels, holders, node)
-
-  starts_at(rewiring.after, :labels, holders, node)
-  last = path.last() else return
-  rest = AnyPath { links: path[..path.size - 1] }
-  prove leads(rewiring.before, source_id, :labels, rest.links, :column(last.from_column))
-  if rewiring.after.has(last) {
-    follows(
-      rewiring,
-      sources,
-      holders,
-      label,
-      source_id,
-      path[..path.size - 1],
-      :column(last.from_column),
-    )
-    goes_on(rewiring.after, :labels, holders, last)
-  }
 }

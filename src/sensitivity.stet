@@ -1,7 +1,7 @@
 // Where the labels that stewards put on columns get to.
 import ./lineage { Link, Node, leads }
 import ./paging { Wanted, is_ascending }
-import ./trace { AnyPath, Direction, Search, Trace, reaches_end_of }
+import ./trace { AnyPath, Direction, Search }
 
 fn labels_from(links: [Link], take starts: List<Node>, direction: Direction) -> Search {
   Search { links, starts, direction, cargo: :labels }
@@ -135,173 +135,4 @@ pub fn sources(links: [Link], labeled: Set<Int>, target: Node, wanted: Wanted) -
 proof fn reads_both_ways(links: [Link], source_id: Int, path: [Link], target: Node) {
   claim leaks(links, source_id, path, target)
     == labels_from(links, [target], :upstream).is_path(path.reversed(), :column(source_id))
-}
-
-// ## The labels that a link's target would lose without it
-
-spec fn flows(links: [Link], source_id: Int, target: Node) -> Bool {
-  any path: AnyPath { leaks(links, source_id, path.links, target) }
-}
-
-// Whether a label that's on these columns gets to `target`.
-spec fn gets_to(links: [Link], source_ids: [Int], target: Node) -> Bool {
-  any source_id in source_ids { flows(links, source_id, target) }
-}
-
-spec fn without(links: [Link], removed: Link) -> [Link] { links.filter(link => link != removed) }
-
-fn reaches_any(upstream: Trace, links: [Link], source_ids: [Int], target: Node) -> Bool {
-  proved require identical(upstream.search, labels_from(links, [target], :upstream))
-  claim result == gets_to(links, source_ids, target)
-
-  prove every id in source_ids { upstream.reaches(:column(id)) == flows(links, id, target) } by {
-    finds_source(upstream, links, id, target)
-  }
-
-  source_ids.any(id => upstream.reaches(:column(id)))
-}
-
-proof fn finds_source(upstream: Trace, links: [Link], source_id: Int, target: Node) {
-  require identical(upstream.search, labels_from(links, [target], :upstream))
-  claim upstream.reaches(:column(source_id)) == flows(links, source_id, target)
-
-  if upstream.reaches(:column(source_id)) {
-    found = AnyPath { links: upstream.path_back(:column(source_id)).reversed() }
-    reads_both_ways(links, source_id, found.links, target)
-    prove leaks(links, source_id, found.links, target)
-  }
-
-  prove every path: AnyPath {
-    if leaks(links, source_id, path.links, target) { upstream.reaches(:column(source_id)) }
-  } by {
-    reads_both_ways(links, source_id, path.links, target)
-    reaches_end_of(upstream, path.links.reversed(), :column(source_id))
-  }
-}
-
-// `labels` says which columns have each label of their own.
-pub fn lost_labels(links: [Link], removed: Link, labels: Map<Text, List<Int>>) -> List<Text> {
-  // They're just the labels that get to the link's target, and have no other way there.
-  claim every label in result { labels.has(label) }
-  claim every label, source_ids in labels {
-    result.has(label)
-      == (gets_to(links, source_ids, removed.to)
-        and not gets_to(without(links, removed), source_ids, removed.to))
-  }
-
-  rest = links.filter(link => link != removed)
-  before = labels_from(links, [removed.to], :upstream).run()
-  after = labels_from(rest, [removed.to], :upstream).run()
-  labels.keys().filter(label => {
-    reaches_any(before, links, labels[label], removed.to)
-      and not reaches_any(after, rest, labels[label], removed.to)
-  })
-}
-
-// If the target keeps the lost labels as its own, no column or report loses a label or gains one.
-pub proof fn no_labels_change(
-  links: [Link],
-  removed: Link,
-  target_id: Int,
-  labels: Map<Text, List<Int>>,
-  label: Text,
-  node: Node,
-) {
-  require removed.to == :column(target_id), labels.has(label)
-
-  spec (rest, source_ids) = (without(links, removed), labels[label])
-  claim if lost_labels(links, removed, labels) returns lost {
-    gets_to(links, source_ids, node)
-      == gets_to(rest, if lost.has(label) { source_ids + [target_id] } else { source_ids }, node)
-  }
-
-  // None is lost: it goes round the link, or gets to the target and goes on from there.
-  prove every id in source_ids {
-    every path: AnyPath {
-      if leaks(links, id, path.links, node) {
-        flows(rest, id, node) or flows(links, id, removed.to) and flows(rest, target_id, node)
-      }
-    }
-  } by {
-    splits_at(links, removed, target_id, id, path.links, node)
-  }
-
-  prove every id in source_ids {
-    if flows(rest, id, removed.to) and flows(rest, target_id, node) { flows(rest, id, node) }
-  } by {
-    flows_on(rest, rest, id, target_id, node)
-  }
-
-  prove every id in source_ids {
-    if flows(links, id, removed.to) and flows(rest, target_id, node) { flows(links, id, node) }
-  } by {
-    flows_on(links, rest, id, target_id, node)  // A kept label only goes where it already went.
-  }
-
-  prove every id in source_ids {
-    if flows(rest, id, node) { flows(links, id, node) }
-  } by {
-    flows_on(links, rest, id, id, node)  // A path without the link was one before.
-  }
-}
-
-// A path either does without the link, or gets to its target and does without it from there.
-proof fn splits_at(
-  links: [Link],
-  removed: Link,
-  target_id: Int,
-  source_id: Int,
-  path: [Link],
-  node: Node,
-) {
-  require removed.to == :column(target_id), leaks(links, source_id, path, node)
-
-  spec rest = without(links, removed)
-  claim flows(rest, source_id, node)
-    or flows(links, source_id, removed.to) and flows(rest, target_id, node)
-
-  whole = AnyPath { links: path }
-  prove leaks(links, source_id, whole.links, node)
-  last = path.last() else {
-    prove leaks(rest, source_id, whole.links, node)
-    return
-  }
-
-  if last == removed {
-    empty = AnyPath { links: [] }
-    prove leaks(rest, target_id, empty.links, node)
-  } else {
-    splits_at(
-      links,
-      removed,
-      target_id,
-      source_id,
-      path[..path.size - 1],
-      :column(last.from_column),
-    )
-    step = AnyPath { links: [last] }
-    prove leaks(rest, last.from_column, step.links, node)
-    flows_on(rest, rest, source_id, last.from_column, node)
-    flows_on(rest, rest, target_id, last.from_column, node)
-  }
-}
-
-// Two paths that meet make one.
-proof fn flows_on(links: [Link], some_links: [Link], source_id: Int, via_id: Int, node: Node) {
-  require every link in some_links { links.has(link) }
-  claim if flows(links, source_id, :column(via_id)) and flows(some_links, via_id, node) {
-    flows(links, source_id, node)
-  }
-
-  prove every first: AnyPath {
-    every second: AnyPath {
-      if leaks(links, source_id, first.links, :column(via_id))
-          and leaks(some_links, via_id, second.links, node) {
-        flows(links, source_id, node)
-      }
-    }
-  } by {
-    spec both = AnyPath { links: first.links + second.links }
-    prove leaks(links, source_id, both.links, node)
-  }
 }
