@@ -1,5 +1,5 @@
 // A live report comes to depend on more columns in three ways: a link is added, a table is defined,
-// or the report is brought back. Each ends here, in the same transaction.
+// or the report is brought back. Each ends in `check_columns`, in the same transaction.
 import error
 import sql { Row }
 import server/db { Tx }
@@ -64,14 +64,12 @@ fn ask_again(edit tx: Tx, report_id: Int) {
   }
 }
 
-data OpenRemoval is Row { id: Int, column_id: Int }
-
 // `report_ids` are the live reports that depend on a changed column, and the rewiring has every
 // link that leads to them.
 pub fn after_rewiring(edit tx: Tx, rewiring: Rewiring, report_ids: [Int]) {
   // Every column that they now depend on, at any depth, is checked.
   claim if succeeds and not report_ids.is_empty() {
-    any refuse_retired(_, checked) returned _ {
+    any check_columns(_, checked) returned _ {
       every report_id in report_ids {
         every column_id: Int {
           every path: List<Link> {
@@ -86,26 +84,35 @@ pub fn after_rewiring(edit tx: Tx, rewiring: Rewiring, report_ids: [Int]) {
 
   if report_ids.is_empty() { return }
 
-  column_ids = impact.columns_behind(rewiring.after, report_ids)
-  refuse_retired(edit tx, column_ids)
+  removals = check_columns(edit tx, rewiring.columns_behind(report_ids))
 
-  // A report that already depended on a removal's column has been asked.
-  removals = tx.all<OpenRemoval>("""
-    select id, column_id from {access.removals()}
-    where status = 'open' and column_id = any({column_ids}) order by id
-    """)
+  // Unlike with one new link, each report depends on only some of those columns. It has been asked
+  // for any that it already did, so this finds just the ones that it gains.
   sources: List<List<Int>> = removals.map(removal => [removal.column_id])
   gains = rewiring.gains(:influence, sources, sources, report_ids)
   for mark, removal in removals {
     asked = gains.filter_map((id, marks) => if marks.has(mark) { id } else { none })
-    if not asked.is_empty() {
-      _ = tx.execute_and_count(access.ask_for_sign_offs([removal.id], asked))
-    }
+    if asked.is_empty() { continue }
+
+    // `execute` would only queue this. Postgres would then hear nothing for the whole of the loop,
+    // and it ends a transaction that's idle for 3 s.
+    _ = tx.execute_and_count(access.ask_for_sign_offs([removal.id], asked))
   }
 }
 
-// Fails with 409 if one of these, which a live report depends on, is retired.
-fn refuse_retired(edit tx: Tx, column_ids: [Int]) {
+// These live reports now depend on every column that `node` does.
+fn now_depend_on(edit tx: Tx, report_ids: [Int], node: Node) {
+  removals = check_columns(edit tx, walks.visited_columns(node, walks.upstream(edit tx, node)))
+  if not removals.is_empty() {
+    tx.execute(access.ask_for_sign_offs(removals.map(removal => removal.id), report_ids))
+  }
+}
+
+data OpenRemoval is Row { id: Int, column_id: Int }
+
+// Live reports now depend on these columns. Fails with 409 if one is retired, and otherwise returns
+// their open removals, for which the reports' owners have to be asked.
+fn check_columns(edit tx: Tx, column_ids: [Int]) -> List<OpenRemoval> {
   retired = tx.one<Int>("""
     select id from {access.columns()} where retired_at is not null and id = any({column_ids})
     order by id limit 1
@@ -116,16 +123,9 @@ fn refuse_retired(edit tx: Tx, column_ids: [Int]) {
       code: "column_retired",
     )
   }
-}
 
-// These live reports now depend on every column that `node` does.
-fn now_depend_on(edit tx: Tx, report_ids: [Int], node: Node) {
-  column_ids = walks.columns_behind(node, walks.upstream(edit tx, node))
-  refuse_retired(edit tx, column_ids)
-  removal_ids = tx.all<Int>(
-    "select id from {access.removals()} where status = 'open' and column_id = any({column_ids})"
-  )
-  if not removal_ids.is_empty() {
-    tx.execute(access.ask_for_sign_offs(removal_ids, report_ids))
-  }
+  tx.all<OpenRemoval>("""
+    select id, column_id from {access.removals()}
+    where status = 'open' and column_id = any({column_ids}) order by id
+    """)
 }

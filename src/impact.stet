@@ -205,31 +205,3 @@ pub fn first_reached(trace: Trace, urgent: Set<Int>) -> List<Reached> {
   count = paging.first_page_size(ids.map(id => trace.path_size(:report(id))))
   ids[..count].map(report_id => Reached { report_id, path: trace.path_to(:report(report_id)) })
 }
-
-// The ids of the columns that any of these reports depends on.
-pub fn columns_behind(links: [Link], report_ids: [Int]) -> List<Int> {
-  claim every report_id in report_ids {
-    every column_id: Int {
-      every path: List<Link> {
-        if leads(links, column_id, :influence, path, :report(report_id)) { result.has(column_id) }
-      }
-    }
-  }
-
-  starts = report_ids.map(id => Node.report(id))
-  search = Search { links, starts, direction: :upstream, cargo: :influence }
-  trace = search.run()
-  prove every report_id in report_ids {
-    every column_id: Int {
-      every path: List<Link> {
-        if leads(links, column_id, :influence, path, :report(report_id)) {
-          trace.reaches(:column(column_id))
-        }
-      }
-    }
-  } by {
-    prove search.is_path(path.reversed(), :column(column_id))
-  }
-
-  trace.columns()
-}

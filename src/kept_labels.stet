@@ -69,7 +69,7 @@ pub fn save_for_link(caller: Member, edit tx: Tx, link_id: Int, target_id: Int) 
 
   links = walks.upstream(edit tx, :column(target_id))
   removed = links.first_where(link => link.id == link_id) else panic("a link leads to its target")
-  labels = labels_on(edit tx, walks.columns_behind(removed.to, links))
+  labels = labels_on(edit tx, walks.visited_columns(removed.to, links))
   lost = lost_labels.by_one_link(links, removed, labels.sources)
   if not lost.is_empty() {
     columns.keep_labels(caller, edit tx, target_id, lost.map(n => labels.names[n]))

@@ -76,7 +76,7 @@ fn show_impact(_: Member, edit tx: Tx, id: Int, wanted: Wanted) -> ImpactView {
 
 fn sources_of(edit tx: Tx, target: Node, wanted: Wanted) -> Sources {
   links = walks.upstream(edit tx, target)
-  behind = walks.columns_behind(target, links)
+  behind = walks.visited_columns(target, links)
   labeled = tx.all<Int>("select id from {columns.labeled(none)} where id = any({behind})")
   sensitivity.sources(links, Set.of(labeled), target, wanted)
 }

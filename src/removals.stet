@@ -202,7 +202,7 @@ fn awaiting_sign_off(edit tx: Tx, column_ids: [Int]) -> Set<Int> {
 // Completes each column's open removal, after proposing one if it has none.
 fn retire_all(engineer: Engineer, edit tx: Tx, column_ids: [Int]) {
   removals = access.removals_for_engineer(engineer)
-  _ = tx.execute_and_count("""
+  tx.execute("""
     insert into {removals} (column_id, reason, status, proposed_by)
     select id, {unlisted_reason}::text, 'open', {engineer.id}
     from unnest({column_ids}::bigint[]) given (id) order by id

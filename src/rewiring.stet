@@ -1,8 +1,9 @@
 // Many links that are removed and added in one step, and what gets to reports because of that. Only
 // the links before and the links after count.
 import bitset { BitSet }
-import ./lineage { Cargo, Link }
+import ./lineage { Cargo, Link, Node, leads }
 import ./spread { Spread, is_due }
+import ./trace { Search }
 
 pub type Rewiring {
   pub readonly before: List<Link>,
@@ -70,4 +71,32 @@ pub fn Rewiring.gains(
   }
 
   gains
+}
+
+// The ids of the columns that any of these reports depends on, by the resulting links.
+pub fn Rewiring.columns_behind(self, report_ids: [Int]) -> List<Int> {
+  claim every report_id in report_ids {
+    every column_id: Int {
+      every path: List<Link> {
+        if leads(@after, column_id, :influence, path, :report(report_id)) { result.has(column_id) }
+      }
+    }
+  }
+
+  starts = report_ids.map(id => Node.report(id))
+  search = Search { links: @after, starts, direction: :upstream, cargo: :influence }
+  trace = search.run()
+  prove every report_id in report_ids {
+    every column_id: Int {
+      every path: List<Link> {
+        if leads(@after, column_id, :influence, path, :report(report_id)) {
+          trace.reaches(:column(column_id))
+        }
+      }
+    }
+  } by {
+    prove search.is_path(path.reversed(), :column(column_id))
+  }
+
+  trace.columns()
 }

@@ -92,8 +92,8 @@ pub fn upstream_of_all(edit tx: Tx, column_ids: [Int], report_ids: [Int]) -> Lis
     .map(stored => stored.link())
 }
 
-// The columns that `node` depends on by these upstream links, and itself if it's a column.
-pub fn columns_behind(node: Node, links: [Link]) -> List<Int> {
+// The columns that the walk upstream from `node` came to, given the links that it returned.
+pub fn visited_columns(node: Node, links: [Link]) -> List<Int> {
   var ids = Set.of(links.map(link => link.from_column))
   if node is :column(id) { ids.add(id) }
 
