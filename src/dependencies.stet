@@ -4,6 +4,7 @@ import error
 import sql { Row }
 import server/db { Tx }
 import ./access
+import ./earlier_proposals
 import ./impact
 import ./lineage { Link, Node, leads }
 import ./reports
@@ -47,18 +48,7 @@ pub fn after_going_live(edit tx: Tx, report_id: Int) {
   claim if succeeds { was_checked(report_id, :report(report_id)) }
 
   now_depend_on(edit tx, [report_id], :report(report_id))
-  ask_again(edit tx, report_id)
-}
-
-// A new proposal leaves out the archived reports that its column's earlier ones listed. It gets
-// each of those when it's brought back, since proposing again mustn't spare the owner.
-fn ask_again(edit tx: Tx, report_id: Int) {
-  listings = access.sign_offs().where("report_id = {report_id}")
-  earlier = access.removals().where("id in (select removal_id from {listings})")
-  removal_ids = tx.all<Int>("""
-    select id from {access.removals()}
-    where status = 'open' and column_id in (select column_id from {earlier})
-    """)
+  removal_ids = earlier_proposals.removals_to_join(edit tx, report_id)
   if not removal_ids.is_empty() {
     tx.execute(access.ask_for_sign_offs(removal_ids, [report_id]))
   }

@@ -10,6 +10,7 @@ import server/row_ids { Id }
 import server/verbs { Verbs }
 import ./access { Engineer, Member, Removals }
 import ./columns { Column }
+import ./earlier_proposals
 import ./impact
 import ./lineage { Link, leads }
 import ./names { Note }
@@ -57,18 +58,6 @@ fn find_open(edit tx: Tx, id: Int) -> Removal {
 
 data Proposal is Json { column_id: Int, reason: Note = "" }
 
-// The live reports that any proposal for the column has listed, whether or not they depend on it.
-// These are lookups and not joins, for the reason in walks.stet.
-fn listed_before(edit tx: Tx, column_id: Int) -> List<Int> {
-  proposals = access.removals().where("column_id = {column_id}")
-  tx.all<Int>("""
-    select distinct listed.report_id from {proposals}, lateral (
-      select report_id from {access.sign_offs()} where removal_id = removal.id offset 0
-    ) listed
-    where (select report.status from {access.reports()} where report.id = listed.report_id) = 'live'
-    """)
-}
-
 fn add_removal(engineer: Engineer, edit tx: Tx, new: Proposal) -> Created<Removal> {
   // Every report that depends on the column, at any depth, is among those to be signed for.
   claim if succeeds {
@@ -87,7 +76,7 @@ fn add_removal(engineer: Engineer, edit tx: Tx, new: Proposal) -> Created<Remova
 
   // So is every report that was found on an earlier proposal.
   claim if succeeds {
-    any listed_before(_, column_id) returned listed {
+    any earlier_proposals.reports_to_list(_, column_id) returned listed {
       column_id == new.column_id and any access.ask_for_sign_offs(_, asked) returned _ {
         every report_id in listed { asked.has(report_id) }
       }
@@ -103,7 +92,7 @@ fn add_removal(engineer: Engineer, edit tx: Tx, new: Proposal) -> Created<Remova
     else fail error.conflict("that column's removal is already proposed", code: "already_proposed")
 
   affected = impact.dependents(walks.downstream(edit tx, [new.column_id]), new.column_id)
-  earlier = listed_before(edit tx, new.column_id)
+  earlier = earlier_proposals.reports_to_list(edit tx, new.column_id)
   tx.execute(access.ask_for_sign_offs([added.id.value], affected + earlier))
   Created(added)
 }
@@ -182,20 +171,15 @@ fn complete(engineer: Engineer, edit tx: Tx, id: Int) -> Removal {
 
 const unlisted_reason: Str = "not in the table's definition"
 
-// Those of the columns whose open removal lacks a sign-off, or that have none open and whose next
-// would, since it would list the live reports of the earlier ones.
-fn awaiting_sign_off(edit tx: Tx, column_ids: [Int]) -> Set<Int> {
-  open = access.removals().where("status = 'open'")
-  live = access.reports().where("status = 'live'")
+// Those of the columns that are held for a sign-off, which either their open removal lacks or their
+// next would.
+fn held_among(edit tx: Tx, column_ids: [Int]) -> Set<Int> {
   Set.of(tx.all<Int>("""
-    select column_id from {open}
-    where column_id = any({column_ids}) and exists (
+    select column_id from {access.removals()}
+    where status = 'open' and column_id = any({column_ids}) and exists (
       select 1 from {access.sign_offs()} where removal_id = removal.id and signed_at is null)
     union
-    select column_id from {access.removals()}
-    where column_id = any({column_ids}) and column_id not in (select column_id from {open}) and exists (
-      select 1 from {access.sign_offs()} join {live} on report.id = report_id
-      where removal_id = removal.id)
+    select column_id from {earlier_proposals.holding_back(column_ids)}
     """))
 }
 
@@ -217,31 +201,31 @@ fn retire_all(engineer: Engineer, edit tx: Tx, column_ids: [Int]) {
     """)
 }
 
-// Retires each of a table's unlisted columns that's unused, and returns their ids. One that lacks a
-// sign-off stays, and so do those on which it depends.
+// Retires each of a table's unlisted columns that's unused, and returns their ids. One that's held
+// for a sign-off stays, and so do those on which it depends.
 pub fn retire_unused(engineer: Engineer, edit tx: Tx, unlisted: [Int]) -> List<Int> {
-  // It retires just those that are unused, by the links that it loaded, if it holds all of those
-  // that were found to lack a sign-off.
+  // It retires just those that are unused, by the links that it loaded and the columns that it
+  // found to be held.
   claim before retire_all(_, _, going) {
     any walks.downstream(_, starts) returned loaded {
       starts == unlisted and any retirement.unused(searched, candidates, _, held) returned found {
         searched == loaded
           and candidates == unlisted
           and going == found
-          and any awaiting_sign_off(_, checked) returned lacking {
-            checked == unlisted and identical(held, lacking)
+          and any held_among(_, checked) returned found_held {
+            checked == unlisted and identical(held, found_held)
           }
       }
     }
   }
 
-  // No column that stays for a missing sign-off is left with a path from one that's retired.
+  // No held column is left with a path from one that's retired.
   claim before retire_all(_, _, going) {
     any walks.downstream(_, starts) returned loaded {
-      starts == unlisted and any awaiting_sign_off(_, _) returned held {
+      starts == unlisted and any held_among(_, _) returned held {
         every id in going {
-          every kept in held {
-            every path: List<Link> { not leads(loaded, id, :influence, path, :column(kept)) }
+          every held_id in held {
+            every path: List<Link> { not leads(loaded, id, :influence, path, :column(held_id)) }
           }
         }
       }
@@ -253,8 +237,8 @@ pub fn retire_unused(engineer: Engineer, edit tx: Tx, unlisted: [Int]) -> List<I
 
   links = walks.downstream(edit tx, unlisted)
   retired = columns.retired_among(edit tx, Set.of(links.flat_map(link => link.column_ids())).keys())
-  awaiting = awaiting_sign_off(edit tx, unlisted)
-  unused = retirement.unused(links, unlisted, retired, awaiting)
+  held = held_among(edit tx, unlisted)
+  unused = retirement.unused(links, unlisted, retired, held)
   retire_all(engineer, edit tx, unused)
   unused
 }
