@@ -97,17 +97,19 @@ fn add_removal(engineer: Engineer, edit tx: Tx, new: Proposal) -> Created<Remova
   Created(added)
 }
 
-fn close(engineer: Engineer, edit tx: Tx, id: Int, status: Status) -> Removal {
-  error.found(tx.execute_one<Removal>("""
+// Closes the open removal of each of these columns. None has more than one.
+fn close(engineer: Engineer, edit tx: Tx, column_ids: [Int], status: Status) {
+  tx.execute("""
     update {access.removals_for_engineer(engineer)}
     set status = {status}, closed_by = {engineer.id}, closed_at = now()
-    where id = {id} returning *
-    """))
+    where status = 'open' and column_id = any({column_ids})
+    """)
 }
 
 fn withdraw(engineer: Engineer, edit tx: Tx, id: Int) -> Removal {
-  _ = find_open(edit tx, id)
-  close(engineer, edit tx, id, :withdrawn)
+  column_id = find_open(edit tx, id).column_id
+  close(engineer, edit tx, [column_id], :withdrawn)
+  find(edit tx, id)
 }
 
 // ## Signing off
@@ -130,6 +132,14 @@ fn sign_off(caller: Member, edit tx: Tx, id: Int) { set_signed(caller, edit tx, 
 fn take_back(caller: Member, edit tx: Tx, id: Int) { set_signed(caller, edit tx, id, false) }
 
 // ## Retiring the column
+
+// Every column is retired here. Each has an open removal, which this completes.
+fn retire(engineer: Engineer, edit tx: Tx, column_ids: [Int]) {
+  close(engineer, edit tx, column_ids, :completed)
+  tx.execute("""
+    update {access.columns_for_engineer(engineer)} set retired_at = now() where id = any({column_ids})
+    """)
+}
 
 fn explain(refusal: Refusal) -> error.Error {
   match refusal {
@@ -161,10 +171,8 @@ fn complete(engineer: Engineer, edit tx: Tx, id: Int) -> Removal {
     """)
   if retirement.refusal(links, column_id, sign_offs) is some(refusal) { fail explain(refusal) }
 
-  tx.must_change(
-    "update {access.columns_for_engineer(engineer)} set retired_at = now() where id = {column_id}"
-  )
-  close(engineer, edit tx, id, :completed)
+  retire(engineer, edit tx, [column_id])
+  find(edit tx, id)
 }
 
 // ## Retiring the columns that a definition doesn't list
@@ -183,21 +191,13 @@ fn held_among(edit tx: Tx, column_ids: [Int]) -> Set<Int> {
     """))
 }
 
-// Completes each column's open removal, after proposing one if it has none.
-fn retire_all(engineer: Engineer, edit tx: Tx, column_ids: [Int]) {
-  removals = access.removals_for_engineer(engineer)
+// Opens a removal for each of these columns that has none open.
+fn propose_unlisted(engineer: Engineer, edit tx: Tx, column_ids: [Int]) {
   tx.execute("""
-    insert into {removals} (column_id, reason, status, proposed_by)
+    insert into {access.removals_for_engineer(engineer)} (column_id, reason, status, proposed_by)
     select id, {unlisted_reason}::text, 'open', {engineer.id}
     from unnest({column_ids}::bigint[]) given (id) order by id
     on conflict do nothing
-    """)
-  tx.execute("""
-    update {removals} set status = 'completed', closed_by = {engineer.id}, closed_at = now()
-    where status = 'open' and column_id = any({column_ids})
-    """)
-  tx.execute("""
-    update {access.columns_for_engineer(engineer)} set retired_at = now() where id = any({column_ids})
     """)
 }
 
@@ -206,7 +206,7 @@ fn retire_all(engineer: Engineer, edit tx: Tx, column_ids: [Int]) {
 pub fn retire_unused(engineer: Engineer, edit tx: Tx, unlisted: [Int]) -> List<Int> {
   // It retires just those that are unused, by the links that it loaded and the columns that it
   // found to be held.
-  claim before retire_all(_, _, going) {
+  claim before retire(_, _, going) {
     any walks.downstream(_, starts) returned loaded {
       starts == unlisted and any retirement.unused(searched, candidates, _, held) returned found {
         searched == loaded
@@ -220,7 +220,7 @@ pub fn retire_unused(engineer: Engineer, edit tx: Tx, unlisted: [Int]) -> List<I
   }
 
   // No held column is left with a path from one that's retired.
-  claim before retire_all(_, _, going) {
+  claim before retire(_, _, going) {
     any walks.downstream(_, starts) returned loaded {
       starts == unlisted and any held_among(_, _) returned held {
         every id in going {
@@ -232,14 +232,18 @@ pub fn retire_unused(engineer: Engineer, edit tx: Tx, unlisted: [Int]) -> List<I
     }
   }
 
-  claim if succeeds { retire_all(_, _, result) returned _ }
-  claim retire_all.calls.size <= 1
+  claim if succeeds {
+    propose_unlisted(_, _, result) returned _ and retire(_, _, result) returned _
+  }
+
+  claim propose_unlisted.calls.size <= 1 and retire.calls.size <= 1
 
   links = walks.downstream(edit tx, unlisted)
   retired = columns.retired_among(edit tx, Set.of(links.flat_map(link => link.column_ids())).keys())
   held = held_among(edit tx, unlisted)
   unused = retirement.unused(links, unlisted, retired, held)
-  retire_all(engineer, edit tx, unused)
+  propose_unlisted(engineer, edit tx, unused)
+  retire(engineer, edit tx, unused)
   unused
 }
 
