@@ -36,7 +36,7 @@ pub fn find(edit tx: Tx, id: Int) -> Column { error.found(tx.find<Column>(access
 
 // For an id in a request's body. Fails with a 400 that names the field if there's no such column,
 // and with 409 if it's retired.
-pub fn check_in_use(edit tx: Tx, field: Str, id: Int) {
+pub fn check_not_retired(edit tx: Tx, field: Str, id: Int) {
   column = error.check_field(field, tx.find<Column>(access.columns(), id), "isn't a column")
   if column.retired_at is not none {
     fail error.conflict("column {id} is retired", code: "column_retired")
@@ -66,14 +66,14 @@ fn named(table_name: Str?, name: Str?) -> sql.Rows<Columns> {
   rows
 }
 
-// Two names of one table's columns are the same if their `key` is. There's more than one id only
-// if the first release let in two spellings.
-pub data Namesakes is Row { key: Text, ids: List<Int> }
+// The unretired columns that have a name. Two names of one table's columns are the same if their
+// `key` is. There's more than one id only if the first release let in two spellings.
+pub data Matches is Row { key: Text, ids: List<Int> }
 
 // For each table's name and column's name, the columns that have them and aren't retired.
-pub fn look_up(edit tx: Tx, full_names: [(Text, Text)]) -> List<Namesakes> {
+pub fn look_up(edit tx: Tx, full_names: [(Text, Text)]) -> List<Matches> {
   (table_names, names) = (full_names.map(pair => pair.0), full_names.map(pair => pair.1))
-  tx.all<Namesakes>("""
+  tx.all<Matches>("""
     select key, array(
       select id from {access.columns()}
       where name_key(table_name) = wanted.table_key and name_key(name) = wanted.key
@@ -102,54 +102,42 @@ pub fn retired_among(edit tx: Tx, ids: [Int]) -> List<Int> {
   tx.all<Int>("select id from {access.columns()} where retired_at is not null and id = any({ids})")
 }
 
-fn name_taken() -> error.Error {
-  error.conflict("that column is already registered", code: "name_taken")
-}
-
-data NewRow is Row { place: Int, table_name: Text, name: Text, labels: List<Text> }
-
-// The rows for new columns. Each has the labels of its latest namesake, which is retired if the
-// name is free. `offset 0` keeps Postgres from looking for that by going back through every id.
-fn new_rows(table_name: Str, names: [ColumnName]) -> sql.Rows<NewRow> {
-  """
-    select place, {table_name}::text as table_name, name, coalesce((
-      select labels from (
-        select id, labels from {named(table_name, none)}
-        where name_key(name) = name_key(given.name) offset 0
-      ) namesake order by id desc limit 1), '\{}') as labels
-    from unnest({names}::text[]) with ordinality given (name, place)
-    """
-}
-
-data NewColumn is Json { table_name: ColumnName, name: ColumnName }
-
-fn add_column(engineer: Engineer, edit tx: Tx, new: NewColumn) -> Created<Column> {
-  namesakes = named(new.table_name, new.name).where("retired_at is null")
-  added = tx.execute_one<Column>("""
-    insert into {access.columns_for_engineer(engineer)} (table_name, name, labels)
-    select table_name, name, labels from {new_rows(new.table_name, [new.name])} new_row
-    where not exists (select 1 from {namesakes})
-    on conflict do nothing returning *
-    """)
-  Created(added else fail name_taken())
-}
-
-// Registers columns that `look_up` didn't find, and returns their ids in the same order.
+// Registers columns of one table, or fails with 409 if a name is taken. Each starts with the labels
+// of its namesake, which is the latest retired column of that name.
+//
+// One lookup finds the column that has taken the name, or else the namesake. `offset 0` keeps
+// Postgres from looking for it by going back through every id.
 pub fn add_all(
   engineer: Engineer,
   edit tx: Tx,
   table_name: ColumnName,
   names: [ColumnName],
-) -> List<Int> {
-  ids = tx.execute_all<Int>("""
+) -> List<Column> {
+  added = tx.execute_all<Column>("""
     insert into {access.columns_for_engineer(engineer)} (table_name, name, labels)
-    select table_name, name, labels from {new_rows(table_name, names)} new_row order by place
-    on conflict do nothing returning id
+    select {table_name}::text, given.name, coalesce(earlier.labels, '\{}')
+    from unnest({names}::text[]) with ordinality given (name, place) left join lateral (
+      select labels, retired_at is null as has_the_name from (
+        select id, labels, retired_at from {named(table_name, none)}
+        where name_key(name) = name_key(given.name) offset 0
+      ) same_name order by has_the_name desc, id desc limit 1
+    ) earlier on true
+    where earlier.has_the_name is not true order by place
+    on conflict do nothing returning *
     """)
 
-  // The index column_name doesn't go by name_key, and refuses a few names that differ by that.
-  if ids.size < names.size { fail name_taken() }
-  ids.sorted()
+  // The conflict is with the index column_name, which refuses a few names that differ by name_key.
+  if added.size < names.size {
+    fail error.conflict("that column is already registered", code: "name_taken")
+  }
+
+  added
+}
+
+data NewColumn is Json { table_name: ColumnName, name: ColumnName }
+
+fn add_column(engineer: Engineer, edit tx: Tx, new: NewColumn) -> Created<Column> {
+  Created(add_all(engineer, edit tx, new.table_name, [new.name])[0])
 }
 
 data Filter is http.Query { table_name: Name? = none, name: Name? = none }
@@ -160,8 +148,8 @@ fn list_columns(_: Member, filter: Filter, paging: owned.Wanted<100>) -> Page<Co
 
 fn show_column(_: Member, edit tx: Tx, id: Int) -> Column { find(edit tx, id) }
 
-type Labels = List<Label> where it.size <= max_labels
-data NewLabels is Json { labels: Labels }
+type OwnLabels = List<Label> where it.size <= max_labels
+data NewLabels is Json { labels: OwnLabels }
 
 fn set_labels(steward: Steward, edit tx: Tx, id: Int, new: NewLabels) -> Column {
   var labels = new.labels.sorted()

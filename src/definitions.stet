@@ -8,7 +8,7 @@ import server/http
 import server/row_ids
 import server/verbs { Verbs }
 import ./access { Engineer }
-import ./columns { Namesakes }
+import ./columns { Matches }
 import ./dependencies
 import ./impact
 import ./kept_labels { NumberedLabels }
@@ -52,7 +52,7 @@ fn bad_field(field: Str, reason: error.Sentence) -> error.Error {
   error.with_field(error.bad_request(reason), field)
 }
 
-fn only_match(field: Str, found: Namesakes) -> Int? {
+fn only_match(field: Str, found: Matches) -> Int? {
   if found.ids.size > 1 { fail bad_field(field, "matches two spellings of a column") }
   found.ids.first()
 }
@@ -85,7 +85,10 @@ fn register_columns(engineer: Engineer, edit tx: Tx, definition: Definition) -> 
   var new_ids = List<Int>()
   if not added.is_empty() {
     table_name = new_name("table_name", definition.table_name)
-    new_ids = columns.add_all(engineer, edit tx, table_name, added).reversed()
+    new_ids = columns.add_all(engineer, edit tx, table_name, added)
+      .map(column => column.id.value)
+      .sorted()
+      .reversed()
   }
 
   ids = known.map(id => id else new_ids.pop() else panic("each unknown column was added"))
@@ -94,7 +97,7 @@ fn register_columns(engineer: Engineer, edit tx: Tx, definition: Definition) -> 
 
 // ## Its links
 
-fn source_id(field: Str, found: Namesakes) -> Int {
+fn source_id(field: Str, found: Matches) -> Int {
   only_match(field, found) else fail bad_field(field, "isn't registered or listed, or is retired")
 }
 

@@ -107,9 +107,9 @@ fn add_link(caller: Member, edit tx: Tx, new: NewLink) -> Created<LinkRow> {
   }
 
   links = access.links_to_add(caller, report_owner)
-  columns.check_in_use(edit tx, "from_column", new.from_column)
+  columns.check_not_retired(edit tx, "from_column", new.from_column)
   match target {
-    :column(id) => columns.check_in_use(edit tx, "to_column", id)
+    :column(id) => columns.check_not_retired(edit tx, "to_column", id)
     :report(id) => check_room_for_link(edit tx, caller, id)
   }
 

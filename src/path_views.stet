@@ -10,7 +10,7 @@ pub data Step is Json { link_id: Int, from: Text, kind: Kind, is_approved: Bool?
 
 pub data ReportView is Json, Row { id: Int, name: Text, owner_id: Int, owner_name: Text }
 
-data ColumnName is Row { id: Int, name: Text }
+data QualifiedName is Row { id: Int, name: Text }
 
 pub type Directory { column_names: Map<Int, Text>, reports: Map<Int, ReportView> }
   claim every id, report in @reports { report.id == id }
@@ -26,7 +26,7 @@ pub fn Directory.load(edit tx: Tx, links: [Link]) -> Directory {
     }
   }
 
-  columns = tx.all<ColumnName>("""
+  columns = tx.all<QualifiedName>("""
     select id, table_name || '.' || name as name from {access.columns()}
     where id = any({column_ids.keys()})
     """)

@@ -83,7 +83,7 @@ fn add_removal(engineer: Engineer, edit tx: Tx, new: Proposal) -> Created<Remova
     }
   }
 
-  columns.check_in_use(edit tx, "column_id", new.column_id)
+  columns.check_not_retired(edit tx, "column_id", new.column_id)
   added = tx.execute_one<Removal>("""
     insert into {access.removals_for_engineer(engineer)} (column_id, reason, status, proposed_by)
     values ({new.column_id}, {new.reason}, 'open', {engineer.id})
