@@ -70,10 +70,12 @@ fn named(table_name: Str?, name: Str?) -> sql.Rows<Columns> {
 // `key` is. There's more than one id only if the first release let in two spellings.
 pub data Matches is Row { key: Text, ids: List<Int> }
 
-// For each table's name and column's name, the columns that have them and aren't retired.
-pub fn look_up(edit tx: Tx, full_names: [(Text, Text)]) -> List<Matches> {
-  (table_names, names) = (full_names.map(pair => pair.0), full_names.map(pair => pair.1))
-  tx.all<Matches>("""
+// Looks up each pair of a table's name and a column's name. The keys are spelled as they were
+// given.
+pub fn look_up(edit tx: Tx, full_names: [(Text, Text)]) -> Map<(Text, Text), Matches> {
+  wanted = Set.of(full_names).keys()
+  (table_names, names) = (wanted.map(pair => pair.0), wanted.map(pair => pair.1))
+  found = tx.all<Matches>("""
     select key, array(
       select id from {access.columns()}
       where name_key(table_name) = wanted.table_key and name_key(name) = wanted.key
@@ -86,6 +88,7 @@ pub fn look_up(edit tx: Tx, full_names: [(Text, Text)]) -> List<Matches> {
     ) wanted
     order by place
     """)
+  Map.of_pairs(List.filled_by(wanted.size, at => (wanted[at], found[at])))
 }
 
 pub data Unlisted is Row { id: Int, name: Text }

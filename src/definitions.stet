@@ -70,32 +70,31 @@ data Registered { ids: List<Int>, added: List<ColumnName> }
 
 // Finds the listed columns, and registers those that are unknown.
 fn register_columns(engineer: Engineer, edit tx: Tx, definition: Definition) -> Registered {
-  found =
-    columns.look_up(edit tx, definition.columns.map(column => (definition.table_name, column.name)))
-  var keys = Set<Text>(), known = List<Int?>(), added = List<ColumnName>()
+  table_name = definition.table_name
+  found = columns.look_up(edit tx, definition.columns.map(column => (table_name, column.name)))
+  var keys = Set<Text>(), id_by_name = Map<Text, Int>(), added = List<ColumnName>()
   for at, column in definition.columns {
-    field = "columns[{at}].name"
-    if not keys.add(found[at].key) { fail bad_field(field, "is listed twice") }
+    (field, matches) = ("columns[{at}].name", found[(table_name, column.name)])
+    if not keys.add(matches.key) { fail bad_field(field, "is listed twice") }
 
-    id = only_match(field, found[at])
-    if id is none { added.push(new_name(field, column.name)) }
-    known.push(id)
+    match only_match(field, matches) {
+      some(id) => id_by_name[column.name] = id
+      none => added.push(new_name(field, column.name))
+    }
   }
 
-  var new_ids = List<Int>()
   if not added.is_empty() {
-    table_name = new_name("table_name", definition.table_name)
-    new_ids = columns.add_all(engineer, edit tx, table_name, added)
-      .map(column => column.id.value)
-      .sorted()
-      .reversed()
+    for column in columns.add_all(engineer, edit tx, new_name("table_name", table_name), added) {
+      id_by_name[column.name] = column.id.value
+    }
   }
 
-  ids = known.map(id => id else new_ids.pop() else panic("each unknown column was added"))
-  Registered { ids, added }
+  Registered { ids: definition.columns.map(column => id_by_name[column.name]), added }
 }
 
 // ## Its links
+
+fn Source.full_name(self) -> (Text, Text) { (@table_name, @name) }
 
 fn source_id(field: Str, found: Matches) -> Int {
   only_match(field, found) else fail bad_field(field, "isn't registered or listed, or is retired")
@@ -111,15 +110,13 @@ fn add_wanted(edit wanted: Map<Ends, Note?>, from_column: Int, source: Source, t
 // Each distinct link, with the note that it was first given. The listed columns are `column_ids`.
 fn wanted_links(edit tx: Tx, definition: Definition, column_ids: [Int]) -> Map<Ends, Note?> {
   sources = definition.columns.flat_map(column => column.sources) + definition.row_sources
-  found = columns.look_up(edit tx, sources.map(source => (source.table_name, source.name)))
-  var wanted = Map<Ends, Note?>(), done = 0
+  found = columns.look_up(edit tx, sources.map(source => source.full_name()))
+  var wanted = Map<Ends, Note?>()
   for at, column in definition.columns {
     for place, source in column.sources {
-      id = source_id("columns[{at}].sources[{place}]", found[done + place])
+      id = source_id("columns[{at}].sources[{place}]", found[source.full_name()])
       add_wanted(edit wanted, id, source, column_ids[at])
     }
-
-    done += column.sources.size
   }
 
   var seen = Set<(Int, Kind)>()
@@ -128,7 +125,7 @@ fn wanted_links(edit tx: Tx, definition: Definition, column_ids: [Int]) -> Map<E
       fail bad_field("row_sources[{place}].kind", "must be filters or joins")
     }
 
-    id = source_id("row_sources[{place}]", found[done + place])
+    id = source_id("row_sources[{place}]", found[source.full_name()])
 
     // Repeats don't count toward the limit, so each would otherwise cost a pass over the columns.
     if not seen.add((id, source.kind)) { continue }
