@@ -9,17 +9,12 @@ import server/row_ids
 import server/verbs { Verbs }
 import ./access { Engineer }
 import ./columns { Matches }
-import ./dependencies
-import ./impact
-import ./kept_labels { NumberedLabels }
-import ./lineage { Kind, Link, leads }
-import ./links { Ends }
+import ./consequences { Consequences }
+import ./lineage { Kind }
+import ./links { Ends, Replaced }
 import ./names { ColumnName, Name, Note }
 import ./path_views { Directory, ReportView, Step }
 import ./removals
-import ./rewiring { Rewiring }
-import ./trace { Trace }
-import ./walks
 
 const max_columns = 1_000
 const max_links = 20_000
@@ -135,6 +130,31 @@ fn wanted_links(edit tx: Tx, definition: Definition, column_ids: [Int]) -> Map<E
   wanted
 }
 
+// ## The table's other columns
+
+// Their names, in order of id.
+data Others { retired: List<Text>, left: List<Text> }
+
+// Finds the columns that the definition doesn't list, and retires the unused ones if it asks for
+// that. Call this once the links are replaced, since that goes by the resulting links.
+fn settle_others(
+  engineer: Engineer,
+  edit tx: Tx,
+  definition: Definition,
+  listed_ids: [Int],
+) -> Others {
+  unlisted = columns.others_in(edit tx, definition.table_name, listed_ids)
+  var retired = Set<Int>()
+  if definition.retire_unlisted {
+    retired.extend(removals.retire_unused(engineer, edit tx, unlisted.map(column => column.id)))
+  }
+
+  Others {
+    retired: unlisted.filter(column => retired.has(column.id)).map(column => column.name),
+    left: unlisted.filter(column => not retired.has(column.id)).map(column => column.name),
+  }
+}
+
 // ## The reply
 
 data LinkCounts is Json { added: Int, removed: Int, unchanged: Int }
@@ -157,32 +177,52 @@ Outcome is row_ids.Searchable {
   skip added_columns, retired, not_listed, kept_labels, reports
 }
 
-fn show_kept(
-  edit tx: Tx,
-  column_ids: [Int],
-  labels: NumberedLabels,
-  kept: Map<Int, BitSet>,
-) -> List<Kept> {
-  keepers = column_ids.filter(id => kept.has(id))
+fn show_kept(edit tx: Tx, column_ids: [Int], followed: Consequences) -> List<Kept> {
+  keepers = column_ids.filter(id => followed.kept.has(id))
   found = columns.by_id(edit tx, keepers)
-  keepers.map(id => Kept { name: found[id].name, labels: labels.names_of(kept[id]) })
+  keepers.map(id => Kept {
+    name: found[id].name,
+    labels: followed.labels.names_of(followed.kept[id]),
+  })
 }
 
 // A shortest path passes no second changed column, so it has no new link. A dry run thus shows no
 // id that the real request wouldn't.
-fn show_reports(
-  edit tx: Tx,
-  onward: Trace,
-  labels: NumberedLabels,
-  exposed: Map<Int, BitSet>,
-) -> List<AffectedReport> {
-  page = impact.first_reached(onward, Set.of(exposed.keys()))
-  directory = Directory.load(edit tx, page.flat_map(item => item.path))
-  page.map(item => AffectedReport {
-    report: directory.report(item.report_id),
-    path: directory.steps(item.path),
-    newly_exposes: labels.names_of(exposed.get(item.report_id) else BitSet.new()),
+fn show_reports(edit tx: Tx, followed: Consequences) -> List<AffectedReport> {
+  directory = Directory.load(edit tx, followed.first_affected.flat_map(item => item.path))
+  followed.first_affected.map(item => {
+    gained = followed.newly_exposed.get(item.report_id) else BitSet.new()
+    AffectedReport {
+      report: directory.report(item.report_id),
+      path: directory.steps(item.path),
+      newly_exposes: followed.labels.names_of(gained),
+    }
   })
+}
+
+fn show_outcome(
+  edit tx: Tx,
+  listed: Registered,
+  replaced: Replaced,
+  take others: Others,
+  followed: Consequences,
+) -> Outcome {
+  Outcome {
+    added_columns: listed.added,
+    retired: others.retired,
+    not_listed: others.left,
+    links: LinkCounts {
+      added: replaced.added_ids.size,
+      removed: replaced.removed.size,
+      unchanged: replaced.unchanged,
+    },
+    kept_labels: show_kept(edit tx, listed.ids, followed),
+    reports: show_reports(edit tx, followed),
+    totals: Totals {
+      affected: followed.affected_count,
+      newly_exposed: followed.newly_exposed.size,
+    },
+  }
 }
 
 // ## The route
@@ -203,26 +243,10 @@ fn define_table(engineer: Engineer, edit tx: Tx, definition: Definition) -> Outc
       }
   }
 
-  // No links are replaced without a look at the labels that their targets have to keep, and at
-  // every live report that depends on a changed column.
+  // No links are replaced without following up what that does to labels and reports.
   claim if succeeds {
     any links.replace_into(_, _, _, _) returned made {
-      any kept_labels.save_for_rewiring(_, _, judged, _) returned _ {
-        judged.removed == made.removed
-      }
-        and any walks.downstream(_, starts) returned loaded {
-          starts == made.changed and any dependencies.after_rewiring(_, _, checked) returned _ {
-            every column_id in starts {
-              every report_id: Int {
-                every path: List<Link> {
-                  if leads(loaded, column_id, :influence, path, :report(report_id)) {
-                    checked.has(report_id)
-                  }
-                }
-              }
-            }
-          }
-        }
+      any consequences.follow(_, _, given) returned _ { identical(given, made) }
     }
   }
 
@@ -233,39 +257,7 @@ fn define_table(engineer: Engineer, edit tx: Tx, definition: Definition) -> Outc
   listed = register_columns(engineer, edit tx, definition)
   wanted = wanted_links(edit tx, definition, listed.ids)
   replaced = links.replace_into(caller, edit tx, listed.ids, wanted)
-
-  // Whether a column is unused goes by the resulting links.
-  unlisted = columns.others_in(edit tx, definition.table_name, listed.ids)
-  var retired = Set<Int>()
-  if definition.retire_unlisted {
-    retired.extend(removals.retire_unused(engineer, edit tx, unlisted.map(column => column.id)))
-  }
-
-  ahead = walks.downstream(edit tx, replaced.changed)
-  search = impact.from_columns(ahead, replaced.changed)
-  onward = search.run()
-  report_ids = onward.reports()
-
-  // Starting from the removed links too finds all that led to those reports before.
-  loose_ends = replaced.removed.flat_map(link => link.column_ids())
-  behind = walks.upstream_of_all(edit tx, loose_ends, report_ids)
-  rewiring = Rewiring(behind, replaced.added_ids, replaced.removed)
-  labels = NumberedLabels.load(edit tx, rewiring)
-  kept = kept_labels.save_for_rewiring(caller, edit tx, rewiring, labels)
-  dependencies.after_rewiring(edit tx, rewiring, report_ids)
-
-  exposed = labels.newly_exposed(rewiring, kept, report_ids)
-  Outcome {
-    added_columns: listed.added,
-    retired: unlisted.filter(column => retired.has(column.id)).map(column => column.name),
-    not_listed: unlisted.filter(column => not retired.has(column.id)).map(column => column.name),
-    links: LinkCounts {
-      added: replaced.added_ids.size,
-      removed: replaced.removed.size,
-      unchanged: replaced.unchanged,
-    },
-    kept_labels: show_kept(edit tx, listed.ids, labels, kept),
-    reports: show_reports(edit tx, onward, labels, exposed),
-    totals: Totals { affected: report_ids.size, newly_exposed: exposed.size },
-  }
+  others = settle_others(engineer, edit tx, definition, listed.ids)
+  followed = consequences.follow(caller, edit tx, replaced)
+  show_outcome(edit tx, listed, replaced, others, followed)
 }

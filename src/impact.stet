@@ -156,52 +156,3 @@ pub fn assess(links: [Link], column_id: Int, wanted: Wanted) -> Impact {
     unmasked_count: count_reports(traces.labels, links, column_id, :labels),
   }
 }
-
-// ## Several columns or reports at once
-
-// A search along every link, from all of these columns at once.
-pub fn from_columns(links: [Link], column_ids: [Int]) -> Search {
-  claim every path: List<Link> {
-    every id: Int {
-      result.is_path(path, :report(id))
-        == column_ids.any(column_id => leads(links, column_id, :influence, path, :report(id)))
-    }
-  }
-
-  starts = column_ids.map(id => Node.column(id))
-  Search { links, starts, direction: :downstream, cargo: :influence }
-}
-
-pub data Reached { report_id: Int, path: List<Link> }
-
-spec fn comes_before(urgent: Set<Int>, id: Int, other: Int) -> Bool {
-  if urgent.has(id) == urgent.has(other) { id < other } else { urgent.has(id) }
-}
-
-// The first page of the reports that the trace reached, with the `urgent` ones before the rest.
-pub fn first_reached(trace: Trace, urgent: Set<Int>) -> List<Reached> {
-  // Each is listed once, in order, and none is left out for one that comes after it.
-  claim every j in 0..result.size {
-    every i in 0..j {
-      comes_before(urgent, result[i].report_id, result[j].report_id)
-    }
-  }
-
-  claim every id: Int {
-    if trace.reaches(:report(id)) and not result.any(item => item.report_id == id) {
-      every item in result { comes_before(urgent, item.report_id, id) }
-    }
-  }
-
-  // Its path is real, and none from any start is shorter.
-  claim every item in result {
-    trace.search.is_path(item.path, :report(item.report_id)) and every other: List<Link> {
-      if trace.search.is_path(other, :report(item.report_id)) { item.path.size <= other.size }
-    }
-  }
-
-  all = trace.reports()
-  ids = all.filter(id => urgent.has(id)) + all.filter(id => not urgent.has(id))
-  count = paging.first_page_size(ids.map(id => trace.path_size(:report(id))))
-  ids[..count].map(report_id => Reached { report_id, path: trace.path_to(:report(report_id)) })
-}

@@ -196,8 +196,8 @@ pub data Replaced { added_ids: Set<Int>, removed: List<Link>, unchanged: Int, ch
 
 data NotedLink is Row { stored: StoredLink, note: Text }
 
-// `wanted` has each link's note, or none if any will do. The caller has to see to the labels and
-// the dependencies, as definitions.stet does.
+// `wanted` has each link's note, or none if any will do. The caller has to pass the result to
+// `consequences.follow`, which sees to the labels and the dependencies.
 pub fn replace_into(
   caller: Member,
   edit tx: Tx,
