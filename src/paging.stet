@@ -4,8 +4,10 @@ import server/http
 // A page ends early once its paths have this many links, since one path can be very long.
 const max_links_per_page = 10_000
 
-pub type Limit = Int where 1 <= it <= 100
-pub data Wanted { after: Int? = none, limit: Limit = 100 }
+const max_limit = 100
+
+pub type Limit = Int where 1 <= it <= max_limit
+pub data Wanted { after: Int? = none, limit: Limit = max_limit }
 pub Wanted is http.Query
 
 // The page has the ids above this. An `after` that's empty or left out asks for the first page.
@@ -23,6 +25,11 @@ pub spec fn is_ascending(ids: [Int]) -> Bool {
 // Whether `id` belongs on the page that ends at `next`. Each id belongs on just one page.
 pub spec fn Wanted.covers(self, next: Int?, id: Int) -> Bool {
   (@after else 0) < id and (next is none or next is some(last) and id <= last)
+}
+
+// Whether a page that has this many items, with this many links in their paths, takes no more.
+fn is_full(items: Int, links: Int, limit: Limit) -> Bool {
+  items == limit or links >= max_links_per_page
 }
 
 // Picks the wanted page out of all the ids.
@@ -48,7 +55,7 @@ pub fn Wanted.window(self, ids: [Int], path_size: pure fn(Int) -> Size) -> Windo
     }
 
     if id <= @start() { continue }
-    if chosen.last() is some(last) and (chosen.size == @limit or links >= max_links_per_page) {
+    if chosen.last() is some(last) and is_full(chosen.size, links, @limit) {
       return Window { ids: chosen, next: last }
     }
 
@@ -61,8 +68,13 @@ pub fn Wanted.window(self, ids: [Int], path_size: pure fn(Int) -> Size) -> Windo
 
 // How many items are on the first page of a list that doesn't go by id.
 pub fn first_page_size(path_sizes: [Size]) -> Size {
-  places: List<Int> = List.filled_by(path_sizes.size, at => at + 1)
-  Wanted {}.window(places, place => path_sizes[place - 1]).ids.size
+  var links = 0
+  for items, path_size in path_sizes {
+    if is_full(items, links, max_limit) { return items }
+    links += path_size
+  }
+
+  path_sizes.size
 }
 
 expect first_page_size(List.filled(101, 1)) == 100 and first_page_size([9_999, 1, 1]) == 2
