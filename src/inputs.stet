@@ -1,5 +1,6 @@
 // What each route takes. The library ignores a name in the query, or a body, that a handler doesn't
 // read. But a caller who sent `dry_run` or a filter is counting on it, so those are refused here.
+// main.stet has every request pass `check` before its route runs.
 import error
 import json { Json }
 import url

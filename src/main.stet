@@ -66,6 +66,26 @@ fn add_routes(edit router: http.Router<Text>) {
   router.health("/healthz", () => true)
 }
 
+// The library's usual order of a request's steps, with two more before the route runs. The request
+// waits for its caller's turn, and is refused if it has anything that the route doesn't take.
+data RequestSteps {}
+
+RequestSteps is http.Order<Text> {
+  fn answer(self, edit arrived: http.Arrived<Text>, steps: http.OrderSteps<Text>) -> http.Response {
+    // No route runs for a known caller until the request has passed that check.
+    claim before http.Arrived.run(_, _, running) {
+      inputs.check(_, _, running) returned _ or http.Arrived<Text>.caller(_) returned none
+    }
+
+    route = arrived.require_route()
+    account = arrived.caller() else return arrived.run(steps, route)  // which refuses a stranger
+    fair_share.in_turn(account, () => {
+      inputs.check(edit arrived, steps, route)
+      arrived.run(steps, route)
+    })
+  }
+}
+
 // HOSTS lists the names that the server answers to, and DATABASE_URL names the database.
 pub fn main() {
   system.private_file_modes()  // so that this machine's other users can't read what it saves
@@ -99,7 +119,7 @@ pub fn main() {
           request => access.sign_in(request, admin_token),
           http.json_errors,
           add_routes,
-          order: fair_share.InTurn {},
+          order: RequestSteps {},
         )
       }
     })
