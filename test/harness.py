@@ -85,20 +85,27 @@ def run_sql(statements):
 
 
 @contextlib.contextmanager
-def serving():
-    """Runs the server, and gives the tokens of an engineer, an analyst and a steward."""
+def running():
+    """Runs the server."""
     settings = {**os.environ, "ADMIN_TOKEN": ADMIN}
     with open("server.log", "w") as log:
         server = subprocess.Popen([os.environ["PROGRAM"]], env=settings, stdout=log, stderr=log)
     try:
         wait_until_up()
-        yield hire("eve", "engineer"), hire("ann", "analyst"), hire("sam", "steward")
+        yield
     except BaseException:
         print(*open("server.log").readlines()[-10:], sep="")
         raise
     finally:
         server.terminate()
         server.wait()
+
+
+@contextlib.contextmanager
+def serving():
+    """Runs the server, and gives the tokens of an engineer, an analyst and a steward."""
+    with running():
+        yield hire("eve", "engineer"), hire("ann", "analyst"), hire("sam", "steward")
 
 
 def source(table_name, name, kind="copied", **more):
