@@ -334,10 +334,11 @@ page follows the links afresh, and so does removing a link that carries labels i
 test/large_definition.py replaces 20,000 links near the top of that register, with 5,000 different
 labels and all 10,000 reports affected. That takes 5 to 7 s, and under 1 s if nothing has changed. It then
 retires 1,000 columns, and finds 1,000 more in use, in under 2 s. Retiring 100,000 at once, tried by hand,
-took 16 s of the 30 s that a request has.
+took 16 to 27 s of the 30 s that a request has.
 test/definitions.py tries a definition's limits on a new database.
 
-An impact, `/exposures` and a proposal don't need Postgres to have analyzed a load. test/first_load.py asks
+An impact, `/exposures` and a proposal take a few seconds at most straight after a load, whatever dry runs or
+refused requests came before, since they don't need Postgres to have analyzed it. test/first_load.py asks
 for them straight after 601 definitions and a dry run. test/stale_statistics.py does so on 72,000 links and
 9,000 reports, with the statistics missing or wrong in five ways. Each takes about a second or less, and
 has to take under 5 s.

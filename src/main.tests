@@ -1,5 +1,5 @@
 // Runs generated actions on the server and on a plain model, and compares them. The model is
-// written from NOTES.md, and calls none of the server's code.
+// written from README.md and NOTES.md, and calls none of the server's code.
 import json
 import keys
 import random
