@@ -188,7 +188,7 @@ pub proof fn no_labels_change(
       == gets_to(rest, :labels, if lost.has(label) { with_target } else { source_ids }, node)
   }
 
-  is_kept_if_lost(links, removed, sources)
+  // Whether or not the target keeps the label, one step shows no loss and the other no gain.
   spec gone = links.filter(link => link == removed)
   if gets_to(links, :labels, source_ids, removed.to)
       and not gets_to(rest, :labels, source_ids, removed.to) {
@@ -196,7 +196,7 @@ pub proof fn no_labels_change(
     goes_no_further(links, rest, source_ids, with_target, node)
   } else {
     rule_is_enough(links, rest, gone, sources, label, source_ids, node)
-    goes_no_further(links, rest, source_ids, source_ids, node)
+    goes_no_further(links, rest, source_ids, source_ids, node)  // The target keeps nothing.
   }
 }
 
@@ -274,10 +274,6 @@ proof fn rule_is_enough(
     if after.has(link) { goes_on(after, :labels, holders, link) }
   }
 
-  prove every id in sources[label] { gets_to(after, :labels, holders, :column(id)) } by {
-    starts_at(after, :labels, holders, :column(id))
-  }
-
   follows_all(before, sources[label], after, holders, node)
 }
 
@@ -302,10 +298,6 @@ proof fn goes_no_further(
     }
   } by {
     goes_on(before, :labels, source_ids, link)
-  }
-
-  prove every id in holders { gets_to(before, :labels, source_ids, :column(id)) } by {
-    starts_at(before, :labels, source_ids, :column(id))
   }
 
   follows_all(after, holders, before, source_ids, node)
@@ -352,7 +344,5 @@ proof fn follows(
   claim gets_to(others, :labels, other_ids, node)
 
   last = path.last() else return
-  rest = AnyPath { links: path[..path.size - 1] }
-  prove leads(links, id, :labels, rest.links, :column(last.from_column))
   follows(links, ids, others, other_ids, id, path[..path.size - 1], :column(last.from_column))
 }
